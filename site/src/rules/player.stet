@@ -85,7 +85,7 @@ pub fn Player.wage(self) -> Int { wage_for(@age, @rating) }
 pub fn Player.next_wage(self) -> Int? { wage_for(@age + 1, try @rating_in(1)) }
 
 // Returns the player a year older, or none if they retire.
-pub fn Player.after_summer(self, luck: Luck) -> Player? {
+pub fn Player.after_summer(take self, luck: Luck) -> Player? {
   claim (result is none) == (@age == last_age)
   claim if result is some(older) {
     older.age == @age + 1 and match @stage() {

@@ -1,0 +1,58 @@
+// The league as it stands: who has which players and picks, and how the season is going.
+import json { Json }
+import ./club { Club }
+import ./lineup
+import ./picks { Pick, PickBook, years_on_offer }
+import ./player { Player }
+import ./scouting
+import ./season { Season }
+
+// In thousands of pounds.
+pub const wage_limit = 90
+
+pub type Asset = player(id: Int) | pick(Pick)
+pub Asset is Json
+
+pub data League { seed: u32, year: Int, players: List<Player>, picks: PickBook, season: Season }
+pub League is Json
+
+pub fn League.new(seed: u32) -> League {
+  players = scouting.founders(seed, wage_limit - 5)
+  League { seed, year: 1, players, picks: PickBook(), season: Season {} }
+}
+
+pub fn League.player(self, id: Int) -> Player? { @players.first_where(player => player.id == id) }
+
+pub fn League.squad(self, club: Club) -> List<Player> {
+  @players.filter(player => player.club == club)
+}
+
+pub fn League.strength(self, club: Club, seasons_ahead: Int = 0) -> Int {
+  lineup.strength(@squad(club), seasons_ahead: seasons_ahead)
+}
+
+pub fn League.payroll(self, club: Club) -> Int { @squad(club).sum(player => player.wage()) }
+
+pub fn League.owns(self, club: Club, asset: Asset) -> Bool {
+  match asset {
+    :player(id) => @players.any(player => player.id == id and player.club == club)
+    :pick(pick) => @year <= pick.year < @year + years_on_offer and @picks.owner(pick) == club
+  }
+}
+
+// All that a club could trade: its players from the best down, and then its picks.
+pub fn League.assets(self, club: Club) -> List<Asset> {
+  players = @squad(club).sorted_by(player => -player.rating).map(player => Asset.player(player.id))
+  players + @picks.held_by(club, @year).map(pick => Asset.pick(pick))
+}
+
+test "every club starts under the limit, with five players and its own three picks" (seed: u32) {
+  league = League(seed)
+  for club in Club.all {
+    expect league.payroll(club) <= wage_limit
+    expect league.assets(club).size == 8
+    for asset in league.assets(club) {
+      expect Club.all.filter(other => league.owns(other, asset)) == [club]
+    }
+  }
+}

@@ -1,0 +1,95 @@
+// Where players come from. A league's seed fixes its first squads and every class of newcomers.
+import random { Rng }
+import ./club { Club, club_count, home_club }
+import ./names { name_for }
+import ./player { Luck, Player, Rating, Role, newcomer_age }
+
+const founders_per_club = 5
+
+pub type Occasion = founding | newcomers | summer | market | final | round(Int)
+
+// Each occasion has its own random numbers, so that reloading the page can't change a result.
+pub fn dice(seed: u32, year: Int, occasion: Occasion) -> Rng {
+  index = match occasion {
+    :founding => 0
+    :newcomers => 1
+    :summer => 2
+    :market => 3
+    :final => 4
+    :round(round) => 5 + round
+  }
+
+  random.stream(seed, year * 100 + index)
+}
+
+pub fn roll_luck(edit rng: Rng) -> Luck { rng.between(-2, 2) }
+
+pub data Prospect { key id: Int, name: Text, role: Role, rating: Rating }
+
+pub fn Prospect.signed_by(self, club: Club) -> Player {
+  Player { id: @id, name: @name, role: @role, club, age: newcomer_age, rating: @rating }
+}
+
+// The newcomers of a year's draft, best first. The best of a class varies far more than the rest.
+pub fn newcomers(seed: u32, year: Int) -> List<Prospect> {
+  claim result.size == club_count
+
+  var rng = dice(seed, year, :newcomers)
+  var ratings = [65, 61, 57, 54, 51, 48, 46].map(usual => usual + rng.between(-2, 2))
+  ratings.push(rng.between(66, 77))
+  ratings.sort_by(rating => -rating)
+
+  first_id = club_count * (founders_per_club + year - 1)
+  List.filled_by(club_count, rank => {
+    id = first_id + rank
+    Prospect { id, name: name_for(seed, id), role: Role.all[rng.below(3)], rating: ratings[rank] }
+  })
+}
+
+// Five players for each club, whose wages come to no more than `budget`.
+pub fn founders(seed: u32, budget: Int) -> List<Player> {
+  var rng = dice(seed, 0, :founding), players = List<Player>()
+  for club in Club.all {
+    var squad = first_squad(seed, club, edit rng)
+    while squad.sum(player => player.wage()) > budget { squad = first_squad(seed, club, edit rng) }
+    players.append(squad)
+  }
+
+  players
+}
+
+fn first_squad(seed: u32, club: Club, edit rng: Rng) -> List<Player> {
+  List.filled_by(founders_per_club, place => {
+    id = Int(club) * founders_per_club + place
+    role = Role.all[if place < 3 { place } else { rng.below(3) }]
+    (rating, age) = if club == home_club {
+      home_founders[place]
+    } else {
+      rival_founder(place, edit rng)
+    }
+
+    var player = Prospect { id, name: name_for(seed, id), role, rating }.signed_by(club)
+    while player.age < age { player = player.after_summer(roll_luck(edit rng)) else break }
+    player
+  })
+}
+
+// Each founder's rating as a newcomer, and age today. The manager always starts with the same
+// dilemma: a great flicker who is about to fade, and too little help.
+const home_founders = [(47, 23), (48, 27), (72, 25), (44, 21), (42, 28)]
+
+fn rival_founder(place: Int, edit rng: Rng) -> (Int, Int) {
+  rating = if place < 3 { rng.between(48, 66) } else { rng.between(40, 52) }
+  (rating, rng.between(20, 29))
+}
+
+test "a class comes best first, and no two players share an id" (seed: u32) {
+  var ids = founders(seed, 80).map(player => player.id)
+  for year in 1..=3 {
+    class = newcomers(seed, year)
+    expect class == class.sorted_by(prospect => -prospect.rating)
+    ids.append(class.map(prospect => prospect.id))
+  }
+
+  expect Set.of(ids).size == 40 + 3 * 8
+}
