@@ -3,6 +3,7 @@ import json { Json }
 import ./club { Club }
 import ./lineup
 import ./picks { Pick, PickBook, years_on_offer }
+import ./plan { Plan, first_plan }
 import ./player { Player }
 import ./scouting
 import ./season { Season }
@@ -13,13 +14,36 @@ pub const wage_limit = 90
 pub type Asset = player(id: Int) | pick(Pick)
 pub Asset is Json
 
-pub data League { seed: u32, year: Int, players: List<Player>, picks: PickBook, season: Season }
+pub data League {
+  seed: u32,
+  year: Int,
+  players: List<Player>,
+  picks: PickBook,
+  season: Season,
+  plans: [Plan; 8],
+}
+
 pub League is Json
 
 pub fn League.new(seed: u32) -> League {
   players = scouting.founders(seed, wage_limit - 5)
-  League { seed, year: 1, players, picks: PickBook(), season: Season {} }
+  var league = League {
+    seed,
+    year: 1,
+    players,
+    picks: PickBook(),
+    season: Season {},
+    plans: [Plan.grow; 8],
+  }
+
+  for club in Club.all {
+    league.plans[Int(club)] = first_plan(league.strength_rank(club))
+  }
+
+  league
 }
+
+pub fn League.plan(self, club: Club) -> Plan { @plans[Int(club)] }
 
 pub fn League.player(self, id: Int) -> Player? { @players.first_where(player => player.id == id) }
 
@@ -29,6 +53,12 @@ pub fn League.squad(self, club: Club) -> List<Player> {
 
 pub fn League.strength(self, club: Club, seasons_ahead: Int = 0) -> Int {
   lineup.strength(@squad(club), seasons_ahead: seasons_ahead)
+}
+
+// The strongest club's rank is 1.
+pub fn League.strength_rank(self, club: Club) -> Int {
+  own = @strength(club)
+  1 + Club.all.count(other => @strength(other) > own)
 }
 
 pub fn League.payroll(self, club: Club) -> Int { @squad(club).sum(player => player.wage()) }

@@ -1,6 +1,7 @@
 // Values that several files' tests share.
 import ./club { Club }
 import ./league { League }
+import ./plan { Plan }
 import ./player { Age, Player, Rating, Role }
 
 pub fn athlete(id: Int, role: Role, age: Age, rating: Rating, club: Club = :puddleby) -> Player {
@@ -14,7 +15,7 @@ pub fn level_league() -> League {
     Role.all.map(role => athlete(Int(club) * 10 + Int(role), role, 24, 70, club: club))
   })
 
-  League { ..League(1), players }
+  League { ..League(1), players, plans: [Plan.win_now; 8] }
 }
 
 pub fn rate(edit league: League, id: Int, rating: Rating, age: Age = 24) {

@@ -69,7 +69,11 @@ fn first_squad(seed: u32, club: Club, edit rng: Rng) -> List<Player> {
     }
 
     var player = Prospect { id, name: name_for(seed, id), role, rating }.signed_by(club)
-    while player.age < age { player = player.after_summer(roll_luck(edit rng)) else break }
+    while player.age < age {
+      player =
+        player.after_summer(roll_luck(edit rng)) else panic("no founder is past the last age")
+    }
+
     player
   })
 }

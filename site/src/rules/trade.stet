@@ -1,0 +1,125 @@
+// The rules of a trade. `complete` is the only way that the game carries one out.
+import json { Json }
+import ./club { Club }
+import ./league { Asset, League, wage_limit }
+import ./picks { Pick, PickBook }
+import ./player { Player }
+
+// `gives` goes from the proposer to the partner, and `gets` comes back.
+pub data Trade { proposer: Club, partner: Club, gives: List<Asset> = [], gets: List<Asset> = [] }
+pub Trade is Json
+
+pub type Refusal = one_sided | not_owned | over_limit(Club) | against_plan(Club) | too_cheap(Club)
+
+pub fn Trade.involves(self, club: Club) -> Bool { club == @proposer or club == @partner }
+
+// The same trade, as the partner sees it.
+pub fn Trade.reversed(self) -> Trade {
+  Trade { proposer: @partner, partner: @proposer, gives: @gets, gets: @gives }
+}
+
+fn Trade.club_after(self, player: Player) -> Club {
+  if player.club == @proposer and @gives.has(:player(player.id)) { return @partner }
+  if player.club == @partner and @gets.has(:player(player.id)) { return @proposer }
+  player.club
+}
+
+fn hand_over_picks(edit book: PickBook, assets: [Asset], owner: Club) {
+  claim every pick: Pick {
+    book.owner(pick) == if assets.has(:pick(pick)) { owner } else { (old book).owner(pick) }
+  }
+
+  for done, asset in assets {
+    invariant every pick: Pick {
+      book.owner(pick)
+        == if assets[..done].has(:pick(pick)) { owner } else { (old book).owner(pick) }
+    }
+
+    if asset is :pick(pick) { book.hand_over(pick, owner) }
+  }
+}
+
+fn Trade.exchange(self, edit league: League) {
+  hand_over_picks(edit league.picks, @gives, @partner)
+  hand_over_picks(edit league.picks, @gets, @proposer)
+  league.players = league.players.map(player => Player { ..player, club: @club_after(player) })
+}
+
+// The league as it would be after the trade, whether or not that's allowed.
+pub fn Trade.preview(self, league: League) -> League {
+  var after = copy league
+  @exchange(edit after)
+  after
+}
+
+fn can_give(league: League, club: Club, assets: [Asset]) -> Bool {
+  assets.all(asset => league.owns(club, asset) and assets.count(other => other == asset) == 1)
+}
+
+// Why the partner says no, if it does. It prices picks as they'd be after the trade, so it knows
+// what a new star would do to its own. The manager's club has no stated plan, and never objects.
+fn Trade.objection(self, before: League, after: League) -> Refusal? {
+  if not @partner.is_rival() { return none }
+  plan = before.plan(@partner)
+  if plan.score(after, @partner) <= plan.score(before, @partner) { return :against_plan(@partner) }
+  if plan.price(after, @gives) < plan.price(after, @gets) { return :too_cheap(@partner) }
+  none
+}
+
+// Returns none if the trade would go through.
+pub fn Trade.refusal(self, league: League) -> Refusal? {
+  if @proposer == @partner or @gives.is_empty() or @gets.is_empty() { return :one_sided }
+  if not (can_give(league, @proposer, @gives) and can_give(league, @partner, @gets)) {
+    return :not_owned
+  }
+
+  after = @preview(league)
+  if after.payroll(@proposer) > wage_limit { return :over_limit(@proposer) }
+  if after.payroll(@partner) > wage_limit { return :over_limit(@partner) }
+  @objection(league, after) else @reversed().objection(league, after)
+}
+
+pub fn Trade.complete(self, edit league: League) {
+  claim if fails { identical(league, old league) }
+
+  // No completed trade leaves either club over the wage limit.
+  claim if succeeds {
+    league.payroll(@proposer) <= wage_limit and league.payroll(@partner) <= wage_limit
+  }
+
+  // A rival only takes part in a trade that improves the plan that it had stated.
+  claim if succeeds {
+    every club: Club {
+      if @involves(club) and club.is_rival() {
+        (old league).plan(club).score(league, club)
+          > (old league).plan(club).score(old league, club)
+      }
+    }
+  }
+
+  // Each pick that's named goes from its owner to the other club, and no other pick moves.
+  claim if succeeds {
+    every pick: Pick {
+      (was, now) = ((old league).picks.owner(pick), league.picks.owner(pick))
+      if @gives.has(:pick(pick)) {
+        was == @proposer and now == @partner and pick.year >= league.year
+      } else if @gets.has(:pick(pick)) {
+        was == @partner and now == @proposer and pick.year >= league.year
+      } else {
+        was == now
+      }
+    }
+  }
+
+  // Nobody is lost, altered or taken from a club that had no say, and no result is rewritten.
+  claim league.players.size == (old league).players.size
+  claim every i in 0..league.players.size {
+    (was, now) = ((old league).players[i], league.players[i])
+    now == Player { ..was, club: now.club } and (now.club == was.club or @involves(was.club))
+  }
+
+  claim identical(league, League { ..old league, players: league.players, picks: league.picks })
+
+  if @refusal(league) is some(refusal) { fail refusal }
+  league = @preview(league)
+}

@@ -1,0 +1,88 @@
+import ./plan { Plan }
+import ./samples { level_league, rate, star_league }
+
+fn pick(year: Int, origin: Club) -> Asset { :pick(Pick { year, origin }) }
+
+fn with_galeport(gives: List<Asset>, gets: List<Asset>) -> Trade {
+  Trade { proposer: :puddleby, partner: :galeport, gives, gets }
+}
+
+fn planning(take league: League, plan: Plan) -> League { League { ..league, plans: [plan; 8] } }
+
+test "a star goes for a pick, and the trade can't be made twice" {
+  var league = star_league()
+  trade = with_galeport([:player(2)], [pick(2, :galeport)])
+  trade.complete(edit league)
+  expect league.player(2)?.club == :galeport
+  expect league.owns(:puddleby, pick(2, :galeport))
+    and not league.owns(:galeport, pick(2, :galeport))
+  expect (league.payroll(:puddleby), league.payroll(:galeport)) == (34, 79)
+  expect trade.complete(edit league) fails Refusal.not_owned
+}
+
+test "a club may land exactly on the wage limit, and not above it" {
+  var league = star_league()
+  trade = with_galeport([:player(2)], [pick(1, :galeport)])
+  rate(edit league, 10, 80)
+  expect trade.preview(league).payroll(:galeport) == 90 and trade.refusal(league) is none
+  rate(edit league, 12, 48)
+  expect trade.preview(league).payroll(:galeport) == 91
+  expect trade.refusal(league) == :over_limit(:galeport)
+  expect trade.reversed().refusal(league) == :over_limit(:galeport)
+}
+
+test "a club that's over the limit can only make a trade that brings it under" {
+  var league = star_league()
+  rate(edit league, 0, 95)
+  expect with_galeport([:player(1)], [pick(3, :galeport)]).refusal(league) == :over_limit(:puddleby)
+  expect with_galeport([:player(2)], [pick(3, :galeport)]).refusal(league) is none
+}
+
+test "each plan takes only what advances it" {
+  var league = star_league()
+  rate(edit league, 2, 90, age: 30)
+  veteran = with_galeport([:player(2)], [:player(12)])
+  expect veteran.refusal(planning(league, :win_now)) is none
+  expect veteran.refusal(planning(league, each(Plan.grow, Plan.hoard))) == :against_plan(:galeport)
+
+  first_pick = with_galeport([pick(2, :puddleby)], [:player(12)])
+  expect first_pick.refusal(planning(league, :hoard)) is none
+  expect first_pick.refusal(planning(league, :win_now)) == :against_plan(:galeport)
+
+  rate(edit league, 0, 65, age: 20)
+  youngster = with_galeport([:player(0)], [:player(10)])
+  expect youngster.refusal(planning(league, :grow)) is none
+  expect youngster.refusal(planning(league, :win_now)) == :against_plan(:galeport)
+}
+
+test "a swap of equals is no improvement" {
+  expect with_galeport([:player(0)], [:player(10)]).refusal(level_league())
+    == :against_plan(:galeport)
+}
+
+test "a small improvement doesn't buy a pick" {
+  var league = level_league()
+  rate(edit league, 0, 71)
+  expect with_galeport([:player(0)], [:player(10)]).refusal(league) is none
+  greedy = with_galeport([:player(0)], [:player(10), pick(1, :galeport)])
+  expect greedy.refusal(league) == :too_cheap(:galeport)
+}
+
+test "a rival that proposes is held to its plan too" {
+  trade = Trade { proposer: :mizzle, partner: :galeport, gives: [:player(22)], gets: [:player(12)] }
+  expect trade.refusal(star_league()) == :against_plan(:mizzle)
+}
+
+test "a club can't give what it doesn't own, or give the same thing twice" {
+  gives = each<List<Asset>>(
+    [:player(22)],
+    [:player(99)],
+    [:player(2), :player(2)],
+    [pick(1, :mizzle)],
+    [pick(0, :puddleby)],
+    [pick(4, :puddleby)],
+  )
+  expect with_galeport(gives, [:player(12)]).refusal(star_league()) == :not_owned
+}
+
+expect with_galeport([:player(2)], []).refusal(star_league()) == :one_sided
