@@ -63,6 +63,10 @@ pub fn League.strength_rank(self, club: Club) -> Int {
 
 pub fn League.payroll(self, club: Club) -> Int { @squad(club).sum(player => player.wage()) }
 
+pub fn League.wage(self, asset: Asset) -> Int {
+  if asset is :player(id) { @player(id)?.wage() else 0 } else { 0 }
+}
+
 pub fn League.owns(self, club: Club, asset: Asset) -> Bool {
   match asset {
     :player(id) => @players.any(player => player.id == id and player.club == club)

@@ -1,0 +1,36 @@
+import ./club { rivals }
+import ./picks { Pick }
+import ./samples { level_league, rate, star_league }
+
+test "a star who is put up for sale brings back the buyer's two best assets" {
+  opening = Trade { proposer: :puddleby, partner: :galeport, gives: [:player(2)] }
+  found = haggle(star_league(), opening) else panic("no trade")
+  expect found.gives == [:player(2)]
+  expect found.gets.size == 2
+    and found.gets.all(asset => asset is :pick(Pick { origin: :galeport, .. }))
+}
+
+test "haggling takes back a wage to keep the buyer under the limit" {
+  opening = Trade { proposer: :puddleby, partner: :mizzle, gives: [:player(2)] }
+  expect opening.preview(star_league()).payroll(:mizzle) == 94
+  found = haggle(star_league(), opening) else panic("no trade")
+  expect found.gets.any(asset => asset is :player(_))
+}
+
+test "nothing buys the star of a club that means to win now" {
+  var league = level_league()
+  rate(edit league, 12, 90)
+  expect haggle(league, Trade { proposer: :puddleby, partner: :galeport, gets: [:player(12)] })
+    is none
+}
+
+test "hoarders offer players for picks, and the others picks for players" {
+  league = League(each<u32>(1, 2, 3))
+  offers = rivals().filter_map(rival => offer(league, rival, :puddleby))
+  expect offers.size >= 3
+  for trade in offers {
+    is_hoarder = league.plan(trade.partner) == :hoard
+    expect (trade.gives[0] is :pick(_)) == is_hoarder
+      and (trade.gets[0] is :player(_)) == is_hoarder
+  }
+}
