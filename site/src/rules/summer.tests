@@ -1,0 +1,32 @@
+import ./draft { turn_at }
+import ./picks { Pick }
+import ./samples { level_league, rate }
+import ./scouting { newcomers }
+
+test "a newcomer joins the club that held the pick, and doesn't age until the next summer" {
+  var league = level_league()
+  league.picks.hand_over(Pick { year: 1, origin: :thunderby }, :mizzle)
+  selection = Selection { turn: turn_at(league, 1), prospect: newcomers(1, 1)[0] }
+  expect pass_summer(edit league, [selection]).is_empty()
+  expect league.squad(:mizzle).map(player => player.age) == [25, 25, 25, 20]
+}
+
+test "the old retire, and only a rival is made to release its way under the limit" {
+  var league = level_league()
+  for id in [0, 1, 10, 11] { rate(edit league, id, 88, age: 22) }
+  rate(edit league, 12, 70, age: 29)
+  rate(edit league, 20, 70, age: 30)
+  departures = pass_summer(edit league, [])
+  expect departures[..2].map(it => (it.player.id, it.year, it.exit))
+    == [(20, 1, :retired), (12, 2, :released)]
+  expect league.payroll(:galeport) <= wage_limit < league.payroll(:puddleby)
+}
+
+test "a failing contender hoards picks, unless it has sold its own" {
+  var league = level_league()
+  for id in [10, 20] { rate(edit league, id, 45) }
+  rate(edit league, 30, 90)
+  league.picks.hand_over(Pick { year: 2, origin: :mizzle }, :puddleby)
+  _ = pass_summer(edit league, [])
+  expect league.plans[1..4] == [:hoard, :grow, :win_now]
+}
