@@ -4,12 +4,12 @@ import ./club { Club }
 import ./lineup
 import ./picks { Pick, PickBook, years_on_offer }
 import ./plan { Plan, first_plan }
-import ./player { Player }
+import ./player { Player, Role }
 import ./scouting
 import ./season { Season }
 
 // In thousands of pounds.
-pub const wage_limit = 90
+pub const wage_limit = 110
 
 pub type Asset = player(id: Int) | pick(Pick)
 pub Asset is Json
@@ -26,7 +26,7 @@ pub data League {
 pub League is Json
 
 pub fn League.new(seed: u32) -> League {
-  players = scouting.founders(seed, wage_limit - 5)
+  players = scouting.founders(seed, wage_limit - 10)
   var league = League {
     seed,
     year: 1,
@@ -62,6 +62,14 @@ pub fn League.strength_rank(self, club: Club) -> Int {
 }
 
 pub fn League.payroll(self, club: Club) -> Int { @squad(club).sum(player => player.wage()) }
+
+pub fn League.credit_win(edit self, club: Club) {
+  squad = @squad(club)
+  starters = Role.all.filter_map(role => lineup.starter(squad, role)?.id)
+  for edit player in @players {
+    if starters.has(player.id) { player.wins += 1 }
+  }
+}
 
 pub fn League.wage(self, asset: Asset) -> Int {
   if asset is :player(id) { @player(id)?.wage() else 0 } else { 0 }

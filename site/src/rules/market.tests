@@ -12,8 +12,10 @@ test "a star who is put up for sale brings back the buyer's two best assets" {
 
 test "haggling takes back a wage to keep the buyer under the limit" {
   opening = Trade { proposer: :puddleby, partner: :mizzle, gives: [:player(2)] }
-  expect opening.preview(star_league()).payroll(:mizzle) == 94
-  found = haggle(star_league(), opening) else panic("no trade")
+  var league = star_league()
+  rate(edit league, 20, 88)
+  expect opening.preview(league).payroll(:mizzle) == 117
+  found = haggle(league, opening) else panic("no trade")
   expect found.gets.any(asset => asset is :player(_))
 }
 

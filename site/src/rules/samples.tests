@@ -1,6 +1,7 @@
 // Values that several files' tests share.
 import ./club { Club }
-import ./league { League }
+import ./game { Game }
+import ./league { League, wage_limit }
 import ./plan { Plan }
 import ./player { Age, Player, Rating, Role }
 
@@ -8,11 +9,14 @@ pub fn athlete(id: Int, role: Role, age: Age, rating: Rating, club: Club = :pudd
   Player { id, name: "Player {id}", role, club, age, rating }
 }
 
-// Each club has three players rated 70 and aged 24, who earn 17 each. Their ids are ten times the
-// club's number, plus 0 for the awning, 1 for the twirler and 2 for the flicker.
+// These stay below the newcomers' ids, which start at 40.
+const first_ids = [0, 10, 20, 30, 5, 15, 25, 35]
+
+// Each club has three players rated 70 and aged 24, who earn 17 each. Their ids are the club's
+// first id, plus 0 for the awning, 1 for the twirler and 2 for the flicker.
 pub fn level_league() -> League {
   players = Club.all.flat_map(club => {
-    Role.all.map(role => athlete(Int(club) * 10 + Int(role), role, 24, 70, club: club))
+    Role.all.map(role => athlete(first_ids[Int(club)] + Int(role), role, 24, 70, club: club))
   })
 
   League { ..League(1), players, plans: [Plan.win_now; 8] }
@@ -30,4 +34,26 @@ pub fn star_league() -> League {
   rate(edit league, 2, 90)
   rate(edit league, 12, 45)
   league
+}
+
+// Plays to the end of the final, releasing the best paid if that's needed to get under the limit.
+pub fn finish_season(edit game: Game) {
+  while game.phase() != :draft {
+    while game.league.payroll(:puddleby) > wage_limit {
+      game.release(game.league.squad(:puddleby).max_by(player => player.wage())?.id else -1)
+    }
+
+    game.close_window()
+    game.play_round()
+  }
+}
+
+// Plays on to the next preseason. The manager always takes the best newcomer.
+pub fn finish_year(edit game: Game) {
+  finish_season(edit game)
+  while game.turn() is some(turn) {
+    if turn.club.is_rival() { game.let_rival_select() } else { game.select(game.prospects()[0].id) }
+  }
+
+  game.start_next_year()
 }

@@ -6,7 +6,7 @@ import ./player { Luck, Player, Rating, Role, newcomer_age }
 
 const founders_per_club = 5
 
-pub type Occasion = founding | newcomers | summer | market | final | round(Int)
+pub type Occasion = founding | newcomers | summer | round(Int) | window(round: Int)
 
 // Each occasion has its own random numbers, so that reloading the page can't change a result.
 pub fn dice(seed: u32, year: Int, occasion: Occasion) -> Rng {
@@ -14,9 +14,8 @@ pub fn dice(seed: u32, year: Int, occasion: Occasion) -> Rng {
     :founding => 0
     :newcomers => 1
     :summer => 2
-    :market => 3
-    :final => 4
-    :round(round) => 5 + round
+    :round(round) => 10 + round
+    :window(round) => 50 + round
   }
 
   random.stream(seed, year * 100 + index)
@@ -80,10 +79,10 @@ fn first_squad(seed: u32, club: Club, edit rng: Rng) -> List<Player> {
 
 // Each founder's rating as a newcomer, and age today. The manager always starts with the same
 // dilemma: a great flicker who is about to fade, and too little help.
-const home_founders = [(47, 23), (48, 27), (72, 25), (44, 21), (42, 28)]
+const home_founders = [(51, 23), (52, 27), (72, 25), (46, 21), (46, 28)]
 
 fn rival_founder(place: Int, edit rng: Rng) -> (Int, Int) {
-  rating = if place < 3 { rng.between(48, 66) } else { rng.between(40, 52) }
+  rating = if place < 3 { rng.between(50, 69) } else { rng.between(40, 52) }
   (rating, rng.between(20, 29))
 }
 

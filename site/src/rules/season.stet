@@ -46,6 +46,12 @@ pub fn Season.standings(self) -> List<Club> {
   Club.all.sorted_by(club => (-@wins(club), -@margin(club), club.town))
 }
 
+// The top two meet in the final, which decides the title but not the draft order.
+pub fn Season.finalists(self) -> (Club, Club) {
+  standings = @standings()
+  (standings[0], standings[1])
+}
+
 // The club's place in the table, where 1 is the top.
 pub fn Season.finish(self, club: Club) -> Int {
   claim 1 <= result <= club_count and @standings()[result - 1] == club

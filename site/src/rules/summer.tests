@@ -13,7 +13,7 @@ test "a newcomer joins the club that held the pick, and doesn't age until the ne
 
 test "the old retire, and only a rival is made to release its way under the limit" {
   var league = level_league()
-  for id in [0, 1, 10, 11] { rate(edit league, id, 88, age: 22) }
+  for id in [0, 1, 10, 11] { rate(edit league, id, 95, age: 22) }
   rate(edit league, 12, 70, age: 29)
   rate(edit league, 20, 70, age: 30)
   departures = pass_summer(edit league, [])

@@ -1,5 +1,5 @@
 import ./plan { Plan }
-import ./samples { level_league, rate, star_league }
+import ./samples { athlete, level_league, rate, star_league }
 
 fn pick(year: Int, origin: Club) -> Asset { :pick(Pick { year, origin }) }
 
@@ -23,18 +23,20 @@ test "a star goes for a pick, and the trade can't be made twice" {
 test "a club may land exactly on the wage limit, and not above it" {
   var league = star_league()
   trade = with_galeport([:player(2)], [pick(1, :galeport)])
-  rate(edit league, 10, 80)
-  expect trade.preview(league).payroll(:galeport) == 90 and trade.refusal(league) is none
+  for id in [10, 11] { rate(edit league, id, 83) }
   rate(edit league, 12, 48)
-  expect trade.preview(league).payroll(:galeport) == 91
+  expect trade.preview(league).payroll(:galeport) == 110 and trade.refusal(league) is none
+  rate(edit league, 12, 51)
+  expect trade.preview(league).payroll(:galeport) == 111
   expect trade.refusal(league) == :over_limit(:galeport)
   expect trade.reversed().refusal(league) == :over_limit(:galeport)
 }
 
 test "a club that's over the limit can only make a trade that brings it under" {
   var league = star_league()
-  rate(edit league, 0, 95)
-  expect with_galeport([:player(1)], [pick(3, :galeport)]).refusal(league) == :over_limit(:puddleby)
+  for id in [0, 1] { rate(edit league, id, 86) }
+  league.players.push(athlete(3, :flicker, 24, 60))
+  expect with_galeport([:player(3)], [pick(3, :galeport)]).refusal(league) == :over_limit(:puddleby)
   expect with_galeport([:player(2)], [pick(3, :galeport)]).refusal(league) is none
 }
 

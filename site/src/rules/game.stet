@@ -1,0 +1,160 @@
+// A whole career: the league, where it is in the year, and the record of what has happened. Only
+// the methods here can change it, and each ignores or refuses a call that comes at the wrong time.
+import json { Json }
+import ./club { Club, club_count, home_club, rivals }
+import ./contest { Contest, final_target, league_target }
+import ./draft { Selection, Turn }
+import ./history { Deal, SeasonRecord }
+import ./league { League, wage_limit }
+import ./market
+import ./scouting { Prospect, dice }
+import ./season { deadline_round, fixtures }
+import ./summer { Departure }
+import ./trade { Trade }
+
+pub type Phase = preseason | first_half | deadline | second_half | final | draft
+
+pub type Closed = window_shut | already_dealt
+
+pub type Game {
+  pub readonly league: League,
+  pub readonly is_window_open: Bool = true,
+  pub readonly deals: List<Deal> = [],
+  pub readonly selections: List<Selection> = [],
+  pub readonly departures: List<Departure> = [],
+  pub readonly seasons: List<SeasonRecord> = [],
+}
+
+pub Game is Json
+
+pub fn Game.new(take league: League) -> Game { Game { league } }
+
+pub fn Game.phase(self) -> Phase {
+  is_early = @league.season.rounds.size < deadline_round
+  if @is_window_open {
+    return if is_early { :preseason } else { :deadline }
+  }
+
+  if @league.season.final is not none { return :draft }
+  if @league.season.is_complete() { :final } else if is_early { :first_half } else { :second_half }
+}
+
+// A rival makes at most one trade with the manager in each window.
+pub fn Game.has_dealt_with(self, rival: Club) -> Bool {
+  @deals.any(deal => {
+    (deal.year, deal.round) == (@league.year, @league.season.rounds.size)
+      and deal.involves(rival)
+      and deal.involves(home_club)
+  })
+}
+
+pub fn Game.offers(self) -> List<Trade> {
+  if not @is_window_open { return [] }
+  callers = rivals().filter(rival => not @has_dealt_with(rival))
+  callers.filter_map(rival => market.offer(@league, rival, home_club))
+}
+
+pub fn Game.make_trade(edit self, trade: Trade) {
+  claim if fails { identical(self, old self) } else { @deals.size == old @deals.size + 1 }
+
+  if not @is_window_open { fail Closed.window_shut }
+  rival = if trade.proposer == home_club { trade.partner } else { trade.proposer }
+  if trade.involves(home_club) and @has_dealt_with(rival) { fail Closed.already_dealt }
+  deal = Deal(@deals.size + 1, @league, trade)
+  trade.complete(edit @league)
+  @deals.push(deal)
+}
+
+pub fn Game.release(edit self, id: Int) {
+  player = @league.player(id) else return
+  if @is_window_open and player.club == home_club {
+    @departures.push(summer.release(edit @league, player))
+  }
+}
+
+// The season can't go on while the manager's club is over the wage limit.
+pub fn Game.close_window(edit self) {
+  if @league.payroll(home_club) <= wage_limit { @is_window_open = false }
+}
+
+// As a window opens, one rival that wants to win goes shopping at one that's hoarding.
+fn Game.open_window(edit self) {
+  @is_window_open = true
+  var rng = dice(@league.seed, @league.year, :window(@league.season.rounds.size))
+  buyer = rng.choice(rivals().filter(club => @league.plan(club) == :win_now)) else return
+  seller = rng.choice(rivals().filter(club => @league.plan(club) == :hoard)) else return
+  trade = market.offer(@league, seller, buyer) else return
+  @make_trade(trade) catch _ { panic("an offer is always a trade that would go through") }
+}
+
+// The matches that come next, already decided, so that the page can show them before they count.
+pub fn Game.next_contests(self) -> List<Contest> {
+  round = @league.season.rounds.size
+  pairs: List<(Club, Club)> = match @phase() {
+    :preseason | :deadline | :draft => return []
+    :first_half | :second_half => fixtures(round)
+    :final => [@league.season.finalists()]
+  }
+
+  target = if @phase() == :final { final_target } else { league_target }
+  var rng = dice(@league.seed, @league.year, :round(round))
+  pairs.map(((host, guest)) => {
+    contest.play(host, guest, @league.strength(host) - @league.strength(guest), target, edit rng)
+  })
+}
+
+pub fn Game.play_round(edit self) {
+  contests = @next_contests()
+  if contests.is_empty() { return }
+  for played in contests { @league.credit_win(played.winner()) }
+  if @phase() == :final { return @crown(contests[0]) }
+  @league.season.rounds.push(contests)
+  if @league.season.rounds.size == deadline_round { @open_window() }
+}
+
+fn Game.crown(edit self, final: Contest) {
+  @league.season.final = final
+  for edit player in @league.players {
+    if player.club == final.winner() { player.titles += 1 }
+  }
+
+  @seasons.push(SeasonRecord {
+    year: @league.year,
+    standings: @league.season.standings(),
+    champion: final.winner(),
+  })
+}
+
+pub fn Game.selections_in(self, year: Int) -> List<Selection> {
+  @selections.filter(selection => selection.turn.pick.year == year)
+}
+
+// Returns none outside the draft, and once it's over.
+pub fn Game.turn(self) -> Turn? {
+  made = @selections_in(@league.year).size
+  if @phase() == :draft and made < club_count { draft.turn_at(@league, made + 1) } else { none }
+}
+
+pub fn Game.prospects(self) -> List<Prospect> {
+  draft.available(@league, @selections_in(@league.year))
+}
+
+// The manager takes a newcomer.
+pub fn Game.select(edit self, id: Int) {
+  turn = @turn() else return
+  prospect = @prospects().first_where(it => it.id == id) else return
+  if turn.club == home_club { @selections.push(Selection { turn, prospect }) }
+}
+
+pub fn Game.let_rival_select(edit self) {
+  turn = @turn() else return
+  prospect = draft.best_fit(@league, turn.club, @prospects()) else return
+  if turn.club.is_rival() { @selections.push(Selection { turn, prospect }) }
+}
+
+pub fn Game.start_next_year(edit self) {
+  if @phase() != :draft or @turn() is not none { return }
+  selections = @selections_in(@league.year)
+  @departures.append(summer.pass_summer(edit @league, selections))
+  @open_window()
+}

@@ -1,0 +1,104 @@
+import ./picks { Pick, picks_on_offer }
+import ./samples { finish_season, finish_year, rate, star_league }
+
+const sold_pick = Pick { year: 1, origin: :galeport }
+
+const star_sale = Trade {
+  proposer: :puddleby,
+  partner: :galeport,
+  gives: [:player(2)],
+  gets: [:pick(sold_pick)],
+}
+
+test "a year stops for the deadline, and ends with a final between the top two" {
+  var game = Game(star_league())
+  game.play_round()
+  expect game.phase() == :preseason and game.league.season.rounds.is_empty()
+  game.close_window()
+  expect game.make_trade(star_sale) fails Closed.window_shut
+  for _ in 0..9 { game.play_round() }
+  expect game.phase() == :deadline and game.league.season.rounds.size == 7
+  game.close_window()
+  for _ in 0..7 { game.play_round() }
+  [final] = game.next_contests() else panic("no final")
+  expect [final.host, final.guest] == game.league.season.standings()[..2]
+  game.play_round()
+  expect game.phase() == :draft and game.seasons.map(it => it.champion) == [final.winner()]
+  for player in game.league.players {
+    titles = if player.club == final.winner() { 1 } else { 0 }
+    expect (player.wins, player.titles) == (game.league.season.wins(player.club) + titles, titles)
+  }
+}
+
+test "a traded pick is used by its owner, at its original club's position" {
+  var game = Game(star_league())
+  game.make_trade(star_sale)
+  finish_year(edit game)
+  expect game.selections.map(it => it.turn.pick.origin) == game.seasons[0].standings.reversed()
+  for selection in game.selections {
+    owner = if selection.turn.pick == sold_pick {
+      Club.puddleby
+    } else {
+      selection.turn.pick.origin
+    }
+
+    expect game.league.player(selection.prospect.id)?.club == owner
+  }
+}
+
+test "nobody chooses out of turn, and the year waits for the draft" {
+  var game = Game(star_league())
+  finish_season(edit game)
+  while game.turn() is some(turn) {
+    before = copy game
+    best = game.prospects()[0].id
+    game.start_next_year()
+    game.select(game.selections.last()?.prospect.id else -1)
+    if turn.club.is_rival() { game.select(best) } else { game.let_rival_select() }
+    expect game == before
+    if turn.club.is_rival() { game.let_rival_select() } else { game.select(best) }
+  }
+
+  expect game.prospects().is_empty()
+}
+
+test "a rival deals once in each window" {
+  var game = Game(star_league())
+  game.make_trade(star_sale)
+  expect game.make_trade(each(star_sale, star_sale.reversed())) fails Closed.already_dealt
+  expect not game.has_dealt_with(:mizzle)
+  game.close_window()
+  for _ in 0..7 { game.play_round() }
+  expect not game.has_dealt_with(:galeport)
+}
+
+test "the manager has to get under the limit to play, and can't release a rival's player" {
+  var league = star_league()
+  rate(edit league, 0, 95)
+  var game = Game(league)
+  game.close_window()
+  game.release(10)
+  expect game.phase() == :preseason and game.departures.is_empty()
+  game.release(1)
+  game.close_window()
+  expect game.phase() == :first_half
+}
+
+test "a long career of trades keeps every pick and player, and can be saved" {
+  var game = Game(League(each<u32>(1, 2, 4_294_967_295)))
+  for year in 1..=12 {
+    for trade in game.offers() {
+      if trade.refusal(game.league) is none { game.make_trade(trade) }
+    }
+
+    finish_year(edit game)
+    expect game.league.players.size + game.departures.size == 40 + 8 * year
+    expect rivals().all(club => game.league.payroll(club) <= wage_limit)
+    for pick in picks_on_offer(year + 1) {
+      expect Club.all.count(club => game.league.assets(club).has(:pick(pick))) == 1
+    }
+  }
+
+  expect game.deals.any(deal => not deal.involves(home_club))
+  expect json.try_decode<Game>(json.encode(game)) == game
+}

@@ -1,0 +1,85 @@
+// What's written down about each trade and each season.
+import json { Json }
+import ./club { Club, home_club }
+import ./forecast
+import ./league { Asset, League }
+import ./picks { Pick }
+import ./player { Player }
+import ./trade { Trade }
+
+// A dynasty is this many titles within this many seasons.
+pub const dynasty_titles = 3
+pub const dynasty_span = 5
+
+// An asset as it looked just before it was traded.
+pub type Snapshot = player(Player) | pick(pick: Pick, forecast: Int)
+pub Snapshot is Json
+
+pub fn Snapshot.asset(self) -> Asset {
+  match self {
+    :player(player) => :player(player.id)
+    :pick(pick, _) => :pick(pick)
+  }
+}
+
+fn snapshot(league: League, asset: Asset) -> Snapshot? {
+  match asset {
+    :player(id) => :player(try league.player(id))
+    :pick(pick) => :pick(pick, forecast.odds(league, pick).position())
+  }
+}
+
+// A trade that was made. `round` is how many rounds of that year had been played.
+pub data Deal {
+  key number: Int,
+  year: Int,
+  round: Int,
+  proposer: Club,
+  partner: Club,
+  gave: List<Snapshot>,
+  got: List<Snapshot>,
+}
+
+pub Deal is Json
+
+pub fn Deal.new(number: Int, before: League, trade: Trade) -> Deal {
+  Deal {
+    number,
+    year: before.year,
+    round: before.season.rounds.size,
+    proposer: trade.proposer,
+    partner: trade.partner,
+    gave: trade.gives.filter_map(asset => snapshot(before, asset)),
+    got: trade.gets.filter_map(asset => snapshot(before, asset)),
+  }
+}
+
+pub fn Deal.involves(self, club: Club) -> Bool { club == @proposer or club == @partner }
+
+pub data SeasonRecord { key year: Int, standings: List<Club>, champion: Club }
+pub SeasonRecord is Json
+
+// The manager's titles in the span of seasons that ends with this year's.
+pub fn recent_titles(seasons: [SeasonRecord], year: Int) -> Int {
+  seasons.count(
+    season => season.champion == home_club and year - dynasty_span < season.year <= year
+  )
+}
+
+// The year in which the manager first completed a dynasty.
+pub fn dynasty_year(seasons: [SeasonRecord]) -> Int? {
+  seasons.first_where(season => recent_titles(seasons, season.year) >= dynasty_titles)?.year
+}
+
+test "a dynasty takes three titles in five seasons, and not in six" {
+  (won, expected) = each<(List<Int>, Int?)>(([1, 3, 5, 6], 5), ([1, 3, 6], none), ([1, 3, 6, 7], 7))
+  seasons = List.filled_by(8, i => {
+    SeasonRecord {
+      year: i + 1,
+      standings: [],
+      champion: if won.has(i + 1) { :puddleby } else { :mizzle },
+    }
+  })
+
+  expect dynasty_year(seasons) == expected
+}
