@@ -31,6 +31,6 @@ pub fn available(league: League, made: [Selection]) -> List<Prospect> {
 pub fn best_fit(league: League, club: Club, prospects: [Prospect]) -> Prospect? {
   squad = league.squad(club)
   prospects.max_by(prospect => {
-    8 * prospect.rating + lineup.strength(squad + [prospect.signed_by(club)], seasons_ahead: 2)
+    8 * prospect.rating + lineup.strength(copy squad + [prospect.signed_by(club)], seasons_ahead: 2)
   })
 }

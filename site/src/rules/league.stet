@@ -4,7 +4,7 @@ import ./club { Club }
 import ./lineup
 import ./picks { Pick, PickBook, years_on_offer }
 import ./plan { Plan, first_plan }
-import ./player { Player, Role }
+import ./player { Player }
 import ./scouting
 import ./season { Season }
 
@@ -65,9 +65,8 @@ pub fn League.payroll(self, club: Club) -> Int { @squad(club).sum(player => play
 
 pub fn League.credit_win(edit self, club: Club) {
   squad = @squad(club)
-  starters = Role.all.filter_map(role => lineup.starter(squad, role)?.id)
   for edit player in @players {
-    if starters.has(player.id) { player.wins += 1 }
+    if player.club == club and lineup.is_starter(squad, player) { player.wins += 1 }
   }
 }
 

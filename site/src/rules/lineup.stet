@@ -10,6 +10,10 @@ pub fn starter(squad: [Player], role: Role) -> Player? {
     .max_by(player => player.rating)
 }
 
+pub fn is_starter(squad: [Player], player: Player) -> Bool {
+  starter(squad, player.role)?.id == player.id
+}
+
 // The strength that a squad should have some seasons from now, in tenths of a rating point. The
 // best in each role counts three times, and the best of the rest once.
 pub fn strength(squad: [Player], seasons_ahead: Int = 0) -> Int {

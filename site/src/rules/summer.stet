@@ -3,6 +3,7 @@ import json { Json }
 import ./club { Club, rivals }
 import ./draft { Selection }
 import ./league { League, wage_limit }
+import ./lineup
 import ./plan { next_plan }
 import ./player { Player }
 import ./scouting { dice, roll_luck }
@@ -56,7 +57,7 @@ fn trim_squad(edit league: League, club: Club) -> List<Departure> {
 fn surplus_player(league: League, club: Club) -> Player? {
   squad = league.squad(club)
   if squad.size > largest_rival_squad {
-    return squad.min_by(player => player_worth(player).total())
+    return squad.min_by(player => (lineup.is_starter(squad, player), player_worth(player).total()))
   }
 
   if league.payroll(club) <= wage_limit { return none }

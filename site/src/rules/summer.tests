@@ -1,6 +1,6 @@
 import ./draft { turn_at }
 import ./picks { Pick }
-import ./samples { level_league, rate }
+import ./samples { athlete, level_league, rate }
 import ./scouting { newcomers }
 
 test "a newcomer joins the club that held the pick, and doesn't age until the next summer" {
@@ -29,4 +29,14 @@ test "a failing contender hoards picks, unless it has sold its own" {
   league.picks.hand_over(Pick { year: 2, origin: :mizzle }, :puddleby)
   _ = pass_summer(edit league, [])
   expect league.plans[1..4] == [:hoard, :grow, :win_now]
+}
+
+test "a crowded rival keeps an old starter, and lets a reserve go" {
+  var league = level_league()
+  rate(edit league, 10, 70, age: 29)
+  for id in 100..104 {
+    league.players.push(athlete(id, :flicker, 24, 63, club: :galeport))
+  }
+
+  expect pass_summer(edit league, []).map(it => it.player.id >= 100) == [true]
 }
