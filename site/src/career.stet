@@ -1,0 +1,15 @@
+// The saved game, and each thing that the manager can do to it.
+import storage
+import ./rules/game { Game }
+import ./rules/league { League }
+
+// Everyone's first league is the same, so friends can compare what they made of it.
+const first_seed = 3
+
+live saved = storage.slot("career", Game(League(first_seed)))
+
+pub live game = @saved.value
+pub live league = @game.league
+pub live phase = @game.phase()
+
+pub fn release(id: Int) { @saved.change(it => it.release(id)) }

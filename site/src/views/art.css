@@ -1,0 +1,1 @@
+.crest, .portrait { flex: none }

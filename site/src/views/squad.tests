@@ -1,0 +1,32 @@
+import test_tabs { css }
+import ../opening { open_game }
+import ../rules/game { Game }
+import ../rules/samples { rate, star_league }
+
+with test_tabs
+
+test "the squad shows each wage, and where strength and wages are heading" {
+  var league = star_league()
+  rate(edit league, 0, 80, age: 30)
+  rate(edit league, 1, 66, age: 22)
+  league.players[1].past = [55, 61]
+  tab = open_game(Game(league))
+  expect tab.texts(css("tbody tr:has(button) > *"))[8..] == [
+    "Player 0", "Awning Starter", "30", "80", "", "£28k", "Retires", "Release",
+    "Player 1", "Twirler Starter", "22", "+5 66", "", "£5k", "£17k", "Release",
+  ]
+  expect tab.texts(css(".outlook dd")) == ["74.8", "64.0", "64.9", "£76k", "£60k", "£110k"]
+  expect tab.texts(css("#strength, #wages")) == ["74.8 1st of 8", "£76k of £110k"]
+  expect tab.attribute(css("[aria-label^='Rated 66'] .so-far"), "points") == "5,25.5 20,22.5 35,20"
+}
+
+test "a release is confirmed first, and outlasts a reload" {
+  tab = open_game(Game(star_league()))
+  tab.click("Release Player 2")
+  tab.click("Cancel")
+  expect tab.texts(css("#wages")) == ["£77k of £110k"]
+  tab.click("Release Player 2")
+  tab.click("Let them go")
+  tab.reload()
+  expect tab.texts(css("#wages")) == ["£34k of £110k"]
+}
