@@ -14,10 +14,11 @@
   --font-heading: "Iowan Old Style", Georgia, "Liberation Serif", serif;
 }
 
-body { background: var(--paper); color: var(--ink) }
-h1, h2, h3 { font-weight: 700 }
-h2 { font-size: 1.4rem }
-h3 { font-size: 1.1rem }
+.page { min-height: 100dvh; background: var(--paper); color: var(--ink) }
+h1, h2, h3 { font-family: var(--font-heading); font-weight: 700; letter-spacing: 0 }
+h2 { font-size: 1.5rem }
+h3 { font-size: 1.2rem }
+[role=tabpanel] { margin: 0; padding: 0 }
 
 .page-width { width: min(100% - 2rem, 76rem); margin-inline: auto }
 .screen { display: grid; grid-template-columns: minmax(0, 1fr); gap: 1.5rem; padding-block: 1.25rem 3rem }
@@ -27,7 +28,8 @@ h3 { font-size: 1.1rem }
 .bare { list-style: none; margin: 0; padding: 0 }
 .bare > li { margin: 0 }
 .panel { background: white; border: 1px solid var(--line); border-radius: 14px; padding: 1rem }
-.ledger { background: white }
+.ledger { --background: white }
+.tag { padding: 0.1rem 0.5rem; border-radius: 1rem; background: #e9eff5; color: var(--ink); font-size: 0.75rem; white-space: nowrap }
 .club-name { display: inline-flex; align-items: center; gap: 0.45rem; vertical-align: middle }
 .good { color: var(--good) }
 .bad { color: var(--bad) }

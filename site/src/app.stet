@@ -1,11 +1,25 @@
 import widgets/dialog
+import widgets/tabs
+import widgets/toasts
+import ./screens
+import ./views/desk { Desk }
 import ./views/masthead { Masthead }
 import ./views/squad { Squad }
+import ./views/toolbar { Toolbar }
 
 view Page() {
-  <div class="light">
+  <div class="light page">
     <Masthead/>
-    <main class="page-width"><Squad/></main>
+    <Toolbar/>
+    <main class="page-width">
+      <tabs.Panel id="screens">
+        match screens.current {
+          :desk => <Desk/>
+          :squad => <Squad/>
+        }
+      </tabs.Panel>
+    </main>
     <dialog.ConfirmDialog/>
+    <toasts.ToastList/>
   </div>
 }

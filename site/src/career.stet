@@ -2,6 +2,7 @@
 import storage
 import ./rules/game { Game }
 import ./rules/league { League }
+import ./rules/trade { Trade }
 
 // Everyone's first league is the same, so friends can compare what they made of it.
 const first_seed = 3
@@ -13,3 +14,5 @@ pub live league = @game.league
 pub live phase = @game.phase()
 
 pub fn release(id: Int) { @saved.change(it => it.release(id)) }
+
+pub fn make_trade(trade: Trade) { @saved.change(it => it.make_trade(trade)) }

@@ -1,6 +1,6 @@
-// Opens the page in the middle of a game.
+// Steps that the page tests share.
 import json
-import test_tabs { BrowserTab, open_blank_tab }
+import test_tabs { BrowserTab, css, open_blank_tab }
 import ./rules/game { Game }
 
 pub fn open_game(game: Game) -> BrowserTab {
@@ -9,3 +9,6 @@ pub fn open_game(game: Game) -> BrowserTab {
   tab.visit("/")
   tab
 }
+
+// Puts a player or a pick on the trade desk's table, or takes it off.
+pub fn choose(tab: BrowserTab, name: Str) { tab.click(css(".holdings strong", text: name)) }

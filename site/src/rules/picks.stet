@@ -9,7 +9,7 @@ pub const years_on_offer = 3
 pub data Pick { year: Int, origin: Club }
 pub Pick is Json
 
-pub fn Pick.title(self) -> Text { "{@origin.town}'s Year {@year} pick" }
+pub fn Pick.title(self) -> Text { "{@origin.town}’s Year {@year} pick" }
 
 // A pick belongs to its original club until it's traded. Clubs keep no lists of their own, so no
 // pick can be lost or held twice.

@@ -6,10 +6,10 @@ import ./picks { Pick }
 import ./worth { pick_worth, worth }
 
 // The last three columns say how much a club pays for each part of an asset's worth, in percent.
-pub table Plan | title: Str    | goal: Str                 | soon: Int | later: Int | picks: Int {
-  win_now      | "Win now"     | "Strength this season"    | 150       | 65         | 80
-  grow         | "Grow young"  | "Strength in two seasons" | 75        | 120        | 95
-  hoard        | "Hoard picks" | "Worth of its picks"      | 70        | 95         | 115
+pub table Plan | title: Str    | goal: Str                       | soon: Int | later: Int | picks: Int {
+  win_now      | "Win now"     | "Their strength this season"    | 150       | 65         | 80
+  grow         | "Grow young"  | "Their strength in two seasons" | 75        | 120        | 95
+  hoard        | "Hoard picks" | "The worth of their picks"      | 70        | 95         | 115
 }
 
 pub Plan is Json

@@ -39,11 +39,11 @@ pub view Squad() {
   live squad = career.league.squad(home_club)
   live next_payroll = @squad.sum(player => player.next_wage() else 0)
   live columns = [
-    column("name", "Player"),
+    column("name", "Player", width: 210),
     column("role", "Role"),
     column("age", "Age"),
     column("rating", "Rating"),
-    column("career", "Career", has_data: false),
+    column("career", "Career", width: 230, has_data: false),
     column("wage", "Wage"),
     column("next_wage", "Next year"),
     data_table.actions_column("Release", width: 100),
@@ -57,7 +57,7 @@ pub view Squad() {
   )
 
   <div class="screen">
-    <section class="part">
+    <section class="panel part">
       <div class="heading">
         <h2>"Your squad"</h2>
         <p>"Players improve until 24, peak until 26, fade, and retire after {last_age}."</p>
@@ -115,7 +115,7 @@ view Cell(player: Player, field: Str) {
     </strong>
     "role" => {
       "{player.role.title} "
-      if is_starter(career.league.squad(home_club), player) { <span class="badge">"Starter"</span> }
+      if is_starter(career.league.squad(home_club), player) { <span class="tag">"Starter"</span> }
     }
     "age" => "{player.age}"
     "rating" => {

@@ -11,6 +11,7 @@ test "the squad shows each wage, and where strength and wages are heading" {
   rate(edit league, 1, 66, age: 22)
   league.players[1].past = [55, 61]
   tab = open_game(Game(league))
+  tab.click("Squad")
   expect tab.texts(css("tbody tr:has(button) > *"))[8..] == [
     "Player 0", "Awning Starter", "30", "80", "", "£28k", "Retires", "Release",
     "Player 1", "Twirler Starter", "22", "+5 66", "", "£5k", "£17k", "Release",
@@ -22,6 +23,7 @@ test "the squad shows each wage, and where strength and wages are heading" {
 
 test "a release is confirmed first, and outlasts a reload" {
   tab = open_game(Game(star_league()))
+  tab.click("Squad")
   tab.click("Release Player 2")
   tab.click("Cancel")
   expect tab.texts(css("#wages")) == ["£77k of £110k"]

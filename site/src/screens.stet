@@ -1,0 +1,10 @@
+// Which screen is showing.
+
+pub table Screen | title: Str {
+  desk           | "Trades"
+  squad          | "Squad"
+}
+
+pub var current = Screen.desk
+
+pub fn show(screen: Screen) { @current = screen }

@@ -1,0 +1,48 @@
+// The trade that the manager is putting together.
+import widgets/toasts
+import ./career
+import ./rules/club { Club, home_club }
+import ./rules/league { Asset }
+import ./rules/trade { Trade }
+
+var chosen = Trade { proposer: home_club, partner: :galeport }
+
+// Anything that has since retired, been used or changed hands drops off the table.
+pub live trade = Trade {
+  ..@chosen,
+  gives: @chosen.gives.filter(asset => career.league.owns(home_club, asset)),
+  gets: @chosen.gets.filter(asset => career.league.owns(@chosen.partner, asset)),
+}
+
+pub live can_talk = career.game.is_window_open and not career.game.has_dealt_with(@chosen.partner)
+
+// What the manager has put up stays on the table, so that it can be shopped around.
+pub fn call(partner: Club) {
+  if partner != @chosen.partner { @chosen = Trade { ..@trade, partner, gets: [] } }
+}
+
+fn toggled(assets: [Asset], asset: Asset) -> List<Asset> {
+  if assets.has(asset) { assets.filter(other => other != asset) } else { assets + [asset] }
+}
+
+pub fn toggle(asset: Asset) {
+  @chosen = if career.league.owns(home_club, asset) {
+    Trade { ..@trade, gives: toggled(@trade.gives, asset) }
+  } else {
+    Trade { ..@trade, gets: toggled(@trade.gets, asset) }
+  }
+}
+
+pub fn clear() {
+  @chosen = Trade { proposer: home_club, partner: @chosen.partner }
+}
+
+pub fn shake_hands() {
+  career.make_trade(@trade) catch _ {
+    toasts.show("That trade is no longer possible.", kind: :warning)
+    return
+  }
+
+  toasts.show("Trade made with {@chosen.partner.town}.", kind: :success)
+  clear()
+}

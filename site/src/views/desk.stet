@@ -1,0 +1,66 @@
+// The trade desk: choose a rival, and put players and picks on the table.
+import ../career
+import ../rules/club { Club, home_club, rivals }
+import ../rules/league { Asset, wage_limit }
+import ../talks
+import ./art { Crest }
+import ./cards { AssetCard }
+import ./verdict { Verdict }
+import ./words { money, tenths }
+
+pub view Desk() {
+  <div class="screen">
+    <section class="part">
+      <div class="heading">
+        <h2>"Call a rival"</h2>
+        <p>"Each has a stated plan, and only takes a trade that improves it."</p>
+      </div>
+      <div class="rivals" role="group" aria-label="Rivals">
+        for club in rivals() { <RivalButton club={club}/> }
+      </div>
+      <div class="table-top">
+        <Holdings club={home_club} title="You give" chosen={talks.trade.gives}/>
+        <Holdings club={talks.trade.partner} title="You get" chosen={talks.trade.gets}/>
+        <Verdict/>
+      </div>
+    </section>
+  </div>
+}
+
+view RivalButton(club: Club) {
+  <button
+    class="plain rival"
+    id="call-{club.name}"
+    aria-pressed={club == talks.trade.partner}
+    on.click={talks.call(club)}
+  >
+    <Crest club={club} size={32}/>
+    <span>
+      <strong>{club.town}</strong>
+      <small>"{career.league.plan(club).title} · {tenths(career.league.strength(club))}"</small>
+    </span>
+  </button>
+}
+
+view Holdings(club: Club, title: Str, chosen: [Asset]) {
+  live room = wage_limit - career.league.payroll(club)
+
+  <section class="holdings" aria-label={title}>
+    <div class="heading">
+      <h3>{title}</h3>
+      <p>
+        "{club.town} is {money(@room.abs())} {if @room < 0 { "over" } else { "under" }} the limit"
+      </p>
+    </div>
+    for asset in career.league.assets(club) key asset {
+      <button
+        class="plain"
+        aria-pressed={chosen.has(asset)}
+        disabled={not talks.can_talk}
+        on.click={talks.toggle(asset)}
+      >
+        <AssetCard league={career.league} asset={asset}/>
+      </button>
+    }
+  </section>
+}

@@ -1,0 +1,72 @@
+import test_tabs { BrowserTab, css, open_tab }
+import ../opening { choose, open_game }
+import ../rules/game { Game }
+import ../rules/samples { rate, star_league }
+
+with test_tabs
+
+test "selling a star shows how it spoils the pick, and then moves both" {
+  tab = open_game(Game(star_league()))
+  choose(tab, "Player 2")
+  expect tab.is_disabled("Make the trade")
+  choose(tab, "Galeport’s Year 1 pick")
+  expect tab.texts(css(".speech")) == ["It’s a deal."]
+  [plan, _, theirs, ours] = tab.texts(css(".conditions b")) else panic("four conditions")
+  expect [plan, theirs, ours] == ["59.5 → 73.5", "£79k of £110k", "£34k of £110k"]
+  expect tab.texts(css(".strengths dd")) == ["73.0 → 58.0"; 3]
+  shifts = tab.texts(css(".shift span"))
+  expect shifts[0].starts_with("Puddleby’s Year 1 pick About 7th → 1st")
+  expect shifts[1].starts_with("Galeport’s Year 1 pick About 1st → 8th")
+
+  tab.click("Make the trade")
+  tab.reload()
+  expect tab.texts(css("[aria-label='You get'] strong")) == [
+    "Player 2",
+    "Player 10",
+    "Player 11",
+    "Player 12",
+    "Galeport’s Year 2 pick",
+    "Galeport’s Year 3 pick",
+  ]
+  expect tab.texts(css("[aria-label='You give'] strong")).has("Galeport’s Year 1 pick")
+  expect tab.has_text(css(".speech"), "One trade is enough")
+}
+
+test "a card has the player's age, wage, worth and rating" {
+  tab = open_game(Game(star_league()))
+  expect tab.texts(css(".holdings .asset"))[0]
+    == "Player 2 Flicker, 24 · £43k · worth 114 90 at peak"
+  expect tab.texts(css(".holdings p"))
+    == ["Puddleby is £33k under the limit", "Galeport is £74k under the limit"]
+}
+
+fn expect_refusal(tab: BrowserTab, reply: Str, unmet: List<Text>) {
+  expect tab.texts(css(".speech")) == [reply]
+  expect tab.texts(css(".unmet .mark + span")) == unmet
+  expect tab.is_disabled("Make the trade")
+}
+
+test "a rival says why it refuses" {
+  var league = star_league()
+  rate(edit league, 20, 99)
+  tab = open_game(Game(league))
+  choose(tab, "Player 0")
+  choose(tab, "Player 10")
+  expect_refusal(tab, "No. That doesn’t improve our plan.", ["Their strength this season"])
+  tab.click("Clear")
+  for name in ["Player 1", "Galeport’s Year 1 pick"] { choose(tab, name) }
+  expect_refusal(tab, "It suits our plan, but you’re asking too much.", ["At their prices"])
+  tab.click(css("#call-mizzle"))
+  for name in ["Player 1", "Player 2", "Mizzle’s Year 1 pick"] { choose(tab, name) }
+  expect_refusal(tab, "That leaves us over the wage limit.", ["Their wages"])
+}
+
+test "a player who is released in another tab drops off the table" {
+  tab = open_game(Game(star_league()))
+  for name in ["Player 2", "Player 12"] { choose(tab, name) }
+  expect tab.is_enabled("Make the trade")
+  other = open_tab("/")
+  for label in ["Squad", "Release Player 2", "Let them go"] { other.click(label) }
+  expect tab.is_disabled("Make the trade")
+  expect tab.texts(css(".holdings [aria-pressed=true] strong")) == ["Player 12"]
+}

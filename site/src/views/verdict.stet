@@ -1,0 +1,151 @@
+// What the rival says to the trade on the table, and what that trade would change.
+import ../career
+import ../rules/club { Club, home_club }
+import ../rules/forecast { odds }
+import ../rules/league { League, wage_limit }
+import ../rules/picks { Pick }
+import ../rules/plan { Plan }
+import ../rules/trade { Refusal, Trade }
+import ../rules/worth { pick_worth }
+import ../talks
+import ./art { Crest }
+import ./cards { OddsChart }
+import ./words { money, ordinal, tenths }
+
+table pitch(plan: Plan) -> Str {
+  :win_now => "Make us stronger this season, and we’ll pay in picks or youngsters."
+  :grow    => "We want whoever will be good in two seasons. Veterans are for sale."
+  :hoard   => "We’re collecting picks. Bring good ones, and any player can go."
+}
+
+fn reply(refusal: Refusal?, plan: Plan) -> Str {
+  match refusal else return "It’s a deal." {
+    :one_sided | :not_owned => pitch(plan)
+    :over_limit(club) if club.is_rival() => "That leaves us over the wage limit."
+    :over_limit(_) => "That leaves you over the wage limit."
+    :against_plan(_) => "No. That doesn’t improve our plan."
+    :too_cheap(_) => "It suits our plan, but you’re asking too much."
+  }
+}
+
+pub view Verdict() {
+  live trade = talks.trade
+  live plan = career.league.plan(@trade.partner)
+  live refusal = @trade.refusal(career.league)
+  live is_empty = @trade.gives.is_empty() and @trade.gets.is_empty()
+
+  <section class="panel part" id="verdict" tabindex="-1" aria-label="The deal">
+    <div class="club-name">
+      <Crest club={@trade.partner} size={40}/>
+      <hgroup><h3>{@trade.partner.title()}</h3><p>"Plan: {@plan.title}"</p></hgroup>
+    </div>
+    if not career.game.is_window_open {
+      <p class="speech">"The window is shut. Call before a season, or at its halfway deadline."</p>
+    } else if not talks.can_talk {
+      <p class="speech">"One trade is enough for now. Call us in the next window."</p>
+    } else {
+      <p class="speech" class.agreed={@refusal is none} role="status">{reply(@refusal, @plan)}</p>
+      if @is_empty {
+        <p class="muted">
+          "Choose players or picks from each side, and see what the trade would change."
+        </p>
+      } else {
+        <Terms trade={@trade}/>
+        <div class="row">
+          <button class="primary" disabled={@refusal is not none} on.click={talks.shake_hands()}>
+            "Make the trade"
+          </button>
+          <button class="ghost" on.click={talks.clear()}>"Clear"</button>
+        </div>
+      }
+    }
+  </section>
+}
+
+view Terms(trade: Trade) {
+  live after = trade.preview(career.league)
+
+  <Conditions trade={trade} after={@after}/>
+  <h4>"Your strength"</h4>
+  <dl class="strengths">
+    for ahead in 0..3 {
+      was = career.league.strength(home_club, seasons_ahead: ahead)
+      now = @after.strength(home_club, seasons_ahead: ahead)
+      <div>
+        <dt>"Year {@after.year + ahead}"</dt>
+        <dd class.good={now > was} class.bad={now < was}>"{tenths(was)} → {tenths(now)}"</dd>
+      </div>
+    }
+  </dl>
+  for pick in @after.picks.held_by(home_club, @after.year) key pick {
+    has_moved = odds(career.league, pick).position() != odds(@after, pick).position()
+    if has_moved or trade.gets.has(:pick(pick)) { <PickShift pick={pick} after={@after}/> }
+  }
+}
+
+fn score_text(plan: Plan, score: Int) -> Text {
+  if plan == :hoard { "{score}" } else { tenths(score) }
+}
+
+view Conditions(trade: Trade, after: League) {
+  live plan = career.league.plan(trade.partner)
+  live was = @plan.score(career.league, trade.partner)
+  live now = @plan.score(after, trade.partner)
+  live received = @plan.price(after, trade.gives)
+  live paid = @plan.price(after, trade.gets)
+
+  <ul class="bare conditions">
+    <Condition
+      is_met={@now > @was}
+      label={@plan.goal}
+      figure="{score_text(@plan, @was)} → {score_text(@plan, @now)}"
+    />
+    <Condition
+      is_met={@received >= @paid}
+      label="At their prices"
+      figure="get {@received}, give {@paid}"
+    />
+    <WageCondition label="Their wages" payroll={after.payroll(trade.partner)}/>
+    <WageCondition label="Your wages" payroll={after.payroll(home_club)}/>
+  </ul>
+}
+
+view WageCondition(label: Str, payroll: Int) {
+  <Condition
+    is_met={payroll <= wage_limit}
+    label={label}
+    figure="{money(payroll)} of {money(wage_limit)}"
+  />
+}
+
+view Condition(is_met: Bool, label: Str, figure: Str) {
+  <li class.unmet={not is_met}>
+    <span class="mark" role="img" aria-label={if is_met { "Met" } else { "Not met" }}>
+      if is_met { "✓" } else { "✕" }
+    </span>
+    <span>{label}</span>
+    <b>{figure}</b>
+  </li>
+}
+
+// How the trade itself moves a pick that the manager would hold after it.
+view PickShift(pick: Pick, after: League) {
+  live was = odds(career.league, pick)
+  live now = odds(after, pick)
+
+  <div class="shift">
+    <span>
+      <strong>{pick.title()}</strong>
+      <small
+        class.bad={@now.position() > @was.position()}
+        class.good={@now.position() < @was.position()}
+      >
+        "About {ordinal(@was.position())} → {ordinal(@now.position())} · "
+        "worth {pick_worth(career.league, pick)} → {pick_worth(after, pick)}"
+      </small>
+    </span>
+    <OddsChart odds={@was} club={pick.origin} width={56}/>
+    <i aria-hidden="true">"→"</i>
+    <OddsChart odds={@now} club={pick.origin} width={56}/>
+  </div>
+}
