@@ -12,6 +12,7 @@ live saved = storage.slot("career", Game(League(first_seed)))
 pub live game = @saved.value
 pub live league = @game.league
 pub live phase = @game.phase()
+pub live offers = @game.offers()
 
 pub fn release(id: Int) { @saved.change(it => it.release(id)) }
 

@@ -3,9 +3,11 @@ import widgets/toasts
 import ./career
 import ./rules/club { Club, home_club }
 import ./rules/league { Asset }
+import ./rules/market
 import ./rules/trade { Trade }
 
 var chosen = Trade { proposer: home_club, partner: :galeport }
+var failed_haggle: Trade? = none
 
 // Anything that has since retired, been used or changed hands drops off the table.
 pub live trade = Trade {
@@ -14,6 +16,7 @@ pub live trade = Trade {
   gets: @chosen.gets.filter(asset => career.league.owns(@chosen.partner, asset)),
 }
 
+pub live is_haggled_out = @failed_haggle == @trade
 pub live can_talk = career.game.is_window_open and not career.game.has_dealt_with(@chosen.partner)
 
 // What the manager has put up stays on the table, so that it can be shopped around.
@@ -33,8 +36,16 @@ pub fn toggle(asset: Asset) {
   }
 }
 
+pub fn put_on_table(offer: Trade) { @chosen = offer }
+
+pub fn haggle() {
+  found = market.haggle(career.league, @trade) else @trade
+  if found == @trade { @failed_haggle = found } else { @chosen = found }
+}
+
 pub fn clear() {
   @chosen = Trade { proposer: home_club, partner: @chosen.partner }
+  @failed_haggle = none
 }
 
 pub fn shake_hands() {

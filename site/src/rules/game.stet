@@ -11,6 +11,7 @@ import ./scouting { Prospect, dice }
 import ./season { deadline_round, fixtures }
 import ./summer { Departure }
 import ./trade { Trade }
+import ./worth { worth }
 
 pub type Phase = preseason | first_half | deadline | second_half | final | draft
 
@@ -48,10 +49,12 @@ pub fn Game.has_dealt_with(self, rival: Club) -> Bool {
   })
 }
 
+// The offers that would bring in the most come first.
 pub fn Game.offers(self) -> List<Trade> {
   if not @is_window_open { return [] }
   callers = rivals().filter(rival => not @has_dealt_with(rival))
-  callers.filter_map(rival => market.offer(@league, rival, home_club))
+  offers = callers.filter_map(rival => market.offer(@league, rival, home_club))
+  offers.sorted_by(offer => -offer.gets.sum(asset => worth(@league, asset).total()))
 }
 
 pub fn Game.make_trade(edit self, trade: Trade) {

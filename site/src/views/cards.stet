@@ -53,9 +53,10 @@ pub view Ticket(league: League, pick: Pick) {
   </span>
 }
 
-// A bar for the chance of each position, with the first pick on the left. A bar's height goes by
-// the square root of its chance, so that a long shot still shows beside a near certainty.
+// A bar for the chance of each position, with the first pick on the left.
 pub view OddsChart(odds: Odds, club: Club, width: Int = 62) {
+  live full_height = max(odds.chances.max() else 1.0, 0.4)
+
   <svg
     class="odds"
     viewBox="0 0 64 40"
@@ -64,7 +65,7 @@ pub view OddsChart(odds: Odds, club: Club, width: Int = 62) {
     aria-label="{odds.percent_first()}% chance of the first pick"
   >
     for index, chance in odds.chances key index {
-      height = (1.0 + 29.0 * chance.sqrt()).round()
+      height = (1.0 + 29.0 * chance / @full_height).round()
       <rect x={index * 8} y={30.0 - height} width="7" height={height} rx="1" fill={club.color}/>
     }
     <text y="39">"1st"</text>

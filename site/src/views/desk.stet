@@ -5,11 +5,13 @@ import ../rules/league { Asset, wage_limit }
 import ../talks
 import ./art { Crest }
 import ./cards { AssetCard }
+import ./offers { Offers }
 import ./verdict { Verdict }
 import ./words { money, tenths }
 
 pub view Desk() {
   <div class="screen">
+    <Offers/>
     <section class="part">
       <div class="heading">
         <h2>"Call a rival"</h2>

@@ -31,6 +31,7 @@ fn reply(refusal: Refusal?, plan: Plan) -> Str {
 pub view Verdict() {
   live trade = talks.trade
   live plan = career.league.plan(@trade.partner)
+  live after = @trade.preview(career.league)
   live refusal = @trade.refusal(career.league)
   live is_empty = @trade.gives.is_empty() and @trade.gets.is_empty()
 
@@ -50,36 +51,48 @@ pub view Verdict() {
           "Choose players or picks from each side, and see what the trade would change."
         </p>
       } else {
-        <Terms trade={@trade}/>
-        <div class="row">
-          <button class="primary" disabled={@refusal is not none} on.click={talks.shake_hands()}>
-            "Make the trade"
-          </button>
-          <button class="ghost" on.click={talks.clear()}>"Clear"</button>
-        </div>
+        <Conditions trade={@trade} after={@after}/>
+        <Buttons is_agreed={@refusal is none}/>
+        <Consequences trade={@trade} after={@after}/>
       }
     }
   </section>
 }
 
-view Terms(trade: Trade) {
-  live after = trade.preview(career.league)
+view Buttons(is_agreed: Bool) {
+  <div class="row">
+    <button class="primary" disabled={not is_agreed} on.click={talks.shake_hands()}>
+      "Make the trade"
+    </button>
+    <button on.click={talks.haggle()}>"Haggle for me"</button>
+    <button class="ghost" on.click={talks.clear()}>"Clear"</button>
+  </div>
+  if talks.is_haggled_out {
+    <p role="status">
+      if is_agreed {
+        "Haggling found nothing better."
+      } else {
+        "No small addition makes this work. Try other players, or another rival."
+      }
+    </p>
+  }
+}
 
-  <Conditions trade={trade} after={@after}/>
+view Consequences(trade: Trade, after: League) {
   <h4>"Your strength"</h4>
   <dl class="strengths">
     for ahead in 0..3 {
       was = career.league.strength(home_club, seasons_ahead: ahead)
-      now = @after.strength(home_club, seasons_ahead: ahead)
+      now = after.strength(home_club, seasons_ahead: ahead)
       <div>
-        <dt>"Year {@after.year + ahead}"</dt>
+        <dt>"Year {after.year + ahead}"</dt>
         <dd class.good={now > was} class.bad={now < was}>"{tenths(was)} → {tenths(now)}"</dd>
       </div>
     }
   </dl>
-  for pick in @after.picks.held_by(home_club, @after.year) key pick {
-    has_moved = odds(career.league, pick).position() != odds(@after, pick).position()
-    if has_moved or trade.gets.has(:pick(pick)) { <PickShift pick={pick} after={@after}/> }
+  for pick in after.picks.held_by(home_club, after.year) key pick {
+    has_moved = odds(career.league, pick).position() != odds(after, pick).position()
+    if has_moved or trade.gets.has(:pick(pick)) { <PickShift pick={pick} after={after}/> }
   }
 }
 

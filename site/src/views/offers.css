@@ -1,0 +1,22 @@
+.offers { display: grid; grid-template-columns: repeat(3, minmax(19.5rem, 1fr)); gap: 0.75rem; overflow-x: auto; padding: 2px }
+
+.offer {
+  display: grid;
+  grid-template-columns: auto 1fr;
+  align-content: start;
+  align-items: baseline;
+  gap: 0.25rem 0.75rem;
+  padding: 0.6rem 0.9rem 0.75rem;
+  border: 1px solid var(--line);
+  border-top-width: 4px;
+  border-radius: 10px;
+  background: white;
+  text-align: start;
+}
+
+.offer:hover { background: var(--ticket) }
+.caller { display: flex; grid-column: 1 / -1; align-items: center; justify-content: space-between }
+.caller strong { font: 700 1.1rem var(--font-heading) }
+u { color: var(--primary-text); font-size: 0.8rem }
+.lines { display: grid }
+small { color: #5d6672 }

@@ -1,0 +1,64 @@
+// The trades that rivals are proposing.
+import ../career
+import ../rules/forecast { odds }
+import ../rules/league { Asset, League }
+import ../rules/trade { Trade }
+import ../talks
+import ./art { ClubName }
+import ./words { ordinal }
+
+const most_shown = 3
+
+pub view Offers() {
+  if not career.offers.is_empty() {
+    <section class="part">
+      <div class="heading">
+        <h2>"The phone is ringing"</h2>
+        <p>"The worst club picks first, so a pick is a bet against the club that it came from."</p>
+      </div>
+      <div class="offers">
+        for trade in career.offers[..min(most_shown, career.offers.size)] key trade.partner {
+          <Offer trade={trade}/>
+        }
+      </div>
+    </section>
+  }
+}
+
+fn look_at(trade: Trade) {
+  talks.put_on_table(trade)
+  Window.focus("verdict")
+}
+
+view Offer(trade: Trade) {
+  <button
+    class="plain offer"
+    style.border-top-color={trade.partner.color}
+    on.click={look_at(trade)}
+  >
+    <span class="caller">
+      <strong><ClubName club={trade.partner}/></strong><u>"Look closer"</u>
+    </span>
+    <small>"Wants"</small>
+    <AssetLines assets={trade.gives}/>
+    <small>"Offers"</small>
+    <AssetLines assets={trade.gets}/>
+  </button>
+}
+
+fn name_and_detail(league: League, asset: Asset) -> (Text, Text)? {
+  match asset {
+    :player(id) =>
+      league.player(id).map(player => (player.name, "rated {player.rating}, age {player.age}"))
+    :pick(pick) => (pick.title(), "{ordinal(odds(league, pick).position())} for now")
+  }
+}
+
+view AssetLines(assets: [Asset]) {
+  <span class="lines">
+    for asset in assets key asset {
+      (name, detail) = name_and_detail(career.league, asset) else continue
+      <span><b>{name}</b>" "<small>{detail}</small></span>
+    }
+  </span>
+}

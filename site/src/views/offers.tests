@@ -1,0 +1,38 @@
+import test_tabs { css, open_tab }
+import ../opening { choose, open_game }
+import ../rules/game { Game }
+import ../rules/samples { level_league, rate, star_league }
+
+with test_tabs
+
+test "each offer on the first screen is a trade that goes through as it's written" {
+  tab = open_tab("/")
+  offer = ".offer:nth-child({each(1, 2, 3)})"
+  caller = tab.texts(css("{offer} strong"))[0]
+  named = tab.texts(css("{offer} b"))
+  tab.click(css(offer))
+  expect tab.texts(css(".holdings [aria-pressed=true] strong")).sorted() == named.sorted()
+  tab.click("Make the trade")
+  expect tab.is_visible("Trade made with {caller}.")
+  expect tab.texts(css("[aria-label='You get'] strong")).has(named[0])
+  expect not tab.texts(css(".offer strong")).has(caller)
+}
+
+test "haggling fills in the other side of a trade" {
+  tab = open_game(Game(star_league()))
+  choose(tab, "Player 2")
+  tab.click("Haggle for me")
+  expect tab.count(css("[aria-label='You get'] [aria-pressed=true]")) == 2
+  expect tab.is_enabled("Make the trade")
+}
+
+test "haggling says so when it finds nothing, until the trade is changed" {
+  var league = level_league()
+  rate(edit league, 12, 90)
+  tab = open_game(Game(league))
+  choose(tab, "Player 12")
+  tab.click("Haggle for me")
+  expect tab.has_text(css("#verdict"), "No small addition") and tab.is_disabled("Make the trade")
+  choose(tab, "Player 2")
+  expect not tab.has_text(css("#verdict"), "No small addition")
+}
