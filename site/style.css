@@ -28,8 +28,10 @@ h3 { font-size: 1.2rem }
 .bare { list-style: none; margin: 0; padding: 0 }
 .bare > li { margin: 0 }
 .panel { background: white; border: 1px solid var(--line); border-radius: 14px; padding: 1rem }
-.ledger { --background: white }
+.ledger tr { --row-background: white }
+.ledger thead th { background: white }
 .tag { padding: 0.1rem 0.5rem; border-radius: 1rem; background: #e9eff5; color: var(--ink); font-size: 0.75rem; white-space: nowrap }
+.tag.yours { background: var(--gold); font-weight: 700 }
 .club-name { display: inline-flex; align-items: center; gap: 0.45rem; vertical-align: middle }
 .good { color: var(--good) }
 .bad { color: var(--bad) }
@@ -37,4 +39,4 @@ h3 { font-size: 1.2rem }
 button.gold { background: var(--gold); border-color: var(--gold); color: var(--ink); font-weight: 700 }
 button.gold:hover:enabled { background: #ffc644 }
 
-tr:has(.ours) { --row-background: #fff3cc }
+.ledger tr:has(.ours) { --row-background: #fff3cc }

@@ -1,9 +1,11 @@
 import widgets/dialog
 import widgets/tabs
 import widgets/toasts
+import widgets/tooltips
 import ./screens
 import ./views/desk { Desk }
 import ./views/masthead { Masthead }
+import ./views/matchday { Matchday }
 import ./views/squad { Squad }
 import ./views/toolbar { Toolbar }
 
@@ -16,10 +18,12 @@ view Page() {
         match screens.current {
           :desk => <Desk/>
           :squad => <Squad/>
+          :season => <Matchday/>
         }
       </tabs.Panel>
     </main>
     <dialog.ConfirmDialog/>
     <toasts.ToastList/>
+    <tooltips.Tooltips/>
   </div>
 }

@@ -17,3 +17,9 @@ pub live offers = @game.offers()
 pub fn release(id: Int) { @saved.change(it => it.release(id)) }
 
 pub fn make_trade(trade: Trade) { @saved.change(it => it.make_trade(trade)) }
+
+pub fn close_window() { @saved.change(it => it.close_window()) }
+
+pub fn play_round() { @saved.change(it => it.play_round()) }
+
+pub fn play_out_phase() { @saved.change(it => it.play_out_phase()) }

@@ -3,6 +3,7 @@
 pub table Screen | title: Str {
   desk           | "Trades"
   squad          | "Squad"
+  season         | "Season"
 }
 
 pub var current = Screen.desk

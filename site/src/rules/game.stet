@@ -115,6 +115,11 @@ pub fn Game.play_round(edit self) {
   if @league.season.rounds.size == deadline_round { @open_window() }
 }
 
+pub fn Game.play_out_phase(edit self) {
+  phase = @phase()
+  while @phase() == phase and not @next_contests().is_empty() { @play_round() }
+}
+
 fn Game.crown(edit self, final: Contest) {
   @league.season.final = final
   for edit player in @league.players {

@@ -2,3 +2,12 @@
 .inside { display: flex; flex-wrap: wrap; align-items: center; justify-content: space-between; gap: 0 1rem }
 .inside :global([role=tablist]) { border: 0; box-shadow: none }
 .inside :global([role=tab]) { min-height: 3.25rem; font-size: 0.95rem; font-weight: 600 }
+
+.next { display: flex; flex: 1; align-items: center; justify-content: end; gap: 1rem; padding-block: 0.4rem; white-space: nowrap }
+.next button { min-width: 11rem; min-height: 2.4rem }
+.over { padding: 0.5rem 1rem; background: var(--bad); color: white; text-align: center }
+
+@media (width < 48rem) {
+  .next { justify-content: space-between }
+  .inside :global([role=tab]) { min-height: 2.6rem; font-size: 0.85rem }
+}

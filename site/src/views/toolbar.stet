@@ -1,6 +1,38 @@
-// The tabs, which stay in view as the page scrolls.
+// The tabs and the button that moves the year on, which stay in view as the page scrolls.
 import widgets/tabs
+import ../career
+import ../playback
+import ../rules/club { home_club }
+import ../rules/game { Phase }
+import ../rules/league { wage_limit }
 import ../screens { Screen }
+import ./words { money }
+
+live excess = career.league.payroll(home_club) - wage_limit
+
+table phase_title(phase: Phase) -> Str {
+  :preseason   => "Preseason"
+  :first_half  => "First half"
+  :deadline    => "Trade deadline"
+  :second_half => "Second half"
+  :final       => "The final"
+  :draft       => "Draft day"
+}
+
+live next_step: Text = match career.phase {
+  _ if playback.is_playing => "Pause"
+  :preseason => "Start the season"
+  :first_half | :second_half => "Play on"
+  :deadline => "Play the second half"
+  :final => "Play the final"
+  :draft => "See the result"
+}
+
+fn go_on() {
+  if playback.is_playing { return playback.pause() }
+  playback.play()
+  screens.show(:season)
+}
 
 pub view Toolbar() {
   <div class="bar">
@@ -14,6 +46,17 @@ pub view Toolbar() {
       >
         view label(screen) { {screen.title} }
       </tabs.Tabs>
+      <div class="next">
+        <span id="date">
+          <strong>"Year {career.league.year}"</strong>" · {phase_title(career.phase)}"
+        </span>
+        <button class="gold" disabled={@excess > 0} on.click={go_on()}>{@next_step}</button>
+      </div>
     </div>
+    if @excess > 0 {
+      <p class="over" role="alert">
+        "You’re {money(@excess)} over the wage limit. Trade your way under it, or release someone from your squad."
+      </p>
+    }
   </div>
 }
