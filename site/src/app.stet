@@ -4,6 +4,7 @@ import widgets/toasts
 import widgets/tooltips
 import ./screens
 import ./views/desk { Desk }
+import ./views/draft_room { DraftRoom }
 import ./views/masthead { Masthead }
 import ./views/matchday { Matchday }
 import ./views/squad { Squad }
@@ -19,6 +20,7 @@ view Page() {
           :desk => <Desk/>
           :squad => <Squad/>
           :season => <Matchday/>
+          :picks => <DraftRoom/>
         }
       </tabs.Panel>
     </main>

@@ -23,3 +23,9 @@ pub fn close_window() { @saved.change(it => it.close_window()) }
 pub fn play_round() { @saved.change(it => it.play_round()) }
 
 pub fn play_out_phase() { @saved.change(it => it.play_out_phase()) }
+
+pub fn select(id: Int) { @saved.change(it => it.select(id)) }
+
+pub fn let_rival_select() { @saved.change(it => it.let_rival_select()) }
+
+pub fn start_next_year() { @saved.change(it => it.start_next_year()) }

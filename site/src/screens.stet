@@ -4,6 +4,7 @@ pub table Screen | title: Str {
   desk           | "Trades"
   squad          | "Squad"
   season         | "Season"
+  picks          | "Picks"
 }
 
 pub var current = Screen.desk

@@ -3,6 +3,7 @@ import json { Json }
 import ./club { Club }
 
 pub const newcomer_age = 20
+pub const peak_age = 24
 pub const last_age = 30
 pub const last_rookie_age = 22
 pub const rookie_wage = 5
@@ -61,7 +62,7 @@ pub fn rating_at(later_age: Int, age: Int, rating: Rating) -> Rating {
 
 // Says what the coming summer will do to the player.
 pub fn Player.stage(self) -> Stage {
-  if @age <= 23 { :rising } else if @age <= 25 { :peak } else { :fading }
+  if @age < peak_age { :rising } else if @age <= 25 { :peak } else { :fading }
 }
 
 // Returns none if the player will have retired by then.
@@ -71,7 +72,7 @@ pub fn Player.rating_in(self, seasons: Int) -> Rating? {
 }
 
 // The best rating that's still to come, counting this season's.
-pub fn Player.ceiling(self) -> Rating { rating_at(max(@age, 24), @age, @rating) }
+pub fn Player.ceiling(self) -> Rating { rating_at(max(@age, peak_age), @age, @rating) }
 
 // Wages are in thousands of pounds. After a cheap rookie deal, they follow the rating.
 fn wage_for(age: Int, rating: Rating) -> Int {

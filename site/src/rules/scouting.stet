@@ -2,7 +2,7 @@
 import random { Rng }
 import ./club { Club, club_count, home_club }
 import ./names { name_for }
-import ./player { Luck, Player, Rating, Role, newcomer_age }
+import ./player { Luck, Player, Rating, Role, newcomer_age, peak_age, rating_at }
 
 const founders_per_club = 5
 
@@ -28,6 +28,8 @@ pub data Prospect { key id: Int, name: Text, role: Role, rating: Rating }
 pub fn Prospect.signed_by(self, club: Club) -> Player {
   Player { id: @id, name: @name, role: @role, club, age: newcomer_age, rating: @rating }
 }
+
+pub fn Prospect.ceiling(self) -> Rating { rating_at(peak_age, newcomer_age, @rating) }
 
 // The newcomers of a year's draft, best first. The best of a class varies far more than the rest.
 pub fn newcomers(seed: u32, year: Int) -> List<Prospect> {

@@ -38,16 +38,12 @@ fn cloth(from: F64, to: F64) -> Text {
 }
 
 // An open canopy whose hem is centered on the origin. `spin` is in radians.
-pub view Canopy(club: Club, spin: F64 = 0.4) {
+view Canopy(spin: F64) {
   live offset = spin - (spin / quarter_turn).floor() * quarter_turn
 
   for panel in 0..6 {
     from = @offset + F64(panel - 4) * quarter_turn / 2.0
-    <path
-      d={cloth(from, from + quarter_turn / 2.0)}
-      fill={if panel % 2 == 0 { club.trim } else { club.color }}
-      stroke={club.color}
-    />
+    <path d={cloth(from, from + quarter_turn / 2.0)} class="kit" class.pale={panel % 2 == 0}/>
   }
 }
 
@@ -55,18 +51,23 @@ pub view Canopy(club: Club, spin: F64 = 0.4) {
 pub view Athlete(club: Club, look: Int, spin: F64 = 0.4, tilt: F64 = 0.0) {
   live skin = skin_tones[look.floor_mod(skin_tones.size)]
 
-  <g stroke-linecap="round" stroke-linejoin="round">
+  <g
+    style.--club-kit={club.color}
+    style.--club-trim={club.trim}
+    stroke-linecap="round"
+    stroke-linejoin="round"
+  >
     <path d="M-18 -22V-8M-7 -22V-8" stroke={@skin} stroke-width="5"/>
     <path d="M-18 -11V-3H-14M-7 -11V-3H-2" fill="none" stroke="#1b2430" stroke-width="7"/>
-    <path d="M-20 -52H-5L1 -21H-26Z" fill={club.color} stroke={club.color} stroke-width="3"/>
-    <path d="M-25 -28H0" stroke={club.trim} stroke-width="3"/>
+    <path d="M-20 -52H-5L1 -21H-26Z" class="kit" stroke-width="3"/>
+    <path d="M-25 -28H0" class="stripe" stroke-width="3"/>
     <circle cx="-14" cy="-66" r="11" fill={hair_colors[look.floor_mod(hair_colors.size)]}/>
     <circle cx="-11" cy="-63" r="9.5" fill={@skin}/>
     <path d="M-11 -65v1M-5 -65v1" stroke="#14110f" stroke-width="2.2"/>
-    <path d="M-12 -47L-3 -41" stroke={club.trim} stroke-width="5"/>
+    <path d="M-12 -47L-3 -41" class="stripe" stroke-width="5"/>
     <g transform="rotate({tilt} 0 -42)">
       <path d="M0 -92V-35a4 4 0 0 0 8 0" fill="none" stroke="#9a7b57" stroke-width="2.5"/>
-      <g transform="translate(0 -86)"><Canopy club={club} spin={spin}/></g>
+      <g transform="translate(0 -86)"><Canopy spin={spin}/></g>
     </g>
     <circle cy="-42" r="3.5" fill={@skin}/>
   </g>

@@ -6,6 +6,7 @@ import ../rules/club { home_club }
 import ../rules/game { Phase }
 import ../rules/league { wage_limit }
 import ../screens { Screen }
+import ../talks
 import ./words { money }
 
 live excess = career.league.payroll(home_club) - wage_limit
@@ -25,13 +26,36 @@ live next_step: Text = match career.phase {
   :first_half | :second_half => "Play on"
   :deadline => "Play the second half"
   :final => "Play the final"
-  :draft => "See the result"
+  :draft if screens.current != :picks => "Go to the draft"
+  :draft => "Start Year {career.league.year + 1}"
+}
+
+live is_blocked = @excess > 0 or (screens.current == :picks and career.game.turn() is not none)
+
+// Just after a trade window opens, a press is more likely a double click or a late Pause than a
+// wish to shut the window again.
+var may_shut_window = true
+
+task protect_new_window {
+  restart on career.game.is_window_open
+
+  if career.game.is_window_open { await sleep(600ms) }
+  @may_shut_window = career.game.is_window_open
 }
 
 fn go_on() {
   if playback.is_playing { return playback.pause() }
+  if career.phase == :draft { return go_on_from_final() }
+  if career.game.is_window_open and not @may_shut_window { return }
   playback.play()
   screens.show(:season)
+}
+
+fn go_on_from_final() {
+  if screens.current != :picks { return screens.show(:picks) }
+  career.start_next_year()
+  talks.clear()
+  screens.show(:desk)
 }
 
 pub view Toolbar() {
@@ -50,7 +74,7 @@ pub view Toolbar() {
         <span id="date">
           <strong>"Year {career.league.year}"</strong>" · {phase_title(career.phase)}"
         </span>
-        <button class="gold" disabled={@excess > 0} on.click={go_on()}>{@next_step}</button>
+        <button class="gold" disabled={@is_blocked} on.click={go_on()}>{@next_step}</button>
       </div>
     </div>
     if @excess > 0 {

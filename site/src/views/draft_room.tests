@@ -1,0 +1,60 @@
+import test_tabs { becomes_true, css, open_tab, wait }
+import ../opening { open_game, skip_season }
+import ../rules/game { Game }
+import ../rules/picks { Pick }
+import ../rules/samples { finish_season, star_league }
+
+with test_tabs
+
+test "the board names one owner for each of the 24 picks" {
+  var league = star_league()
+  league.picks.hand_over(Pick { year: 2, origin: :galeport }, :puddleby)
+  league.picks.hand_over(Pick { year: 3, origin: :puddleby }, :squall)
+  tab = open_game(Game(league))
+  tab.click("Picks")
+  owners = tab.texts(css(".owner"))
+  expect owners.size == 24
+  expect owners[..6] == ["Yours", "Yours", "Squall", "Galeport", "Yours", "Galeport"]
+
+  // Galeport is far the weakest, so its tallest bar is the first and its shortest the last.
+  bars = "tbody tr:nth-child(2) > :nth-child(4) rect"
+  expect tab.attribute(css("{bars}:first-of-type"), "height") == "30"
+  expect tab.attribute(css("{bars}:last-of-type"), "height") == "1"
+}
+
+test "the draft reverses the table, and a bought pick brings in a newcomer" {
+  var league = star_league()
+  league.players.retain(player => player.club != :galeport)
+  league.picks.hand_over(Pick { year: 1, origin: :galeport }, :puddleby)
+  league.picks.hand_over(Pick { year: 1, origin: :puddleby }, :squall)
+  tab = open_game(Game(league))
+  skip_season(tab)
+  table = tab.texts(css("tbody .club-name .club-name"))
+  tab.click("Go to the draft")
+  order = tab.texts(css(".order li"))
+  expect order[0] == "1. Puddleby from Galeport"
+  for place, town in table { expect order[7 - place].ends_with(town) }
+
+  wait(5s)
+  expect tab.is_visible("You pick 1st. Choose a newcomer.") and tab.is_disabled("Start Year 2")
+  name = tab.texts(css(".prospects strong"))[2]
+  tab.click("Draft {name}")
+  expect becomes_true(6s, () => tab.is_visible("The draft is over."))
+  expect tab.texts(css(".fate"))[2] == "1st, to Puddleby"
+
+  // The second click mustn't start the season, which would shut the trade window unseen.
+  tab.double_click(css("button.gold"))
+  expect tab.texts(css("#date")) == ["Year 2 · Preseason"]
+  expect tab.texts(css("[aria-label='You give'] strong")).has(name)
+}
+
+test "two tabs that watch one draft make each choice once, and leave the manager's alone" {
+  var game = Game(star_league())
+  finish_season(edit game)
+  tabs = [open_game(game), open_tab("/")]
+  for tab in tabs { tab.click("Go to the draft") }
+  wait(10s)
+  for tab in tabs {
+    expect tab.count(css(".fate")) == game.league.season.draft_position(:puddleby) - 1
+  }
+}
