@@ -2,8 +2,10 @@
 import ./club { Club }
 import ./game { Game }
 import ./league { League, wage_limit }
+import ./picks { Pick }
 import ./plan { Plan }
 import ./player { Age, Player, Rating, Role }
+import ./trade { Trade }
 
 pub fn athlete(id: Int, role: Role, age: Age, rating: Rating, club: Club = :puddleby) -> Player {
   Player { id, name: "Player {id}", role, club, age, rating }
@@ -56,4 +58,25 @@ pub fn finish_year(edit game: Game) {
   }
 
   game.start_next_year()
+}
+
+// Puddleby has swapped its star for Mizzle's flicker, and sold that flicker on for Galeport's pick.
+pub fn twice_traded() -> Game {
+  var game = Game(star_league())
+  pick = Pick { year: 1, origin: :galeport }
+  game.make_trade(Trade {
+    proposer: :puddleby,
+    partner: :mizzle,
+    gives: [:player(2)],
+    gets: [:player(22)],
+  })
+
+  game.make_trade(Trade {
+    proposer: :puddleby,
+    partner: :galeport,
+    gives: [:player(22)],
+    gets: [:pick(pick)],
+  })
+
+  game
 }
