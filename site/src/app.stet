@@ -9,6 +9,7 @@ import ./views/masthead { Masthead }
 import ./views/matchday { Matchday }
 import ./views/squad { Squad }
 import ./views/toolbar { Toolbar }
+import ./views/wall { Wall }
 
 view Page() {
   <div class="light page">
@@ -21,6 +22,7 @@ view Page() {
           :squad => <Squad/>
           :season => <Matchday/>
           :picks => <DraftRoom/>
+          :history => <Wall/>
         }
       </tabs.Panel>
     </main>

@@ -5,6 +5,7 @@ pub table Screen | title: Str {
   squad          | "Squad"
   season         | "Season"
   picks          | "Picks"
+  history        | "History"
 }
 
 pub var current = Screen.desk
