@@ -5,6 +5,7 @@ import widgets/tooltips
 import ./screens
 import ./views/desk { Desk }
 import ./views/draft_room { DraftRoom }
+import ./views/honors { Celebration }
 import ./views/masthead { Masthead }
 import ./views/matchday { Matchday }
 import ./views/squad { Squad }
@@ -26,6 +27,7 @@ view Page() {
         }
       </tabs.Panel>
     </main>
+    <Celebration/>
     <dialog.ConfirmDialog/>
     <toasts.ToastList/>
     <tooltips.Tooltips/>

@@ -1,6 +1,7 @@
 // The top of every screen.
 import ../career
 import ../rules/club { home_club }
+import ../rules/history { dynasty_span, dynasty_titles, dynasty_year, recent_titles }
 import ../rules/league { wage_limit }
 import ./art { Crest }
 import ./words { money, ordinal, tenths }
@@ -29,7 +30,21 @@ pub view Masthead() {
             {money(@payroll)}<small>" of {money(wage_limit)}"</small>
           </dd>
         </div>
+        <div>
+          <dt>"Dynasty"</dt>
+          <dd id="dynasty"><DynastyProgress/></dd>
+        </div>
       </dl>
     </div>
   </header>
+}
+
+view DynastyProgress() {
+  if dynasty_year(career.game.seasons) is some(year) {
+    "Built"
+    <small>" in Year {year}"</small>
+  } else {
+    "{recent_titles(career.game.seasons, career.league.year)} of {dynasty_titles}"
+    <small>" titles in {dynasty_span} years"</small>
+  }
 }

@@ -2,13 +2,16 @@
 import ../career
 import ../choreography { Scene, club_on, length, scene }
 import ../playback { Pace }
-import ../rules/club { home_club }
+import ../rules/club { Club, home_club }
 import ../rules/contest { Contest }
+import ../rules/league { League }
+import ../rules/picks { Pick }
 import ../rules/season { Season, fixtures, round_count }
 import ../screens
 import ./art { Crest, Trophy }
 import ./cards { Ticket }
 import ./court { Court }
+import ./rank_chart { Line, RankChart }
 import ./standings { Standings }
 
 pub view Matchday() {
@@ -17,6 +20,7 @@ pub view Matchday() {
       <Match/>
       <Controls/>
       <Results/>
+      if not career.league.season.rounds.is_empty() { <PickRace/> }
     </section>
     <div class="part">
       <Standings/>
@@ -109,4 +113,34 @@ view Results() {
       </li>
     }
   </ol>
+}
+
+// Where a club's pick would have fallen, had the season ended after each round.
+fn pick_line(league: League, origin: Club) -> Line {
+  var so_far = Season {}, ranks = List<Int>()
+  for round in league.season.rounds {
+    so_far.rounds.push(round)
+    ranks.push(so_far.draft_position(origin))
+  }
+
+  Line {
+    club: origin,
+    ranks,
+    is_featured: league.picks.owner(Pick { year: league.year, origin }) == home_club,
+  }
+}
+
+view PickRace() {
+  <section class="panel part">
+    <div class="heading">
+      <h3>"The race for the first pick"</h3>
+      <p>"Round by round, with the picks that you hold in bold."</p>
+    </div>
+    <RankChart
+      lines={Club.all.map(club => pick_line(career.league, club))}
+      first={1}
+      columns={round_count}
+      label="Each pick’s position after each round"
+    />
+  </section>
 }

@@ -4,6 +4,7 @@ import ../rules/club { Club, home_club }
 import ../rules/history { Deal }
 import ../rules/lineage { threads }
 import ./haul { Haul }
+import ./honors { Honors }
 
 pub view Wall() {
   var shows_rivals = false
@@ -11,6 +12,7 @@ pub view Wall() {
     career.game.deals.filter(deal => @shows_rivals or deal.involves(home_club)).reversed()
 
   <div class="screen">
+    <Honors/>
     <section class="wall part">
       <div class="heading">
         <h2>"What every trade became"</h2>
