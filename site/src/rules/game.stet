@@ -40,13 +40,13 @@ pub fn Game.phase(self) -> Phase {
   if @league.season.is_complete() { :final } else if is_early { :first_half } else { :second_half }
 }
 
+pub fn Game.deals_this_window(self) -> List<Deal> {
+  @deals.filter(deal => deal.year == @league.year and deal.round == @league.season.rounds.size)
+}
+
 // A rival makes at most one trade with the manager in each window.
 pub fn Game.has_dealt_with(self, rival: Club) -> Bool {
-  @deals.any(deal => {
-    (deal.year, deal.round) == (@league.year, @league.season.rounds.size)
-      and deal.involves(rival)
-      and deal.involves(home_club)
-  })
+  @deals_this_window().any(deal => deal.involves(rival) and deal.involves(home_club))
 }
 
 // The offers that would bring in the most come first.

@@ -22,6 +22,13 @@ pub fn Snapshot.asset(self) -> Asset {
   }
 }
 
+pub fn Snapshot.title(self) -> Text {
+  match self {
+    :player(player) => player.name
+    :pick(pick, _) => pick.title()
+  }
+}
+
 fn snapshot(league: League, asset: Asset) -> Snapshot? {
   match asset {
     :player(id) => :player(try league.player(id))

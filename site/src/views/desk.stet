@@ -5,12 +5,14 @@ import ../rules/league { Asset, wage_limit }
 import ../talks
 import ./art { Crest }
 import ./cards { AssetCard }
+import ./news { News }
 import ./offers { Offers }
 import ./verdict { Verdict }
 import ./words { money, tenths }
 
 pub view Desk() {
   <div class="screen">
+    <News/>
     <Offers/>
     <section class="part">
       <div class="heading">
