@@ -2,6 +2,7 @@ import widgets/dialog
 import widgets/tabs
 import widgets/toasts
 import widgets/tooltips
+import ./career
 import ./screens
 import ./views/desk { Desk }
 import ./views/draft_room { DraftRoom }
@@ -13,10 +14,15 @@ import ./views/toolbar { Toolbar }
 import ./views/wall { Wall }
 
 view Page() {
-  <div class="light page">
+  <div class="light page" id="top">
     <Masthead/>
     <Toolbar/>
     <main class="page-width">
+      if career.is_save_unreadable {
+        <p class="alert warning" role="alert">
+          "Your saved game couldn’t be read, so this is a new one."
+        </p>
+      }
       <tabs.Panel id="screens">
         match screens.current {
           :desk => <Desk/>

@@ -9,6 +9,7 @@ const first_seed = 3
 
 live saved = storage.slot("career", Game(League(first_seed)))
 
+pub live is_save_unreadable = @saved.is_unreadable
 pub live game = @saved.value
 pub live league = @game.league
 pub live phase = @game.phase()
@@ -29,3 +30,5 @@ pub fn select(id: Int) { @saved.change(it => it.select(id)) }
 pub fn let_rival_select() { @saved.change(it => it.let_rival_select()) }
 
 pub fn start_next_year() { @saved.change(it => it.start_next_year()) }
+
+pub fn start_over(seed: u32) { @saved.set(Game(League(seed))) }

@@ -10,4 +10,7 @@ pub table Screen | title: Str {
 
 pub var current = Screen.desk
 
-pub fn show(screen: Screen) { @current = screen }
+pub fn show(screen: Screen) {
+  if screen != @current { Window.scroll_to("top") }
+  @current = screen
+}

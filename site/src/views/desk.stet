@@ -8,10 +8,14 @@ import ./cards { AssetCard }
 import ./news { News }
 import ./offers { Offers }
 import ./verdict { Verdict }
+import ./welcome { Welcome }
 import ./words { money, tenths }
 
 pub view Desk() {
   <div class="screen">
+    if career.phase == :preseason and career.league.year == 1 and career.game.deals.is_empty() {
+      <Welcome/>
+    }
     <News/>
     <Offers/>
     <section class="part">

@@ -4,6 +4,7 @@ import ../rules/club { home_club }
 import ../rules/history { dynasty_span, dynasty_titles, dynasty_year, recent_titles }
 import ../rules/league { wage_limit }
 import ./art { Crest }
+import ./help { HelpButtons }
 import ./words { money, ordinal, tenths }
 
 pub view Masthead() {
@@ -35,6 +36,7 @@ pub view Masthead() {
           <dd id="dynasty"><DynastyProgress/></dd>
         </div>
       </dl>
+      <HelpButtons/>
     </div>
   </header>
 }
