@@ -60,8 +60,16 @@ fn surplus_player(league: League, club: Club) -> Player? {
     return squad.min_by(player => (lineup.is_starter(squad, player), player_worth(player).total()))
   }
 
-  if league.payroll(club) <= wage_limit { return none }
-  squad.min_by(player => 100 * player_worth(player).total() / (player.wage() + 10))
+  excess = league.payroll(club) - wage_limit
+  if excess <= 0 { return none }
+
+  // A saving beyond the excess is no use, so a star isn't let go to cover a small one.
+  squad.min_by(player => 100 * cost_of_losing(squad, player) / min(player.wage(), excess))
+}
+
+fn cost_of_losing(squad: [Player], player: Player) -> Int {
+  rest = squad.filter(other => other.id != player.id)
+  player_worth(player).total() + lineup.strength(squad) - lineup.strength(rest)
 }
 
 pub fn release(edit league: League, player: Player) -> Departure {

@@ -40,3 +40,12 @@ test "a crowded rival keeps an old starter, and lets a reserve go" {
 
   expect pass_summer(edit league, []).map(it => it.player.id >= 100) == [true]
 }
+
+test "a rival that's just over the limit keeps its aging star" {
+  var league = level_league()
+  rate(edit league, 10, 90, age: 29)
+  for id in [11, 12] { rate(edit league, id, 80) }
+  league.players.push(athlete(100, :flicker, 24, 70, club: :galeport))
+  expect league.payroll(:galeport) == 116
+  expect trim_squad(edit league, :galeport).map(it => it.player.id) == [100]
+}
