@@ -23,6 +23,7 @@ h3 { font-size: 1.2rem }
 .page-width { width: min(100% - 2rem, 76rem); margin-inline: auto }
 .screen { display: grid; grid-template-columns: minmax(0, 1fr); gap: 1.5rem; padding-block: 1.25rem 3rem }
 .part { display: grid; grid-template-columns: minmax(0, 1fr); gap: 0.6rem; align-content: start }
+.part > :is(h2, h3, p) { margin: 0 }
 .heading { display: flex; flex-wrap: wrap; align-items: baseline; gap: 0 0.75rem }
 .heading p { color: var(--muted-foreground) }
 .bare { list-style: none; margin: 0; padding: 0 }

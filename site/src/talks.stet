@@ -16,6 +16,7 @@ pub live trade = Trade {
   gets: @chosen.gets.filter(asset => career.league.owns(@chosen.partner, asset)),
 }
 
+pub live is_table_empty = @trade.gives.is_empty() and @trade.gets.is_empty()
 pub live is_haggled_out = @failed_haggle == @trade
 pub live can_talk = career.game.is_window_open and not career.game.has_dealt_with(@chosen.partner)
 

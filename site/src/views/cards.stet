@@ -40,6 +40,10 @@ view PlayerCard(player: Player) {
   </span>
 }
 
+fn position_text(forecast: Odds) -> Text {
+  "{if forecast.chances.has(1.0) { "Goes" } else { "About" }} {ordinal(forecast.position())}"
+}
+
 pub view Ticket(league: League, pick: Pick) {
   live forecast = odds(league, pick)
 
@@ -47,7 +51,7 @@ pub view Ticket(league: League, pick: Pick) {
     <Crest club={pick.origin} size={28}/>
     <span class="about">
       <strong>{pick.title()}</strong>
-      <small>"About {ordinal(@forecast.position())} · worth {pick_worth(league, pick)}"</small>
+      <small>"{position_text(@forecast)} · worth {pick_worth(league, pick)}"</small>
     </span>
     <OddsChart odds={@forecast} club={pick.origin}/>
   </span>

@@ -27,8 +27,15 @@ pub view Desk() {
         for club in rivals() { <RivalButton club={club}/> }
       </div>
       <div class="table-top">
-        <Holdings club={home_club} title="You give" chosen={talks.trade.gives}/>
-        <Holdings club={talks.trade.partner} title="You get" chosen={talks.trade.gets}/>
+        <div class="sides">
+          <Holdings club={home_club} title="You give" chosen={talks.trade.gives}/>
+          <Holdings club={talks.trade.partner} title="You get" chosen={talks.trade.gets}/>
+          if talks.can_talk and not talks.is_table_empty {
+            <button class="primary to-verdict" on.click={Window.focus("verdict")}>
+              "Hear their answer ↓"
+            </button>
+          }
+        </div>
         <Verdict/>
       </div>
     </section>
@@ -46,6 +53,7 @@ view RivalButton(club: Club) {
     <span>
       <strong>{club.town}</strong>
       <small>"{career.league.plan(club).title} · {tenths(career.league.strength(club))}"</small>
+      <small>"{money(wage_limit - career.league.payroll(club))} to spare"</small>
     </span>
   </button>
 }

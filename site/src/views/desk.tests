@@ -36,6 +36,7 @@ test "a card has the player's age, wage, worth and rating" {
   tab = open_game(Game(star_league()))
   expect tab.texts(css(".holdings .asset"))[0]
     == "Player 2 Flicker, 24 · £43k · worth 114 90 at peak"
+  expect tab.texts(css("#call-galeport small")) == ["Win now · 59.5", "£74k to spare"]
   expect tab.texts(css(".holdings p"))
     == ["Puddleby is £33k under the limit", "Galeport is £74k under the limit"]
 }

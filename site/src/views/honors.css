@@ -21,7 +21,8 @@
 .pennants .home { background: var(--gold); color: var(--ink) }
 
 .dynasty { display: grid; justify-items: center; gap: 1rem; padding-top: 0.5rem; text-align: center }
-.dynasty h2 { font-size: 2.75rem }
+.dynasty > * { margin: 0 }
+.dynasty h2 { color: var(--ink); font-size: 2.75rem }
 .parade { display: flex; flex-wrap: wrap; justify-content: center }
 
 @media (prefers-reduced-motion: no-preference) {

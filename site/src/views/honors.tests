@@ -18,5 +18,5 @@ test "a third title is celebrated as a dynasty, and goes on the wall" {
   tab.click("See how you built it")
   expect tab.texts(css("#dynasty")) == ["Built in Year 3"]
   expect tab.texts(css(".pennants li")) == ["Year 1 Puddleby", "Year 2 Puddleby", "Year 3 Puddleby"]
-  expect tab.attribute(css(".featured polyline"), "points") == "50,10 142,10 235,10"
+  expect tab.attribute(css(".featured polyline"), "points") == "0,10 14.2,10 28.5,10"
 }

@@ -20,7 +20,7 @@ test "the table shows each record, and who holds each pick" {
   expect tab.texts(css(".results .won")) == ["Galeport 3–1"]
   expect tab.texts(css(".town, .score")) == ["Puddleby", "Galeport", "3 – 1"]
   expect tab.texts(css(".starter-right .detail")) == ["Awning 70", "Twirler 70", "Flicker 45"]
-  expect tab.attribute(css(".featured polyline"), "points") == "50,10"
+  expect tab.attribute(css(".featured polyline"), "points") == "0,10"
   expect tab.texts(css(".featured")) == ["Galeport"]
   expect tab.texts(css(".ticket strong")) == ["Galeport’s Year 1 pick"]
 }

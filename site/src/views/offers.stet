@@ -48,8 +48,8 @@ view Offer(trade: Trade) {
 
 fn name_and_detail(league: League, asset: Asset) -> (Text, Text)? {
   match asset {
-    :player(id) =>
-      league.player(id).map(player => (player.name, "rated {player.rating}, age {player.age}"))
+    :player(id) => league.player(id)
+      .map(player => (player.name, "{player.role.title} {player.rating}, age {player.age}"))
     :pick(pick) => (pick.title(), "{ordinal(odds(league, pick).position())} for now")
   }
 }

@@ -1,4 +1,4 @@
-section { scroll-margin-top: 8rem; outline: none }
+section { position: sticky; top: 6rem; scroll-margin-top: 8rem; outline: none }
 h4 { color: var(--muted-foreground); font-size: 0.72rem; letter-spacing: 0.08em; text-transform: uppercase }
 
 .speech {

@@ -18,9 +18,10 @@ table pitch(plan: Plan) -> Str {
   :hoard   => "We’re collecting picks. Bring good ones, and any player can go."
 }
 
-fn reply(refusal: Refusal?, plan: Plan) -> Str {
+fn reply(refusal: Refusal?) -> Str {
   match refusal else return "It’s a deal." {
-    :one_sided | :not_owned => pitch(plan)
+    :one_sided => "Go on. Each of us has to put something in."
+    :not_owned => "Something here has changed hands."
     :over_limit(club) if club.is_rival() => "That leaves us over the wage limit."
     :over_limit(_) => "That leaves you over the wage limit."
     :against_plan(_) => "No. That doesn’t improve our plan."
@@ -33,7 +34,6 @@ pub view Verdict() {
   live plan = career.league.plan(@trade.partner)
   live after = @trade.preview(career.league)
   live refusal = @trade.refusal(career.league)
-  live is_empty = @trade.gives.is_empty() and @trade.gets.is_empty()
 
   <section class="panel part" id="verdict" tabindex="-1" aria-label="The deal">
     <div class="club-name">
@@ -45,8 +45,10 @@ pub view Verdict() {
     } else if not talks.can_talk {
       <p class="speech">"One trade is enough for now. Call us in the next window."</p>
     } else {
-      <p class="speech" class.agreed={@refusal is none} role="status">{reply(@refusal, @plan)}</p>
-      if @is_empty {
+      <p class="speech" class.agreed={@refusal is none} role="status">
+        if talks.is_table_empty { {pitch(@plan)} } else { {reply(@refusal)} }
+      </p>
+      if talks.is_table_empty {
         <p class="muted">
           "Choose players or picks from each side, and see what the trade would change."
         </p>

@@ -16,7 +16,7 @@ pub view Wall() {
     <section class="wall part">
       <div class="heading">
         <h2>"What every trade became"</h2>
-        <p>"A win counts for each starter who was on the court."</p>
+        <p>"Wins are those won there as a starter. A total leaves out later trades."</p>
         <label>
           <input type="checkbox" role="switch" checked={edit @shows_rivals}/>"Rivals’ trades too"
         </label>

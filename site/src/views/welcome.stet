@@ -19,7 +19,7 @@ pub view Welcome() {
 
   <section class="welcome">
     <div class="part">
-      <h2>"Win {dynasty_titles} titles in {dynasty_span} years. Losing may help."</h2>
+      <h2>"Win {dynasty_titles} titles in any {dynasty_span} years. "<br/>"Losing may help."</h2>
       <p>
         "Each year the worst club gets first choice of the newcomers, and this year’s prize is "
         <b>{@prize.name}</b>
