@@ -60,6 +60,15 @@ pub fn Game.offers(self) -> List<Trade> {
 pub fn Game.make_trade(edit self, trade: Trade) {
   claim if fails { identical(self, old self) } else { @deals.size == old @deals.size + 1 }
 
+  // These repeat the brief's rules at the one door that the page has to a trade.
+  claim every club: Club {
+    if succeeds and trade.involves(club) {
+      plan = (old @league).plan(club)
+      @league.payroll(club) <= wage_limit
+        and (club == home_club or plan.score(@league, club) > plan.score(old @league, club))
+    }
+  }
+
   if not @is_window_open { fail Closed.window_shut }
   rival = if trade.proposer == home_club { trade.partner } else { trade.proposer }
   if trade.involves(home_club) and @has_dealt_with(rival) { fail Closed.already_dealt }

@@ -46,9 +46,8 @@ pub fn threads(game: Game, deal: Deal, club: Club) -> List<Thread> {
 fn next_move(game: Game, asset: Asset, after: Int) -> (Int, Snapshot)? {
   for deal in game.deals {
     if deal.number <= after { continue }
-    found = deal.gave.first_where(it => it.asset() == asset)
-      else deal.got.first_where(it => it.asset() == asset)
-    if found is some(snapshot) { return (deal.number, snapshot) }
+    if deal.gave.first_where(it => it.asset() == asset) is some(sent) { return (deal.number, sent) }
+    if deal.got.first_where(it => it.asset() == asset) is some(sent) { return (deal.number, sent) }
   }
 
   none
