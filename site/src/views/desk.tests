@@ -11,12 +11,14 @@ test "selling a star shows how it spoils the pick, and then moves both" {
   expect tab.is_disabled("Make the trade")
   choose(tab, "Galeport’s Year 1 pick")
   expect tab.texts(css(".speech")) == ["It’s a deal."]
-  [plan, _, theirs, ours] = tab.texts(css(".conditions b")) else panic("four conditions")
-  expect [plan, theirs, ours] == ["59.5 → 73.5", "£79k of £110k", "£34k of £110k"]
+
+  // Galeport pays 150% of the star's 59 for soon and 65% of 55 for later, and 80% of the pick's 10.
+  expect tab.texts(css(".conditions b"))
+    == ["59.5 → 73.5", "get 124, give 8", "£79k of £110k", "£34k of £110k"]
   expect tab.texts(css(".strengths dd")) == ["73.0 → 58.0"; 3]
   shifts = tab.texts(css(".shift span"))
   expect shifts[0].starts_with("Puddleby’s Year 1 pick About 7th → 1st")
-  expect shifts[1].starts_with("Galeport’s Year 1 pick About 1st → 8th")
+  expect shifts[1] == "Galeport’s Year 1 pick About 1st → 8th · worth 125 → 10"
 
   tab.click("Make the trade")
   tab.reload()
@@ -29,6 +31,7 @@ test "selling a star shows how it spoils the pick, and then moves both" {
     "Galeport’s Year 3 pick",
   ]
   expect tab.texts(css("[aria-label='You give'] strong")).has("Galeport’s Year 1 pick")
+  expect tab.texts(css("[aria-label='You give'] .ticket small"))[1] == "About 8th · worth 10"
   expect tab.has_text(css(".speech"), "One trade is enough")
 }
 

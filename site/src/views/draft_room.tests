@@ -30,7 +30,12 @@ test "the draft reverses the table, and a bought pick brings in a newcomer" {
   tab = open_game(Game(league))
   skip_season(tab)
   table = tab.texts(css("tbody .club-name .club-name"))
+
+  // This year's best newcomer is rated 77, which is worth 34 soon and 107 later.
+  expect tab.texts(css(".ticket small")) == ["Goes 1st · worth 141"]
   tab.click("Go to the draft")
+  expect tab.texts(css(".prospects li:first-child strong ~ *"))
+    == ["77 ↗ 97", "Flicker · yours is 90", "Draft"]
   order = tab.texts(css(".order li"))
   expect order[0] == "1. Puddleby from Galeport"
   for place, town in table { expect order[7 - place].ends_with(town) }

@@ -36,3 +36,9 @@ test "haggling says so when it finds nothing, until the trade is changed" {
   choose(tab, "Player 2")
   expect not tab.has_text(css("#verdict"), "No small addition")
 }
+
+test "the weakest club offers its pick for the star" {
+  tab = open_game(Game(star_league()))
+  lines = tab.texts(css(".offer:first-child .lines > :first-child"))
+  expect lines == ["Player 2 Flicker 90, age 24", "Galeport’s Year 1 pick 1st for now"]
+}
