@@ -79,8 +79,33 @@ pub fn Trade.refusal(self, league: League) -> Refusal? {
   @objection(league, after) else @reversed().objection(league, after)
 }
 
+// There's at least one asset, each is the club's to give, and none is named twice.
+pub spec fn are_own_assets(league: League, club: Club, assets: [Asset]) -> Bool {
+  assets.size > 0 and every asset in assets {
+    assets.count(other => other == asset) == 1 and match asset {
+      :player(id) => any player in league.players { player.id == id and player.club == club }
+      :pick(pick) => 0 <= pick.year - league.year <= 2 and league.picks.owner(pick) == club
+    }
+  }
+}
+
+// The partner can give and afford its side, and if it's a rival, it gains and isn't shortchanged.
+spec fn suits_partner(trade: Trade, before: League, after: League) -> Bool {
+  (club, plan) = (trade.partner, before.plan(trade.partner))
+  if not are_own_assets(before, club, trade.gets) or after.payroll(club) > 110 { return false }
+  club == :puddleby
+    or (plan.score(after, club) > plan.score(before, club)
+      and plan.price(after, trade.gives) >= plan.price(after, trade.gets))
+}
+
 pub fn Trade.complete(self, edit league: League) {
-  claim if fails { identical(league, old league) }
+  claim if fails { identical(league, old league) } else { identical(league, @preview(old league)) }
+
+  // A trade goes through exactly when it suits both clubs.
+  claim succeeds
+    == (@proposer != @partner
+      and suits_partner(self, old league, @preview(old league))
+      and suits_partner(@reversed(), old league, @preview(old league)))
 
   // No completed trade leaves either club over the wage limit.
   claim if succeeds {
@@ -116,13 +141,24 @@ pub fn Trade.complete(self, edit league: League) {
     }
   }
 
-  // Nobody is lost, altered or taken from a club that had no say, and no result is rewritten.
+  // Each player who's named goes to the other club, and nobody else moves. Nobody is lost or
+  // altered.
   claim league.players.size == (old league).players.size
-  claim every i in 0..league.players.size {
-    (was, now) = ((old league).players[i], league.players[i])
-    now == Player { ..was, club: now.club } and (now.club == was.club or @involves(was.club))
+  claim every i, was in (old league).players {
+    is_given = succeeds and was.club == @proposer and @gives.has(:player(was.id))
+    is_got = succeeds and was.club == @partner and @gets.has(:player(was.id))
+    club = if is_given { @partner } else if is_got { @proposer } else { was.club }
+    league.players[i] == Player { ..was, club }
   }
 
+  // Two different clubs each give something, and only what's theirs.
+  claim if succeeds {
+    @proposer != @partner
+      and are_own_assets(old league, @proposer, @gives)
+      and are_own_assets(old league, @partner, @gets)
+  }
+
+  // No result is rewritten, and no plan.
   claim identical(league, League { ..old league, players: league.players, picks: league.picks })
 
   if @refusal(league) is some(refusal) { fail refusal }

@@ -88,3 +88,12 @@ test "a club can't give what it doesn't own, or give the same thing twice" {
 }
 
 expect with_galeport([:player(2)], []).refusal(star_league()) == :one_sided
+
+test "the named players swap clubs, and everyone else stays put" {
+  var league = star_league()
+  before = copy league
+  with_galeport([:player(2), :player(0)], [:player(10)]).complete(edit league)
+  moved = league.players.filter(player => not before.players.has(player))
+  expect moved.map(player => (player.id, player.club))
+    == [(0, :galeport), (2, :galeport), (10, :puddleby)]
+}
