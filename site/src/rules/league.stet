@@ -4,7 +4,7 @@ import ./club { Club }
 import ./lineup
 import ./picks { Pick, PickBook, years_on_offer }
 import ./plan { Plan, first_plan }
-import ./player { Player }
+import ./player { Player, wage_owed }
 import ./scouting
 import ./season { Season }
 
@@ -52,6 +52,9 @@ pub fn League.squad(self, club: Club) -> List<Player> {
 }
 
 pub fn League.strength(self, club: Club, seasons_ahead: Int = 0) -> Int {
+  claim result
+    == lineup.strength(@players.filter(player => player.club == club), seasons_ahead: seasons_ahead)
+
   lineup.strength(@squad(club), seasons_ahead: seasons_ahead)
 }
 
@@ -61,7 +64,11 @@ pub fn League.strength_rank(self, club: Club) -> Int {
   1 + Club.all.count(other => @strength(other) > own)
 }
 
-pub fn League.payroll(self, club: Club) -> Int { @squad(club).sum(player => player.wage()) }
+pub fn League.payroll(self, club: Club) -> Int {
+  claim result == @players.filter(player => player.club == club).sum(player => wage_owed(player))
+
+  @squad(club).sum(player => player.wage())
+}
 
 pub fn League.credit_win(edit self, club: Club) {
   squad = @squad(club)

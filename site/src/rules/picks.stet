@@ -34,6 +34,10 @@ pub fn picks_on_offer(this_year: Int) -> List<Pick> {
 }
 
 pub fn PickBook.held_by(self, club: Club, this_year: Int) -> List<Pick> {
+  // No pick is counted twice, or after its year.
+  claim result.all_distinct(pick => pick)
+  claim every pick in result { 0 <= pick.year - this_year <= 2 }
+
   picks_on_offer(this_year).filter(pick => @owner(pick) == club)
 }
 

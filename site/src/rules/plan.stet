@@ -16,6 +16,12 @@ pub Plan is Json
 
 // The figure that the plan's `goal` names. Strengths are in tenths of a point.
 pub fn Plan.score(self, league: League, club: Club) -> Int {
+  claim if self == :win_now { result == league.strength(club, seasons_ahead: 0) }
+  claim if self == :grow { result == league.strength(club, seasons_ahead: 2) }
+  claim if self == :hoard {
+    result == league.picks.held_by(club, league.year).sum(pick => pick_worth(league, pick))
+  }
+
   match self {
     :win_now => league.strength(club)
     :grow => league.strength(club, seasons_ahead: 2)

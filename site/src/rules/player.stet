@@ -67,6 +67,12 @@ pub fn Player.stage(self) -> Stage {
 
 // Returns none if the player will have retired by then.
 pub fn Player.rating_in(self, seasons: Int) -> Rating? {
+  claim (result is none) == (@age + seasons > 30)
+  claim if seasons == 0 { result == @rating }
+
+  // Two seasons on, it's what two summers without luck would make of them.
+  claim if seasons == 2 { result == @after_summer(0)?.after_summer(0)?.rating }
+
   if @age + seasons > last_age { return none }
   rating_at(@age + seasons, @age, @rating)
 }
@@ -81,7 +87,20 @@ fn wage_for(age: Int, rating: Rating) -> Int {
   2 + skill * skill / 60
 }
 
-pub fn Player.wage(self) -> Int { wage_for(@age, @rating) }
+// What a player is owed, written apart from the code that works it out.
+pub spec fn wage_owed(player: Player) -> Int {
+  above = player.rating - 40
+  if player.age <= 22 { 5 } else if above <= 0 { 2 } else { 2 + above * above / 60 }
+}
+
+pub fn Player.wage(self) -> Int {
+  claim result == wage_owed(self)
+
+  // Nobody plays for nothing, and nobody is too dear for a club to keep.
+  claim 2 <= result <= 60
+
+  wage_for(@age, @rating)
+}
 
 pub fn Player.next_wage(self) -> Int? { wage_for(@age + 1, try @rating_in(1)) }
 
