@@ -10,6 +10,24 @@ pub const final_target = 5
 pub data Contest { host: Club, guest: Club, rallies: List<Bool> }
 pub Contest is Json
 
+// The host's baskets, and then the guest's.
+pub spec fn Contest.score(self) -> (Int, Int) {
+  (@rallies.count(is_hosts => is_hosts), @rallies.count(is_hosts => not is_hosts))
+}
+
+// `play` never leaves the score level.
+pub spec fn Contest.is_won_by(self, club: Club) -> Bool {
+  (hosts, guests) = @score()
+  (club == @host and hosts > guests) or (club == @guest and guests >= hosts)
+}
+
+// The club's baskets less those that it conceded, or 0 if it wasn't playing.
+pub spec fn Contest.lead(self, club: Club) -> Int {
+  if club != @host and club != @guest { return 0 }
+  (hosts, guests) = @score()
+  (if club == @host { hosts } else { -hosts }) + (if club == @guest { guests } else { -guests })
+}
+
 // The chance of winning one rally, for a side that's stronger by `edge` tenths of a point.
 fn rally_chance(edge: F64) -> F64 { 1.0 / (1.0 + (-edge / 115.0).exp()) }
 
@@ -22,6 +40,14 @@ pub fn win_chance(edge: F64) -> F64 {
 
 // Plays until one side has `target` baskets.
 pub fn play(host: Club, guest: Club, host_edge: Int, target: Int, edit rng: Rng) -> Contest {
+  claim result.host == host and result.guest == guest
+
+  // One side reaches the target and the other doesn't, so there's never a draw.
+  claim if host != guest and target > 0 {
+    (hosts, guests) = result.score()
+    min(hosts, guests) < target == max(hosts, guests)
+  }
+
   var contest = Contest { host, guest, rallies: [] }
   while contest.baskets(host) < target and contest.baskets(guest) < target {
     contest.rallies.push(rng.chance(rally_chance(F64(host_edge))))
@@ -37,9 +63,14 @@ pub fn Contest.opponent(self, club: Club) -> Club {
 }
 
 pub fn Contest.baskets(self, club: Club) -> Int {
+  claim result
+    == (if club == @host { @score().0 } else { 0 }) + (if club == @guest { @score().1 } else { 0 })
+
   @rallies.count(is_hosts => club == if is_hosts { @host } else { @guest })
 }
 
 pub fn Contest.winner(self) -> Club {
+  claim every club: Club { (club == result) == @is_won_by(club) }
+
   if @baskets(@host) > @baskets(@guest) { @host } else { @guest }
 }

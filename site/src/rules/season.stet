@@ -28,19 +28,34 @@ pub fn Season.contests_of(self, club: Club) -> List<Contest> {
 }
 
 pub fn Season.wins(self, club: Club) -> Int {
+  claim result == @rounds.sum(round => round.count(contest => contest.is_won_by(club)))
+
   @rounds.sum(round => round.count(contest => contest.winner() == club))
 }
 
 // Baskets scored, less baskets conceded.
 pub fn Season.margin(self, club: Club) -> Int {
+  claim result == @rounds.sum(round => round.sum(contest => contest.lead(club)))
+
   @contests_of(club).sum(contest => 2 * contest.baskets(club) - contest.rallies.size)
 }
 
-// The clubs from best to worst: by wins, then by margin, and then by town.
+// The table goes by wins, then by margin, and then by town.
+pub spec fn Season.is_ahead(self, one: Club, other: Club) -> Bool {
+  if @wins(one) != @wins(other) { return @wins(one) > @wins(other) }
+  if @margin(one) != @margin(other) { return @margin(one) > @margin(other) }
+  one.town < other.town
+}
+
+// The clubs from best to worst.
 pub fn Season.standings(self) -> List<Club> {
   claim result.size == club_count and is_permutation(result, Club.all)
   claim every lower in 0..result.size {
     every upper in 0..lower { @wins(result[upper]) >= @wins(result[lower]) }
+  }
+
+  claim every lower in 0..result.size {
+    every upper in 0..lower { @is_ahead(result[upper], result[lower]) }
   }
 
   Club.all.sorted_by(club => (-@wins(club), -@margin(club), club.town))
@@ -48,6 +63,8 @@ pub fn Season.standings(self) -> List<Club> {
 
 // The top two meet in the final, which decides the title but not the draft order.
 pub fn Season.finalists(self) -> (Club, Club) {
+  claim @finish(result.0) == 1 and @finish(result.1) == 2
+
   standings = @standings()
   (standings[0], standings[1])
 }
@@ -68,4 +85,8 @@ pub proof fn worse_clubs_pick_earlier(season: Season, one: Club, other: Club) {
   claim if season.wins(one) < season.wins(other) {
     season.draft_position(one) < season.draft_position(other)
   }
+}
+
+pub proof fn the_draft_reverses_the_table(season: Season, one: Club, other: Club) {
+  claim season.is_ahead(one, other) == (season.draft_position(one) > season.draft_position(other))
 }

@@ -25,3 +25,13 @@ test "the table goes by wins, then margin, then town, and the draft reverses it"
   expect (season.wins(:thunderby), season.margin(:thunderby), season.margin(:mizzle)) == (1, 2, -2)
   expect (season.draft_position(:galeport), season.draft_position(:puddleby)) == (1, 8)
 }
+
+test "more wins beat a better margin, and the final counts for neither" {
+  narrow = Contest { host: :squall, guest: :mizzle, rallies: [true, false, true, false, true] }
+  rout = Contest { host: :mizzle, guest: :squall, rallies: [true, true, true] }
+  season = Season { rounds: [[narrow], [narrow], [rout]], final: each<Contest?>(none, rout) }
+  expect (season.wins(:squall), season.margin(:squall)) == (2, -1)
+  expect (season.wins(:mizzle), season.margin(:mizzle)) == (1, 1)
+  expect season.standings().map(club => club.town).join(" ")
+    == "Squall Mizzle Dewhurst Fogmouth Galeport Puddleby Sopping Thunderby"
+}
