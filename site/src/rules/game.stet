@@ -7,6 +7,7 @@ import ./draft { Selection, Turn }
 import ./history { Deal, SeasonRecord }
 import ./league { League, wage_limit }
 import ./market
+import ./picks { Pick }
 import ./scouting { Prospect, dice }
 import ./season { deadline_round, fixtures }
 import ./summer { Departure }
@@ -25,8 +26,31 @@ pub type Game {
   pub readonly departures: List<Departure> = [],
   pub readonly seasons: List<SeasonRecord> = [],
 }
+  claim every method { keeps_its_records(old self, self) }
+  claim every method { only_a_deal_moves_picks(old self, self) }
 
 pub Game is Json
+
+// What has been written down is never changed or lost.
+spec fn keeps_its_records(was: Game, now: Game) -> Bool {
+  was.deals.is_prefix_of(now.deals)
+    and was.selections.is_prefix_of(now.selections)
+    and was.departures.is_prefix_of(now.departures)
+    and was.seasons.is_prefix_of(now.seasons)
+    and was.league.seed == now.league.seed
+}
+
+// Either no pick has moved, or there's one new deal, which says just how they have.
+spec fn only_a_deal_moves_picks(was: Game, now: Game) -> Bool {
+  if now.deals.size == was.deals.size { return identical(now.league.picks, was.league.picks) }
+  now.deals.size == was.deals.size + 1 and every pick: Pick {
+    now.deals[was.deals.size].explains(
+      pick,
+      was.league.picks.owner(pick),
+      now.league.picks.owner(pick),
+    )
+  }
+}
 
 pub fn Game.new(take league: League) -> Game { Game { league } }
 
@@ -59,6 +83,25 @@ pub fn Game.offers(self) -> List<Trade> {
 
 pub fn Game.make_trade(edit self, trade: Trade) {
   claim if fails { identical(self, old self) } else { @deals.size == old @deals.size + 1 }
+
+  // The league changes by just this trade, and the new deal is a true record of it.
+  claim if succeeds {
+    deal = @deals[old @deals.size]
+    identical(@league, trade.preview(old @league))
+      and deal.is_record_of(trade, old @league)
+      and deal.number == @deals.size
+  }
+
+  // In a window, any trade that suits both clubs goes through, except for the manager's second
+  // with the same rival.
+  spec is_repeat = trade.involves(home_club) and any deal in old @deals {
+    deal.year == old @league.year
+      and deal.round == old @league.season.rounds.size
+      and deal.involves(trade.proposer)
+      and deal.involves(trade.partner)
+  }
+
+  claim succeeds == (old @is_window_open and not is_repeat and trade.suits_both(old @league))
 
   // These repeat the brief's rules at the one door that the page has to a trade.
   claim every club: Club {
@@ -126,7 +169,12 @@ pub fn Game.play_round(edit self) {
 
 pub fn Game.play_out_phase(edit self) {
   phase = @phase()
-  while @phase() == phase and not @next_contests().is_empty() { @play_round() }
+  while @phase() == phase and not @next_contests().is_empty() {
+    invariant keeps_its_records(old self, self) and only_a_deal_moves_picks(old self, self)
+    invariant @is_window_open or @deals.size == old @deals.size
+
+    @play_round()
+  }
 }
 
 fn Game.crown(edit self, final: Contest) {

@@ -62,6 +62,18 @@ test "nobody chooses out of turn, and the year waits for the draft" {
   expect game.prospects().is_empty()
 }
 
+test "a deal records the trade, with its players as they were before it" {
+  var game = Game(star_league())
+  game.close_window()
+  game.play_out_phase()
+  star = game.league.player(2) else panic("no star")
+  game.make_trade(star_sale)
+  [deal] = game.deals else panic("not one deal")
+  expect (deal.number, deal.year, deal.round) == (1, 1, 7)
+  expect (deal.proposer, deal.partner) == (:puddleby, :galeport)
+  expect deal.gave == [:player(star)] and deal.got.map(it => it.asset()) == [:pick(sold_pick)]
+}
+
 test "a rival deals once in each window" {
   var game = Game(star_league())
   game.make_trade(star_sale)

@@ -5,7 +5,7 @@ import ./forecast
 import ./league { Asset, League }
 import ./picks { Pick }
 import ./player { Player }
-import ./trade { Trade }
+import ./trade { Trade, are_own_assets }
 
 // A dynasty is this many titles within this many seasons.
 pub const dynasty_titles = 3
@@ -49,7 +49,42 @@ pub data Deal {
 
 pub Deal is Json
 
+// Each asset has its snapshot, in order, and a player's shows them as they were in the league.
+spec fn are_snapshots_of(snapshots: [Snapshot], assets: [Asset], league: League) -> Bool {
+  snapshots.size == assets.size and every i, snapshot in snapshots {
+    match snapshot {
+      :player(player) => assets[i] == :player(player.id) and league.players.has(player)
+      :pick(pick, _) => assets[i] == :pick(pick)
+    }
+  }
+}
+
+pub spec fn Deal.is_record_of(self, trade: Trade, before: League) -> Bool {
+  @proposer == trade.proposer
+    and @partner == trade.partner
+    and @year == before.year
+    and @round == before.season.rounds.size
+    and are_snapshots_of(@gave, trade.gives, before)
+    and are_snapshots_of(@got, trade.gets, before)
+}
+
+spec fn has_pick(snapshots: [Snapshot], pick: Pick) -> Bool {
+  any snapshot in snapshots { snapshot is :pick(named, _) and named == pick }
+}
+
+// Whether the deal accounts for a pick that belonged to `was`, and then to `now`.
+pub spec fn Deal.explains(self, pick: Pick, was: Club, now: Club) -> Bool {
+  if has_pick(@gave, pick) { return was == @proposer and now == @partner }
+  if has_pick(@got, pick) { return was == @partner and now == @proposer }
+  was == now
+}
+
 pub fn Deal.new(number: Int, before: League, trade: Trade) -> Deal {
+  claim if are_own_assets(before, trade.proposer, trade.gives)
+      and are_own_assets(before, trade.partner, trade.gets) {
+    result.is_record_of(trade, before)
+  }
+
   Deal {
     number,
     year: before.year,

@@ -98,14 +98,17 @@ spec fn suits_partner(trade: Trade, before: League, after: League) -> Bool {
       and plan.price(after, trade.gives) >= plan.price(after, trade.gets))
 }
 
+pub spec fn Trade.suits_both(self, league: League) -> Bool {
+  @proposer != @partner
+    and suits_partner(self, league, @preview(league))
+    and suits_partner(@reversed(), league, @preview(league))
+}
+
 pub fn Trade.complete(self, edit league: League) {
   claim if fails { identical(league, old league) } else { identical(league, @preview(old league)) }
 
   // A trade goes through exactly when it suits both clubs.
-  claim succeeds
-    == (@proposer != @partner
-      and suits_partner(self, old league, @preview(old league))
-      and suits_partner(@reversed(), old league, @preview(old league)))
+  claim succeeds == @suits_both(old league)
 
   // No completed trade leaves either club over the wage limit.
   claim if succeeds {
