@@ -3,7 +3,7 @@ import json { Json }
 import ./club { Club, club_count }
 import ./league { League }
 import ./lineup
-import ./picks { Pick }
+import ./picks { Pick, PickBook }
 import ./scouting { Prospect, newcomers }
 
 // One turn in the draft. `club` is the one that holds the pick, and so does the choosing.
@@ -20,6 +20,17 @@ pub fn turn_at(league: League, position: Int) -> Turn {
 
   pick = Pick { year: league.year, origin: league.season.standings()[club_count - position] }
   Turn { position, pick, club: league.picks.owner(pick) }
+}
+
+// The selections go through the years' turns in order, eight to a year, with none left out. Each
+// was made by its pick's owner.
+pub spec fn is_draft_record(selections: [Selection], year: Int, picks: PickBook) -> Bool {
+  0 <= 8 * (year - 1) <= selections.size <= 8 * year and every i, selection in selections {
+    turn = selection.turn
+    turn.pick.year == 1 + i / 8
+      and turn.position == 1 + i % 8
+      and turn.club == picks.owner(turn.pick)
+  }
 }
 
 pub fn available(league: League, made: [Selection]) -> List<Prospect> {

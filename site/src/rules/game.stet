@@ -26,10 +26,54 @@ pub type Game {
   pub readonly departures: List<Departure> = [],
   pub readonly seasons: List<SeasonRecord> = [],
 }
+  claim draft.is_draft_record(@selections, @league.year, @league.picks)
+  // This year's picks are used only after the final, when they can no longer be traded.
+  claim if @selections.size > 8 * (@league.year - 1) {
+    @league.season.final is not none and not @is_window_open
+  }
   claim every method { keeps_its_records(old self, self) }
   claim every method { only_a_deal_moves_picks(old self, self) }
+  // A new game starts out so. Unlike the first claims, this isn't tested as a save is read.
+  claim every method {
+    if (old self).drafts_by_the_table() { @drafts_by_the_table() }
+  }
 
 pub Game is Json
+
+// No pick has been used twice, and this year's went at the positions that their original clubs
+// earned.
+pub spec fn Game.drafts_by_the_table(self) -> Bool {
+  @selections.all_distinct(selection => selection.turn.pick) and every selection in @selections {
+    turn = selection.turn
+    if turn.pick.year == @league.year {
+      turn.position == @league.season.draft_position(turn.pick.origin)
+    }
+  }
+}
+
+pub proof fn each_pick_is_used_once_by_its_owner(game: Game, pick: Pick) {
+  require game.drafts_by_the_table()
+  claim if 1 <= pick.year < game.league.year {
+    game.selections.count(it => it.turn.pick == pick) == 1
+  }
+
+  claim every selection in game.selections {
+    if selection.turn.pick == pick {
+      pick.year <= game.league.year and selection.turn.club == game.league.picks.owner(pick)
+    }
+  }
+
+  // That year had eight turns, with eight different original clubs.
+  if 1 <= pick.year < game.league.year {
+    turns = game.selections[8 * (pick.year - 1)..8 * pick.year]
+    pigeonhole(turns, it => it.turn.pick.origin, Club.all)
+    prove any it in turns { it.turn.pick == pick }
+    prove any it in game.selections { it.turn.pick == pick }
+    if game.selections.find_where(it => it.turn.pick == pick) is some(at) {
+      count_differs_at(game.selections, at, it => it.turn.pick == pick, _ => false)
+    }
+  }
+}
 
 // What has been written down is never changed or lost.
 spec fn keeps_its_records(was: Game, now: Game) -> Bool {
@@ -52,7 +96,12 @@ spec fn only_a_deal_moves_picks(was: Game, now: Game) -> Bool {
   }
 }
 
-pub fn Game.new(take league: League) -> Game { Game { league } }
+pub fn Game.new(take league: League) -> Game {
+  require league.year == 1
+  claim result.drafts_by_the_table()
+
+  Game { league }
+}
 
 pub fn Game.phase(self) -> Phase {
   is_early = @league.season.rounds.size < deadline_round
@@ -134,6 +183,8 @@ pub fn Game.close_window(edit self) {
 
 // As a window opens, one rival that wants to win goes shopping at one that's hoarding.
 fn Game.open_window(edit self) {
+  proved require @league.season.final is none
+
   @is_window_open = true
   var rng = dice(@league.seed, @league.year, :window(@league.season.rounds.size))
   buyer = rng.choice(rivals().filter(club => @league.plan(club) == :win_now)) else return
@@ -191,11 +242,15 @@ fn Game.crown(edit self, final: Contest) {
 }
 
 pub fn Game.selections_in(self, year: Int) -> List<Selection> {
+  claim if year == @league.year { result == @selections[8 * (year - 1)..] }
+
   @selections.filter(selection => selection.turn.pick.year == year)
 }
 
 // Returns none outside the draft, and once it's over.
 pub fn Game.turn(self) -> Turn? {
+  claim (result is not none) == (@phase() == :draft and @selections.size < 8 * @league.year)
+
   made = @selections_in(@league.year).size
   if @phase() == :draft and made < club_count { draft.turn_at(@league, made + 1) } else { none }
 }
@@ -206,12 +261,24 @@ pub fn Game.prospects(self) -> List<Prospect> {
 
 // The manager takes a newcomer.
 pub fn Game.select(edit self, id: Int) {
+  claim if old @turn()?.club == home_club and any it in old @prospects() { it.id == id } {
+    @selections.size == old @selections.size + 1
+      and @selections.last() is some(made)
+      and made.turn == old @turn()
+      and made.prospect.id == id
+  } else {
+    identical(self, old self)
+  }
+
   turn = @turn() else return
   prospect = @prospects().first_where(it => it.id == id) else return
   if turn.club == home_club { @selections.push(Selection { turn, prospect }) }
 }
 
 pub fn Game.let_rival_select(edit self) {
+  // Nobody else uses a pick of the manager's.
+  claim every made in @selections[old @selections.size..] { made.turn.club != home_club }
+
   turn = @turn() else return
   prospect = draft.best_fit(@league, turn.club, @prospects()) else return
   if turn.club.is_rival() { @selections.push(Selection { turn, prospect }) }

@@ -1,5 +1,5 @@
 import ./picks { Pick, picks_on_offer }
-import ./samples { finish_season, finish_year, rate, star_league }
+import ./samples { finish_draft, finish_season, finish_year, rate, star_league }
 
 const sold_pick = Pick { year: 1, origin: :galeport }
 
@@ -113,4 +113,19 @@ test "a long career of trades keeps every pick and player, and can be saved" {
 
   expect game.deals.any(deal => not deal.involves(home_club))
   expect json.try_decode<Game>(json.encode(game)) == game
+}
+
+test "a save can't be read if its draft has a gap, a stolen pick or an open window" {
+  var game = Game(star_league())
+  game.make_trade(star_sale)
+  finish_draft(edit game)
+  saved = json.encode(game)
+  expect json.try_decode<Game>(saved) == game
+
+  (intact, damaged) = each(
+    (`"position":2`, `"position":3`),
+    (`"origin":"galeport"},"club":"puddleby"`, `"origin":"galeport"},"club":"galeport"`),
+    (`"is_window_open":false`, `"is_window_open":true`),
+  )
+  expect json.try_decode<Game>(saved.replace(intact, damaged)) is none
 }

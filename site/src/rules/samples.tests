@@ -50,13 +50,17 @@ pub fn finish_season(edit game: Game) {
   }
 }
 
-// Plays on to the next preseason. The manager always takes the best newcomer.
-pub fn finish_year(edit game: Game) {
+// Plays on to the end of the draft. The manager always takes the best newcomer.
+pub fn finish_draft(edit game: Game) {
   finish_season(edit game)
   while game.turn() is some(turn) {
     if turn.club.is_rival() { game.let_rival_select() } else { game.select(game.prospects()[0].id) }
   }
+}
 
+// Plays on to the next preseason.
+pub fn finish_year(edit game: Game) {
+  finish_draft(edit game)
   game.start_next_year()
 }
 
