@@ -5,6 +5,7 @@ import ./club { Club, club_count, home_club, rivals }
 import ./contest { Contest, final_target, league_target }
 import ./draft { Selection, Turn }
 import ./history { Deal, SeasonRecord }
+import ./ids
 import ./league { League, wage_limit }
 import ./market
 import ./picks { Pick }
@@ -26,6 +27,8 @@ pub type Game {
   pub readonly departures: List<Departure> = [],
   pub readonly seasons: List<SeasonRecord> = [],
 }
+  // allow(slow-guard): a career adds only eight players a year.
+  claim ids.are_unique(@league, @departures) and ids.are_chosen_once(@selections)
   claim draft.is_draft_record(@selections, @league.year, @league.picks)
   // This year's picks are used only after the final, when they can no longer be traded.
   claim if @selections.size > 8 * (@league.year - 1) {
@@ -98,6 +101,7 @@ spec fn only_a_deal_moves_picks(was: Game, now: Game) -> Bool {
 
 pub fn Game.new(take league: League) -> Game {
   require league.year == 1
+  proved require ids.are_unique(league, [])
   claim result.drafts_by_the_table()
 
   Game { league }

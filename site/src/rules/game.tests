@@ -129,3 +129,15 @@ test "a save can't be read if its draft has a gap, a stolen pick or an open wind
   )
   expect json.try_decode<Game>(saved.replace(intact, damaged)) is none
 }
+
+test "a save can't be read if two players share an id, or soon would" {
+  var game = Game(star_league())
+  game.release(1)
+  finish_draft(edit game)
+  saved = json.encode(game)
+  expect json.try_decode<Game>(saved.replace(`"id":2,`, `"id":39,`)) is not none
+
+  // Player 0 is in the league, 1 has left, 40 and 41 have been chosen, and 48 comes next year.
+  (id, twin) = each((2, 0), (2, 1), (2, 40), (2, 48), (41, 40), (41, 0))
+  expect json.try_decode<Game>(saved.replace("\"id\":{id},", "\"id\":{twin},")) is none
+}

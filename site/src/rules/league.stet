@@ -1,6 +1,7 @@
 // The league as it stands: who has which players and picks, and how the season is going.
 import json { Json }
 import ./club { Club }
+import ./ids
 import ./lineup
 import ./picks { Pick, PickBook, years_on_offer }
 import ./plan { Plan, first_plan }
@@ -26,6 +27,8 @@ pub data League {
 pub League is Json
 
 pub fn League.new(seed: u32) -> League {
+  claim result.year == 1 and ids.are_unique(result, [])
+
   players = scouting.founders(seed, wage_limit - 10)
   var league = League {
     seed,
@@ -71,6 +74,10 @@ pub fn League.payroll(self, club: Club) -> Int {
 }
 
 pub fn League.credit_win(edit self, club: Club) {
+  claim identical(self, League { ..old self, players: @players })
+  claim @players.size == old @players.size
+    and every i, was in old @players { @players[i] == Player { ..was, wins: @players[i].wins } }
+
   squad = @squad(club)
   for edit player in @players {
     if player.club == club and lineup.is_starter(squad, player) { player.wins += 1 }

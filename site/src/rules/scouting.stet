@@ -1,6 +1,7 @@
 // Where players come from. A league's seed fixes its first squads and every class of newcomers.
 import random { Rng }
 import ./club { Club, club_count, home_club }
+import ./ids { is_newcomers_id }
 import ./names { name_for }
 import ./player { Luck, Player, Rating, Role, newcomer_age, peak_age, rating_at }
 
@@ -34,6 +35,7 @@ pub fn Prospect.ceiling(self) -> Rating { rating_at(peak_age, newcomer_age, @rat
 // The newcomers of a year's draft, best first. The best of a class varies far more than the rest.
 pub fn newcomers(seed: u32, year: Int) -> List<Prospect> {
   claim result.size == club_count
+  claim result.all_distinct(it => it.id) and every it in result { is_newcomers_id(it.id, year) }
 
   var rng = dice(seed, year, :newcomers)
   var ratings = [65, 61, 57, 54, 51, 48, 46].map(usual => usual + rng.between(-2, 2))
@@ -49,17 +51,32 @@ pub fn newcomers(seed: u32, year: Int) -> List<Prospect> {
 
 // Five players for each club, whose wages come to no more than `budget`.
 pub fn founders(seed: u32, budget: Int) -> List<Player> {
+  claim result.size == 40 and every i, player in result { player.id == i }
+
   var rng = dice(seed, 0, :founding), players = List<Player>()
-  for club in Club.all {
+  for done, club in Club.all {
+    invariant players.size == 5 * done and every i, player in players { player.id == i }
+
     var squad = first_squad(seed, club, edit rng)
-    while squad.sum(player => player.wage()) > budget { squad = first_squad(seed, club, edit rng) }
+    while squad.sum(player => player.wage()) > budget {
+      invariant is_numbered_for(club, squad)
+
+      squad = first_squad(seed, club, edit rng)
+    }
+
     players.append(squad)
   }
 
   players
 }
 
+spec fn is_numbered_for(club: Club, squad: [Player]) -> Bool {
+  squad.size == 5 and every place, player in squad { player.id == 5 * Int(club) + place }
+}
+
 fn first_squad(seed: u32, club: Club, edit rng: Rng) -> List<Player> {
+  claim is_numbered_for(club, result)
+
   List.filled_by(founders_per_club, place => {
     id = Int(club) * founders_per_club + place
     role = Role.all[if place < 3 { place } else { rng.below(3) }]
@@ -71,6 +88,8 @@ fn first_squad(seed: u32, club: Club, edit rng: Rng) -> List<Player> {
 
     var player = Prospect { id, name: name_for(seed, id), role, rating }.signed_by(club)
     while player.age < age {
+      invariant player.id == id
+
       player =
         player.after_summer(roll_luck(edit rng)) else panic("no founder is past the last age")
     }

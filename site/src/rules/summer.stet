@@ -2,6 +2,7 @@
 import json { Json }
 import ./club { Club, rivals }
 import ./draft { Selection }
+import ./ids { bearers }
 import ./league { League, wage_limit }
 import ./lineup
 import ./plan { next_plan }
@@ -21,23 +22,48 @@ pub Departure is Json
 
 // Moves the league on a year, and returns those who left it.
 pub fn pass_summer(edit league: League, selections: [Selection]) -> List<Departure> {
-  claim league.year == old league.year + 1 and identical(league.picks, old league.picks)
-
-  var departures = age_players(edit league)
-  for selection in selections {
-    league.players.push(selection.prospect.signed_by(selection.turn.club))
+  proved require every id: Int {
+    bearers(id, league.players, []) + selections.count(it => it.prospect.id == id) <= 1
   }
 
+  claim league.year == old league.year + 1 and identical(league.picks, old league.picks)
+  claim league.seed == old league.seed and league.season == Season {}
+
+  // Everyone who was here or was chosen is either here now or has left, and there's nobody else.
+  claim every id: Int {
+    bearers(id, league.players, result)
+      == bearers(id, old league.players, []) + selections.count(it => it.prospect.id == id)
+  }
+
+  var departures = age_players(edit league)
+  sign_newcomers(edit league.players, selections)
   league.year += 1
   league.season = Season {}
-  for club in rivals() { departures.append(trim_squad(edit league, club)) }
+  departures.append(trim_rivals(edit league))
   for club in rivals() { league.plans[Int(club)] = next_plan(league, club) }
   departures
 }
 
+spec fn has_no_twins(league: League) -> Bool {
+  every id: Int { bearers(id, league.players, []) <= 1 }
+}
+
+// Only the players have changed, and those who are missing are just those who `left`.
+spec fn accounts_for(left: [Departure], was: League, now: League) -> Bool {
+  identical(now, League { ..was, players: now.players }) and every id: Int {
+    bearers(id, now.players, left) == bearers(id, was.players, [])
+  }
+}
+
 fn age_players(edit league: League) -> List<Departure> {
+  claim accounts_for(result, old league, league)
+
   var rng = dice(league.seed, league.year, :summer), retired = List<Departure>()
-  for player in replace(edit league.players, []) {
+  for done, player in replace(edit league.players, []) {
+    invariant every id: Int {
+      bearers(id, league.players, retired) == bearers(id, (old league).players[..done], [])
+    }
+
     match player.after_summer(roll_luck(edit rng)) {
       some(older) => league.players.push(older)
       none => retired.push(Departure { player, year: league.year, exit: :retired })
@@ -47,14 +73,46 @@ fn age_players(edit league: League) -> List<Departure> {
   retired
 }
 
+fn sign_newcomers(edit players: List<Player>, selections: [Selection]) {
+  claim players == old players + selections.map(it => it.prospect.signed_by(it.turn.club))
+
+  for selection in selections {
+    players.push(selection.prospect.signed_by(selection.turn.club))
+  }
+}
+
+fn trim_rivals(edit league: League) -> List<Departure> {
+  proved require has_no_twins(league)
+  claim accounts_for(result, old league, league)
+
+  var released = List<Departure>()
+  for club in rivals() {
+    invariant accounts_for(released, old league, league)
+
+    released.append(trim_squad(edit league, club))
+  }
+
+  released
+}
+
 // Raises can take a club over the limit. A rival then lets go of its worst value for money.
 fn trim_squad(edit league: League, club: Club) -> List<Departure> {
+  proved require has_no_twins(league)
+  claim accounts_for(result, old league, league)
+
   var released = List<Departure>()
-  while surplus_player(league, club) is some(player) { released.push(release(edit league, player)) }
+  while surplus_player(league, club) is some(player) {
+    invariant accounts_for(released, old league, league)
+
+    released.push(release(edit league, player))
+  }
+
   released
 }
 
 fn surplus_player(league: League, club: Club) -> Player? {
+  claim if result is some(player) { league.players.has(player) and player.club == club }
+
   squad = league.squad(club)
   if squad.size > largest_rival_squad {
     return squad.min_by(player => (lineup.is_starter(squad, player), player_worth(player).total()))
@@ -73,6 +131,9 @@ fn cost_of_losing(squad: [Player], player: Player) -> Int {
 }
 
 pub fn release(edit league: League, player: Player) -> Departure {
+  proved require bearers(player.id, league.players, []) == 1
+  claim accounts_for([result], old league, league)
+
   league.players.retain(other => other.id != player.id)
   Departure { player, year: league.year, exit: :released }
 }
