@@ -9,6 +9,7 @@ import ./ids
 import ./league { League, wage_limit }
 import ./market
 import ./picks { Pick }
+import ./player { Player }
 import ./scouting { Prospect, dice }
 import ./season { deadline_round, fixtures }
 import ./summer { Departure }
@@ -36,6 +37,10 @@ pub type Game {
   }
   claim every method { keeps_its_records(old self, self) }
   claim every method { only_a_deal_moves_picks(old self, self) }
+  // Rivals never trade on the manager's behalf.
+  claim every method except [make_trade] {
+    every deal in @deals[old @deals.size..] { not deal.involves(home_club) }
+  }
   // A new game starts out so. Unlike the first claims, this isn't tested as a save is read.
   claim every method {
     if (old self).drafts_by_the_table() { @drafts_by_the_table() }
@@ -145,6 +150,12 @@ pub fn Game.make_trade(edit self, trade: Trade) {
       and deal.number == @deals.size
   }
 
+  // Nobody changes clubs without being named in the deal.
+  claim every player in old @league.players {
+    @league.players.has(player)
+      or (trade.involves(player.club) and was_just_traded(player, old self, self))
+  }
+
   // In a window, any trade that suits both clubs goes through, except for the manager's second
   // with the same rival.
   spec is_repeat = trade.involves(home_club) and any deal in old @deals {
@@ -171,6 +182,12 @@ pub fn Game.make_trade(edit self, trade: Trade) {
   deal = Deal(@deals.size + 1, @league, trade)
   trade.complete(edit @league)
   @deals.push(deal)
+  prove every player in old @league.players {
+    @league.players.has(player) or was_just_traded(player, old self, self)
+  } by {
+    ids.an_id_finds_its_own_player(old self, player)
+    history.a_record_shows_each_named_player(@deals[old @deals.size], trade, old @league, player)
+  }
 }
 
 pub fn Game.release(edit self, id: Int) {
@@ -185,9 +202,20 @@ pub fn Game.close_window(edit self) {
   if @league.payroll(home_club) <= wage_limit { @is_window_open = false }
 }
 
+// There's one new deal, and it shows the player just like this as they were traded.
+spec fn was_just_traded(player: Player, was: Game, now: Game) -> Bool {
+  now.deals.get(was.deals.size) is some(deal)
+    and (deal.gave.has(:player(player)) or deal.got.has(:player(player)))
+}
+
 // As a window opens, one rival that wants to win goes shopping at one that's hoarding.
 fn Game.open_window(edit self) {
   proved require @league.season.final is none
+  claim @league.year == old @league.year and @departures == old @departures
+  claim every player in old @league.players {
+    @league.players.has(player)
+      or (player.club.is_rival() and was_just_traded(player, old self, self))
+  }
 
   @is_window_open = true
   var rng = dice(@league.seed, @league.year, :window(@league.season.rounds.size))
@@ -226,6 +254,7 @@ pub fn Game.play_out_phase(edit self) {
   phase = @phase()
   while @phase() == phase and not @next_contests().is_empty() {
     invariant keeps_its_records(old self, self) and only_a_deal_moves_picks(old self, self)
+    invariant every deal in @deals[old @deals.size..] { not deal.involves(home_club) }
     invariant @is_window_open or @deals.size == old @deals.size
 
     @play_round()
@@ -289,6 +318,21 @@ pub fn Game.let_rival_select(edit self) {
 }
 
 pub fn Game.start_next_year(edit self) {
+  spec year = old @league.year
+  spec is_due = old @phase() == :draft and old @selections.size == 8 * year
+  claim if is_due { @league.year == year + 1 } else { identical(self, old self) }
+
+  // Each newcomer joins the club that owned the pick. A rival may at once release or trade them.
+  claim every made in old @selections {
+    newcomer = made.prospect.signed_by(made.turn.club)
+    if is_due and made.turn.pick.year == year {
+      newcomer.id == made.prospect.id
+        and newcomer.club == (old @league).picks.owner(made.turn.pick)
+        and (summer.stays_unless_released(newcomer, @league, @departures)
+          or (newcomer.club.is_rival() and was_just_traded(newcomer, old self, self)))
+    }
+  }
+
   if @phase() != :draft or @turn() is not none { return }
   selections = @selections_in(@league.year)
   @departures.append(summer.pass_summer(edit @league, selections))

@@ -53,7 +53,7 @@ pub Deal is Json
 spec fn are_snapshots_of(snapshots: [Snapshot], assets: [Asset], league: League) -> Bool {
   snapshots.size == assets.size and every i, snapshot in snapshots {
     match snapshot {
-      :player(player) => assets[i] == :player(player.id) and league.players.has(player)
+      :player(player) => assets[i] == :player(player.id) and league.player(player.id) == player
       :pick(pick, _) => assets[i] == :pick(pick)
     }
   }
@@ -66,6 +66,17 @@ pub spec fn Deal.is_record_of(self, trade: Trade, before: League) -> Bool {
     and @round == before.season.rounds.size
     and are_snapshots_of(@gave, trade.gives, before)
     and are_snapshots_of(@got, trade.gets, before)
+}
+
+pub proof fn a_record_shows_each_named_player(
+  deal: Deal,
+  trade: Trade,
+  before: League,
+  player: Player,
+) {
+  require deal.is_record_of(trade, before) and before.player(player.id) == player
+  claim if trade.gives.has(:player(player.id)) { deal.gave.has(:player(player)) }
+  claim if trade.gets.has(:player(player.id)) { deal.got.has(:player(player)) }
 }
 
 spec fn has_pick(snapshots: [Snapshot], pick: Pick) -> Bool {

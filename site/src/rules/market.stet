@@ -31,6 +31,10 @@ fn bundles(league: League, club: Club, taken: [Asset]) -> List<Bundle> {
 
 // The ways to add up to three assets, with those that suit the proposer best first.
 fn amendments(league: League, trade: Trade) -> List<Amendment> {
+  claim every it in result {
+    it.trade.proposer == trade.proposer and it.trade.partner == trade.partner
+  }
+
   var found = List<Amendment>()
   theirs = bundles(league, trade.partner, trade.gets)
   for give in bundles(league, trade.proposer, trade.gives) {
@@ -54,6 +58,9 @@ fn amendments(league: League, trade: Trade) -> List<Amendment> {
 // Adds to a trade until it would go through, on the best terms that it finds for the proposer.
 pub fn haggle(league: League, trade: Trade) -> Trade? {
   claim if result is some(found) { found.refusal(league) is none }
+  claim if result is some(found) {
+    found.proposer == trade.proposer and found.partner == trade.partner
+  }
 
   after = trade.preview(league)
   own_room = wage_limit - after.payroll(trade.proposer)
@@ -69,6 +76,7 @@ pub fn haggle(league: League, trade: Trade) -> Trade? {
 // A rival's offer for whichever of a club's assets does the most for its plan.
 pub fn offer(league: League, rival: Club, to: Club) -> Trade? {
   claim if result is some(found) { found.refusal(league) is none }
+  claim if result is some(found) { found.proposer == to and found.partner == rival }
 
   plan = league.plan(rival)
   wishes = league.assets(to).map(asset => Trade { proposer: to, partner: rival, gives: [asset] })

@@ -20,6 +20,13 @@ pub Exit is Json
 pub data Departure { player: Player, year: Int, exit: Exit }
 pub Departure is Json
 
+// The player is in the league, at the same club, unless that's a rival and has just let them go.
+pub spec fn stays_unless_released(player: Player, league: League, left: [Departure]) -> Bool {
+  league.players.has(player)
+    or (player.club.is_rival()
+      and left.has(Departure { player, year: league.year, exit: :released }))
+}
+
 // Moves the league on a year, and returns those who left it.
 pub fn pass_summer(edit league: League, selections: [Selection]) -> List<Departure> {
   proved require every id: Int {
@@ -33,6 +40,10 @@ pub fn pass_summer(edit league: League, selections: [Selection]) -> List<Departu
   claim every id: Int {
     bearers(id, league.players, result)
       == bearers(id, old league.players, []) + selections.count(it => it.prospect.id == id)
+  }
+
+  claim every it in selections {
+    stays_unless_released(it.prospect.signed_by(it.turn.club), league, result)
   }
 
   var departures = age_players(edit league)
@@ -81,13 +92,18 @@ fn sign_newcomers(edit players: List<Player>, selections: [Selection]) {
   }
 }
 
+spec fn is_trimmed(released: [Departure], was: League, now: League) -> Bool {
+  accounts_for(released, was, now)
+    and every player in was.players { stays_unless_released(player, now, released) }
+}
+
 fn trim_rivals(edit league: League) -> List<Departure> {
   proved require has_no_twins(league)
-  claim accounts_for(result, old league, league)
+  claim is_trimmed(result, old league, league)
 
   var released = List<Departure>()
   for club in rivals() {
-    invariant accounts_for(released, old league, league)
+    invariant is_trimmed(released, old league, league)
 
     released.append(trim_squad(edit league, club))
   }
@@ -97,12 +113,12 @@ fn trim_rivals(edit league: League) -> List<Departure> {
 
 // Raises can take a club over the limit. A rival then lets go of its worst value for money.
 fn trim_squad(edit league: League, club: Club) -> List<Departure> {
-  proved require has_no_twins(league)
-  claim accounts_for(result, old league, league)
+  proved require has_no_twins(league) and club.is_rival()
+  claim is_trimmed(result, old league, league)
 
   var released = List<Departure>()
   while surplus_player(league, club) is some(player) {
-    invariant accounts_for(released, old league, league)
+    invariant is_trimmed(released, old league, league)
 
     released.push(release(edit league, player))
   }
@@ -131,8 +147,11 @@ fn cost_of_losing(squad: [Player], player: Player) -> Int {
 }
 
 pub fn release(edit league: League, player: Player) -> Departure {
-  proved require bearers(player.id, league.players, []) == 1
+  proved require league.players.has(player) and bearers(player.id, league.players, []) == 1
   claim accounts_for([result], old league, league)
+  claim result == Departure { player, year: league.year, exit: :released }
+  claim league.players == (old league).players.filter(other => other.id != player.id)
+  claim every other in (old league).players { other == player or league.players.has(other) }
 
   league.players.retain(other => other.id != player.id)
   Departure { player, year: league.year, exit: :released }
