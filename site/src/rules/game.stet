@@ -41,6 +41,14 @@ pub type Game {
   claim every method except [make_trade] {
     every deal in @deals[old @deals.size..] { not deal.involves(home_club) }
   }
+  // There's no other way past the wage limit, and on to the matches.
+  claim every method except [close_window] {
+    if old @is_window_open { @is_window_open and @league.season == old @league.season }
+  }
+  // A plan that's been stated stands for the whole year.
+  claim every method except [start_next_year] {
+    @league.year == old @league.year and @league.plans == old @league.plans
+  }
   // A new game starts out so. Unlike the first claims, this isn't tested as a save is read.
   claim every method {
     if (old self).drafts_by_the_table() { @drafts_by_the_table() }
@@ -191,6 +199,17 @@ pub fn Game.make_trade(edit self, trade: Trade) {
 }
 
 pub fn Game.release(edit self, id: Int) {
+  // Just that player leaves, and only if they're the manager's and a window is open.
+  claim if old @is_window_open
+      and (old @league).player(id) is some(leaver)
+      and leaver.club == home_club {
+    @league.players == (old @league.players).filter(other => other != leaver)
+      and @departures
+        == old @departures + [Departure { player: leaver, year: @league.year, exit: :released }]
+  } else {
+    identical(self, old self)
+  }
+
   player = @league.player(id) else return
   if @is_window_open and player.club == home_club {
     @departures.push(summer.release(edit @league, player))
@@ -199,6 +218,9 @@ pub fn Game.release(edit self, id: Int) {
 
 // The season can't go on while the manager's club is over the wage limit.
 pub fn Game.close_window(edit self) {
+  claim identical(@league, old @league)
+  claim @is_window_open == (old @is_window_open and @league.payroll(home_club) > 110)
+
   if @league.payroll(home_club) <= wage_limit { @is_window_open = false }
 }
 
@@ -211,7 +233,7 @@ spec fn was_just_traded(player: Player, was: Game, now: Game) -> Bool {
 // As a window opens, one rival that wants to win goes shopping at one that's hoarding.
 fn Game.open_window(edit self) {
   proved require @league.season.final is none
-  claim @league.year == old @league.year and @departures == old @departures
+  claim @departures == old @departures
   claim every player in old @league.players {
     @league.players.has(player)
       or (player.club.is_rival() and was_just_traded(player, old self, self))
@@ -242,6 +264,15 @@ pub fn Game.next_contests(self) -> List<Contest> {
 }
 
 pub fn Game.play_round(edit self) {
+  // The matches that count are those that were shown, and the final stays out of the table.
+  spec rounds = old @league.season.rounds
+  claim @league.season.rounds
+    == if old @phase() is :first_half | :second_half {
+      rounds + [old @next_contests()]
+    } else {
+      rounds
+    }
+
   contests = @next_contests()
   if contests.is_empty() { return }
   for played in contests { @league.credit_win(played.winner()) }
@@ -262,6 +293,8 @@ pub fn Game.play_out_phase(edit self) {
 }
 
 fn Game.crown(edit self, final: Contest) {
+  proved require @phase() == :final
+
   @league.season.final = final
   for edit player in @league.players {
     if player.club == final.winner() { player.titles += 1 }

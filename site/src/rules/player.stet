@@ -104,9 +104,25 @@ pub fn Player.wage(self) -> Int {
 
 pub fn Player.next_wage(self) -> Int? { wage_for(@age + 1, try @rating_in(1)) }
 
+// It's the same player a year on, and their rating has risen, held or fallen as it should at that
+// age.
+pub spec fn is_a_year_older(was: Player, now: Player) -> Bool {
+  now == Player { ..was, age: now.age, rating: now.rating, past: now.past }
+    and now.age == was.age + 1
+    and now.past == was.past + [was.rating]
+    and if was.age < 24 {
+      now.rating > was.rating or now.rating == 99
+    } else if was.age < 26 {
+      -2 <= now.rating - was.rating <= 2
+    } else {
+      now.rating < was.rating or now.rating == 30
+    }
+}
+
 // Returns the player a year older, or none if they retire.
 pub fn Player.after_summer(take self, luck: Luck) -> Player? {
   claim (result is none) == (@age == last_age)
+  claim if result is some(older) { is_a_year_older(self, older) }
   claim if result is some(older) {
     older.age == @age + 1 and match @stage() {
       :rising => older.rating > @rating or older.rating == 99

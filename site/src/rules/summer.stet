@@ -6,7 +6,7 @@ import ./ids { bearers }
 import ./league { League, wage_limit }
 import ./lineup
 import ./plan { next_plan }
-import ./player { Player }
+import ./player { Player, is_a_year_older }
 import ./scouting { dice, roll_luck }
 import ./season { Season }
 import ./worth { player_worth }
@@ -27,6 +27,19 @@ pub spec fn stays_unless_released(player: Player, league: League, left: [Departu
       and left.has(Departure { player, year: league.year, exit: :released }))
 }
 
+// The player retired at the end of last year, at 30, or else went into this one a year older.
+pub spec fn has_aged(player: Player, league: League, left: [Departure]) -> Bool {
+  if player.age == 30 {
+    any it in left {
+      it.player == player and it.exit == :retired and it.year + 1 == league.year
+    }
+  } else {
+    any older: Player {
+      is_a_year_older(player, older) and stays_unless_released(older, league, left)
+    }
+  }
+}
+
 // Moves the league on a year, and returns those who left it.
 pub fn pass_summer(edit league: League, selections: [Selection]) -> List<Departure> {
   proved require every id: Int {
@@ -42,6 +55,7 @@ pub fn pass_summer(edit league: League, selections: [Selection]) -> List<Departu
       == bearers(id, old league.players, []) + selections.count(it => it.prospect.id == id)
   }
 
+  claim every player in (old league).players { has_aged(player, league, result) }
   claim every it in selections {
     stays_unless_released(it.prospect.signed_by(it.turn.club), league, result)
   }
@@ -66,11 +80,21 @@ spec fn accounts_for(left: [Departure], was: League, now: League) -> Bool {
   }
 }
 
+spec fn retires_or_ages(player: Player, league: League, retired: [Departure]) -> Bool {
+  if player.age == 30 {
+    return retired.has(Departure { player, year: league.year, exit: :retired })
+  }
+
+  any older in league.players { is_a_year_older(player, older) }
+}
+
 fn age_players(edit league: League) -> List<Departure> {
   claim accounts_for(result, old league, league)
+  claim every player in (old league).players { retires_or_ages(player, league, result) }
 
   var rng = dice(league.seed, league.year, :summer), retired = List<Departure>()
   for done, player in replace(edit league.players, []) {
+    invariant every it in (old league).players[..done] { retires_or_ages(it, league, retired) }
     invariant every id: Int {
       bearers(id, league.players, retired) == bearers(id, (old league).players[..done], [])
     }
