@@ -1,0 +1,155 @@
+// Plays whole careers at random, beside an onlooker who follows each traded asset as it goes. The
+// history wall works that out afterward from the game's records, and the two have to agree.
+import json
+import random { Rng }
+import ./club { Club, home_club, rivals }
+import ./game { Game }
+import ./league { Asset, League }
+import ./lineage { Ending, threads }
+import ./market
+import ./picks { Pick }
+import ./player { Player }
+
+// What one asset has become so far, for the club that got it.
+data Story {
+  pick: Pick? = none,
+  landed: Int? = none,
+  player: Int? = none,
+  wins: Int = 0,
+  titles: Int = 0,
+  ending: Ending = :kept,
+}
+
+data Haul { deal: Int, club: Club, stories: List<Story> }
+
+fn take_a_step(edit game: Game, edit rng: Rng) {
+  if game.is_window_open { return use_the_window(edit game, edit rng) }
+  if game.phase() != :draft { return game.play_round() }
+  turn = game.turn() else return game.start_next_year()
+  if turn.club.is_rival() { return game.let_rival_select() }
+  game.select(rng.choice(game.prospects())?.id else panic("nobody is left to choose"))
+}
+
+fn use_the_window(edit game: Game, edit rng: Rng) {
+  if rng.below(4) > 0 {
+    rival = rivals()[rng.below(7)]
+    if game.has_dealt_with(rival) { return }
+    game.make_trade(market.offer(game.league, rival, home_club) else return)
+  } else if game.league.payroll(home_club) > 110 or rng.below(5) == 0 {
+    game.release(rng.choice(game.league.squad(home_club))?.id else return)
+  } else {
+    game.close_window()
+  }
+}
+
+// Of two who are rated the same, the one who has been in the league longer starts.
+fn starts(player: Player, league: League) -> Bool {
+  peers = league.players.filter(it => it.club == player.club and it.role == player.role)
+  player.rating >= 40 and peers.sorted_by(it => -it.rating)[0] == player
+}
+
+fn Story.watch(edit self, club: Club, was: Game, now: Game) {
+  if @ending == :kept and @player is some(id) { @watch_player(id, club, was, now) }
+  if @pick is some(pick) { @watch_pick(pick, club, was, now) }
+}
+
+// Where a pick lands is part of its story, even once it has been traded on.
+fn Story.watch_pick(edit self, pick: Pick, club: Club, was: Game, now: Game) {
+  if @ending == :kept and now.league.picks.owner(pick) != club { @ending = :traded(now.deals.size) }
+  if was.turn()?.pick != pick { return }
+  @landed = 8 - (was.league.season.standings().find(pick.origin) else panic("not in the table"))
+  if @ending == :kept {
+    @player = was.prospects().first_where(it => not now.prospects().has(it))?.id
+  }
+}
+
+fn Story.watch_player(edit self, id: Int, club: Club, was: Game, now: Game) {
+  is_summer = now.league.year > was.league.year
+  before = was.league.player(id)
+  if before is none and not is_summer { return }  // A newcomer hasn't joined yet.
+  if before is some(player) and was.next_contests().any(it => it.winner() == club) {
+    if starts(player, was.league) { @wins += 1 }
+    if was.phase() == :final { @titles += 1 }
+  }
+
+  @ending = match now.league.player(id) {
+    some(player) if player.club == club => :kept
+    some(_) => :traded(now.deals.size)
+    none if is_summer and before?.age == 30 => :left(:retired, was.league.year)
+    none => :left(:released, now.league.year)
+  }
+}
+
+fn new_story(asset: Asset) -> Story {
+  match asset {
+    :player(id) => Story { player: id }
+    :pick(pick) => Story { pick }
+  }
+}
+
+fn on_the_wall(game: Game, haul: Haul) -> List<Story> {
+  threads(game, game.deals[haul.deal - 1], haul.club).map(thread => Story {
+    pick: thread.pick?.pick,
+    landed: thread.pick?.selection?.turn.position,
+    player: thread.spell?.last.id,
+    wins: thread.spell?.wins() else 0,
+    titles: thread.spell?.titles() else 0,
+    ending: if thread.next_deal() is some(next) {
+      :traded(next)
+    } else {
+      thread.spell?.ending else :kept
+    },
+  })
+}
+
+fn watch_career(seed: u32, years: Int) -> List<Story> {
+  var game = Game(League(seed)), rng = random.new(seed), hauls = List<Haul>()
+  while game.league.year <= years {
+    was = copy game
+    take_a_step(edit game, edit rng)
+    for edit haul in hauls {
+      for edit story in haul.stories { story.watch(haul.club, was, game) }
+    }
+
+    for deal in game.deals[was.deals.size..] {
+      for (club, received) in [(deal.proposer, deal.got), (deal.partner, deal.gave)] {
+        hauls.push(Haul {
+          deal: deal.number,
+          club,
+          stories: received.map(it => new_story(it.asset())),
+        })
+      }
+    }
+
+    for haul in hauls { expect on_the_wall(game, haul) == haul.stories }
+    expect_fair_play(was, game)
+  }
+
+  expect json.try_decode<Game>(json.encode(game)) == game
+  hauls.flat_map(haul => haul.stories)
+}
+
+// No club plays while it's over the limit, and nobody changes clubs without a deal.
+fn expect_fair_play(was: Game, now: Game) {
+  expect now.is_window_open or Club.all.all(club => now.league.payroll(club) <= 110)
+  named = now.deals[was.deals.size..].flat_map(deal => deal.gave + deal.got).map(it => it.asset())
+  for player in now.league.players {
+    before = was.league.player(player.id) else continue
+    expect (player.club != before.club) == named.has(:player(player.id))
+  }
+}
+
+test "the history wall agrees with an onlooker" (seed: u32) {
+  set_time_limit(2m)
+  _ = watch_career(seed, 3)
+}
+
+test "they agree over a long career, which has every kind of ending" {
+  set_time_limit(2m)
+  stories = watch_career(3, 15)
+  expect stories.any(it => it.player is none and it.ending is :traded(_))
+  expect stories.any(it => it.landed is not none and it.ending is :traded(_))
+  expect stories.any(it => it.ending is :left(:retired, _))
+  expect stories.any(it => it.ending is :left(:released, _))
+  expect stories.any(it => it.titles > 0)
+}
