@@ -3,6 +3,8 @@ import widgets/tabs
 import widgets/toasts
 import widgets/tooltips
 import ./career
+import ./rules/game { Game }
+import ./rules/history { Deal }
 import ./screens
 import ./views/desk { Desk }
 import ./views/draft_room { DraftRoom }
@@ -12,6 +14,12 @@ import ./views/matchday { Matchday }
 import ./views/squad { Squad }
 import ./views/toolbar { Toolbar }
 import ./views/wall { Wall }
+
+// Every deal, even one between rivals, goes through the method that claims the rules of a trade.
+claim never uses Deal.new except [Game.make_trade]
+
+// Starting over is the one thing that erases the records, so it's always confirmed first.
+claim before career.start_over(_) { dialog.confirm returned true }
 
 view Page() {
   <div class="light page" id="top">
