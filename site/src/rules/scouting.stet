@@ -58,11 +58,7 @@ pub fn founders(seed: u32, budget: Int) -> List<Player> {
     invariant players.size == 5 * done and every i, player in players { player.id == i }
 
     var squad = first_squad(seed, club, edit rng)
-    while squad.sum(player => player.wage()) > budget {
-      invariant is_numbered_for(club, squad)
-
-      squad = first_squad(seed, club, edit rng)
-    }
+    while squad.sum(player => player.wage()) > budget { squad = first_squad(seed, club, edit rng) }
 
     players.append(squad)
   }

@@ -126,11 +126,7 @@ fn trim_rivals(edit league: League) -> List<Departure> {
   claim is_trimmed(result, old league, league)
 
   var released = List<Departure>()
-  for club in rivals() {
-    invariant is_trimmed(released, old league, league)
-
-    released.append(trim_squad(edit league, club))
-  }
+  for club in rivals() { released.append(trim_squad(edit league, club)) }
 
   released
 }
@@ -141,11 +137,7 @@ fn trim_squad(edit league: League, club: Club) -> List<Departure> {
   claim is_trimmed(result, old league, league)
 
   var released = List<Departure>()
-  while surplus_player(league, club) is some(player) {
-    invariant is_trimmed(released, old league, league)
-
-    released.push(release(edit league, player))
-  }
+  while surplus_player(league, club) is some(player) { released.push(release(edit league, player)) }
 
   released
 }

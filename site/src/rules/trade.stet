@@ -29,12 +29,7 @@ fn hand_over_picks(edit book: PickBook, assets: [Asset], owner: Club) {
     book.owner(pick) == if assets.has(:pick(pick)) { owner } else { (old book).owner(pick) }
   }
 
-  for done, asset in assets {
-    invariant every pick: Pick {
-      book.owner(pick)
-        == if assets[..done].has(:pick(pick)) { owner } else { (old book).owner(pick) }
-    }
-
+  for asset in assets {
     if asset is :pick(pick) { book.hand_over(pick, owner) }
   }
 }
