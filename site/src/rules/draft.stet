@@ -34,6 +34,13 @@ pub spec fn is_draft_record(selections: [Selection], year: Int, picks: PickBook)
 }
 
 pub fn available(league: League, made: [Selection]) -> List<Prospect> {
+  // The last pick still has someone to choose.
+  claim if made.size < club_count { result.size > 0 } by {
+    if result.is_empty() {
+      pigeonhole(newcomers(league.seed, league.year), it => it.id, made.map(it => it.prospect.id))
+    }
+  }
+
   newcomers(league.seed, league.year)
     .filter(prospect => not made.any(it => it.prospect.id == prospect.id))
 }

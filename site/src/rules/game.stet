@@ -115,7 +115,7 @@ spec fn only_a_deal_moves_picks(was: Game, now: Game) -> Bool {
 pub fn Game.new(take league: League) -> Game {
   require league.year == 1
   proved require ids.are_unique(league, [])
-  claim result.drafts_by_the_table()
+  claim identical(result.league, league) and result.drafts_by_the_table()
 
   Game { league }
 }
@@ -233,7 +233,7 @@ spec fn was_just_traded(player: Player, was: Game, now: Game) -> Bool {
 // As a window opens, one rival that wants to win goes shopping at one that's hoarding.
 fn Game.open_window(edit self) {
   proved require @league.season.final is none
-  claim @departures == old @departures
+  claim @is_window_open and @departures == old @departures
   claim every player in old @league.players {
     @league.players.has(player)
       or (player.club.is_rival() and was_just_traded(player, old self, self))
@@ -249,6 +249,8 @@ fn Game.open_window(edit self) {
 
 // The matches that come next, already decided, so that the page can show them before they count.
 pub fn Game.next_contests(self) -> List<Contest> {
+  claim result.is_empty() == (@is_window_open or @league.season.final is not none)
+
   round = @league.season.rounds.size
   pairs: List<(Club, Club)> = match @phase() {
     :preseason | :deadline | :draft => return []
@@ -272,6 +274,9 @@ pub fn Game.play_round(edit self) {
     } else {
       rounds
     }
+
+  // Rivals trade only as a window opens.
+  claim @is_window_open or @deals.size == old @deals.size
 
   contests = @next_contests()
   if contests.is_empty() { return }
@@ -342,6 +347,15 @@ pub fn Game.select(edit self, id: Int) {
 }
 
 pub fn Game.let_rival_select(edit self) {
+  claim if old @turn() is some(due) and due.club != home_club {
+    @selections.size == old @selections.size + 1
+      and @selections.last() is some(made)
+      and made.turn == due
+      and (old @prospects()).has(made.prospect)
+  } else {
+    identical(self, old self)
+  }
+
   // Nobody else uses a pick of the manager's.
   claim every made in @selections[old @selections.size..] { made.turn.club != home_club }
 

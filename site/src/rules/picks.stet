@@ -16,7 +16,11 @@ pub fn Pick.title(self) -> Text { "{@origin.town}’s Year {@year} pick" }
 pub type PickBook { traded: Map<Pick, Club> = Map() }
 pub PickBook is Json
 
-pub fn PickBook.new() -> PickBook { PickBook {} }
+pub fn PickBook.new() -> PickBook {
+  claim every pick: Pick { result.owner(pick) == pick.origin }
+
+  PickBook {}
+}
 
 pub fn PickBook.owner(self, pick: Pick) -> Club { @traded.get(pick) else pick.origin }
 

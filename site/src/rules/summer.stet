@@ -127,7 +127,6 @@ fn trim_rivals(edit league: League) -> List<Departure> {
 
   var released = List<Departure>()
   for club in rivals() { released.append(trim_squad(edit league, club)) }
-
   released
 }
 
@@ -138,7 +137,6 @@ fn trim_squad(edit league: League, club: Club) -> List<Departure> {
 
   var released = List<Departure>()
   while surplus_player(league, club) is some(player) { released.push(release(edit league, player)) }
-
   released
 }
 
