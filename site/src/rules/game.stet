@@ -8,8 +8,8 @@ import ./history { Deal, SeasonRecord }
 import ./ids
 import ./league { League, wage_limit }
 import ./market
-import ./picks { Pick }
 import ./player { Player }
+import ./promises { drafts_by_the_table, keeps_its_records, only_a_deal_moves_picks }
 import ./scouting { Prospect, dice }
 import ./season { deadline_round, fixtures }
 import ./summer { Departure }
@@ -41,7 +41,7 @@ pub type Game {
   claim every method except [make_trade] {
     every deal in @deals[old @deals.size..] { not deal.involves(home_club) }
   }
-  // There's no other way past the wage limit, and on to the matches.
+  // Only close_window, which checks the manager's wages, leads on to the matches.
   claim every method except [close_window] {
     if old @is_window_open { @is_window_open and @league.season == old @league.season }
   }
@@ -51,71 +51,15 @@ pub type Game {
   }
   // A new game starts out so. Unlike the first claims, this isn't tested as a save is read.
   claim every method {
-    if (old self).drafts_by_the_table() { @drafts_by_the_table() }
+    if drafts_by_the_table(old self) { drafts_by_the_table(self) }
   }
 
 pub Game is Json
 
-// No pick has been used twice, and this year's went at the positions that their original clubs
-// earned.
-pub spec fn Game.drafts_by_the_table(self) -> Bool {
-  @selections.all_distinct(selection => selection.turn.pick) and every selection in @selections {
-    turn = selection.turn
-    if turn.pick.year == @league.year {
-      turn.position == @league.season.draft_position(turn.pick.origin)
-    }
-  }
-}
-
-pub proof fn each_pick_is_used_once_by_its_owner(game: Game, pick: Pick) {
-  require game.drafts_by_the_table()
-  claim if 1 <= pick.year < game.league.year {
-    game.selections.count(it => it.turn.pick == pick) == 1
-  }
-
-  claim every selection in game.selections {
-    if selection.turn.pick == pick {
-      pick.year <= game.league.year and selection.turn.club == game.league.picks.owner(pick)
-    }
-  }
-
-  // That year had eight turns, with eight different original clubs.
-  if 1 <= pick.year < game.league.year {
-    turns = game.selections[8 * (pick.year - 1)..8 * pick.year]
-    pigeonhole(turns, it => it.turn.pick.origin, Club.all)
-    prove any it in turns { it.turn.pick == pick }
-    prove any it in game.selections { it.turn.pick == pick }
-    if game.selections.find_where(it => it.turn.pick == pick) is some(at) {
-      count_differs_at(game.selections, at, it => it.turn.pick == pick, _ => false)
-    }
-  }
-}
-
-// What has been written down is never changed or lost.
-spec fn keeps_its_records(was: Game, now: Game) -> Bool {
-  was.deals.is_prefix_of(now.deals)
-    and was.selections.is_prefix_of(now.selections)
-    and was.departures.is_prefix_of(now.departures)
-    and was.seasons.is_prefix_of(now.seasons)
-    and was.league.seed == now.league.seed
-}
-
-// Either no pick has moved, or there's one new deal, which says just how they have.
-spec fn only_a_deal_moves_picks(was: Game, now: Game) -> Bool {
-  if now.deals.size == was.deals.size { return identical(now.league.picks, was.league.picks) }
-  now.deals.size == was.deals.size + 1 and every pick: Pick {
-    now.deals[was.deals.size].explains(
-      pick,
-      was.league.picks.owner(pick),
-      now.league.picks.owner(pick),
-    )
-  }
-}
-
 pub fn Game.new(take league: League) -> Game {
   require league.year == 1
   proved require ids.are_unique(league, [])
-  claim identical(result.league, league) and result.drafts_by_the_table()
+  claim identical(result.league, league) and drafts_by_the_table(result)
 
   Game { league }
 }

@@ -1,0 +1,59 @@
+// What every method of a Game has to keep true, including any that's added later. The claims that
+// hold them to it are below that type.
+import ./club { Club }
+import ./game { Game }
+import ./picks { Pick }
+
+// What has been written down is never changed or lost.
+pub spec fn keeps_its_records(was: Game, now: Game) -> Bool {
+  was.deals.is_prefix_of(now.deals)
+    and was.selections.is_prefix_of(now.selections)
+    and was.departures.is_prefix_of(now.departures)
+    and was.seasons.is_prefix_of(now.seasons)
+    and was.league.seed == now.league.seed
+}
+
+// Either no pick has moved, or there's one new deal, which says just how they have.
+pub spec fn only_a_deal_moves_picks(was: Game, now: Game) -> Bool {
+  if now.deals.size == was.deals.size { return identical(now.league.picks, was.league.picks) }
+  now.deals.size == was.deals.size + 1 and every pick: Pick {
+    deal = now.deals[was.deals.size]
+    deal.explains(pick, was.league.picks.owner(pick), now.league.picks.owner(pick))
+  }
+}
+
+// No pick has been used twice, and this year's went at the positions that their original clubs
+// earned.
+pub spec fn drafts_by_the_table(game: Game) -> Bool {
+  game.selections.all_distinct(selection => selection.turn.pick)
+    and every selection in game.selections {
+      turn = selection.turn
+      if turn.pick.year == game.league.year {
+        turn.position == game.league.season.draft_position(turn.pick.origin)
+      }
+    }
+}
+
+pub proof fn each_pick_is_used_once_by_its_owner(game: Game, pick: Pick) {
+  require drafts_by_the_table(game)
+  claim if 1 <= pick.year < game.league.year {
+    game.selections.count(it => it.turn.pick == pick) == 1
+  }
+
+  claim every selection in game.selections {
+    if selection.turn.pick == pick {
+      pick.year <= game.league.year and selection.turn.club == game.league.picks.owner(pick)
+    }
+  }
+
+  // That year had eight turns, with eight different original clubs.
+  if 1 <= pick.year < game.league.year {
+    turns = game.selections[8 * (pick.year - 1)..8 * pick.year]
+    pigeonhole(turns, it => it.turn.pick.origin, Club.all)
+    prove any it in turns { it.turn.pick == pick }
+    prove any it in game.selections { it.turn.pick == pick }
+    if game.selections.find_where(it => it.turn.pick == pick) is some(at) {
+      count_differs_at(game.selections, at, it => it.turn.pick == pick, _ => false)
+    }
+  }
+}
