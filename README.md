@@ -31,20 +31,60 @@ These are proved, for calls that return without a panic. The files are in site/s
 
 | Rule | What’s proved | Where |
 |-|-|-|
-| Every future pick has exactly one owner | Each pick of this year and the next two is in one club’s holdings, and no other’s. A trade moves just the picks that it names, each from its owner to the other club. The summer moves none. | picks, trade, summer |
-| A pick’s position comes from its original club’s finish | The eight positions are all different, and a club with fewer wins has an earlier one. Each turn of the draft belongs to the owner of the pick with that position. | season, draft |
-| Rivals accept only trades that improve their stated plan | After a trade, each rival in it scores strictly higher by the plan that it had stated. That covers trades between two rivals. | trade, game |
-| No completed trade leaves either club over the wage limit | After a trade, both payrolls are at most £110k. A refused trade changes nothing. | trade, game |
-| Players improve, peak and fade | Within a scale of 30 to 99, a rating rises each summer until the age of 24, moves by at most 2 a summer until 26, and then falls. Players retire after 30. | player |
+| Every future pick has exactly one owner | Each pick of this year and the next two is in one club’s holdings, once, and in no other’s. No method of `Game` moves a pick without recording a deal that names it, and then it goes from its owner to the other club. | picks, trade, promises |
+| Each pick is used once, by its owner | The year can’t end until all eight are used, and none is used twice. A rival can’t use the manager’s. The newcomer joins the owner’s club, though a rival may release or trade them that same summer. | game, promises, summer |
+| A pick’s position comes from its original club’s finish | The table goes by matches won, then by baskets scored less those conceded, and then by town. The final isn’t counted. Picks are used in the reverse of their original clubs’ order. | contest, season, promises |
+| Rivals accept only trades that improve their stated plan | After a trade, each rival in it scores strictly higher by its plan, which changes only in the summer. That covers trades between two rivals. A strength is that of the best lineup that the club could field, now or after two summers without luck. | trade, game, plan, lineup |
+| No completed trade leaves either club over the wage limit | After a trade, both payrolls are at most £110k, and the manager can’t shut a window while over that. A payroll is the sum of the club’s wages. A wage is £5k up to the age of 22, and then from £2k to £60k, by a formula of the rating. | trade, game, league, player |
+| A trade does what it says | The named players change clubs, and nobody else does. The deal that’s recorded has the trade’s clubs, date and assets, and is never rewritten. A refused trade changes nothing. | trade, game, history |
+| Fair trades are accepted | In an open window, a trade goes through exactly when it meets those rules and the ones under “What was decided”. The game never trades on the manager’s behalf. | trade, game |
+| No two players share an id | That includes those who have left, and those who have just been chosen. A release removes just the one player. | ids, game |
+| Players improve, peak and fade | Each summer ages every player. Within a scale of 30 to 99, a rating rises until the age of 24, moves by at most 2 a summer until 26, and then falls. Players retire after 30. | player, summer |
 
-The figures that those rules compare are only tested: a wage, a payroll, a count of wins, a lineup’s
-strength and a pick’s worth. So is the rest:
+Two claims in site/src/app.stet cover the whole page: only `Game.make_trade` calls `Deal.new`, and
+starting over is always confirmed first.
 
-- that fair trades are accepted, and that the named players change clubs;
-- the order of a year, and that a newcomer joins the club whose turn it was;
-- the forecast of a pick, which is an approximation, and is compared with 1,000 played-out seasons
-  of one league;
-- the history wall, saving, and what the page draws.
+### Where the proofs stop
+
+These are only tested:
+
+- A pick’s worth, and the prices that a rival puts on things. So a hoarder’s gain and a fair price
+  are proved only in terms of those figures.
+- The fixtures, each side’s chance of winning, the order of a year’s phases, and which plan a rival
+  takes up.
+- That rivals get back under the wage limit before they play, and that playing a round moves no
+  player except by a deal.
+- That offers and haggling find good trades. It’s proved that none that they find is refused for
+  its terms.
+- How the history wall follows a deal onward, with the wins and titles that it credits. It’s
+  compared after every step of random careers with an onlooker who follows each asset as it goes.
+- Saving, what the page draws, and that a button passes the right trade or player to the rules.
+
+These are checked as the page runs:
+
+- A saved game is treated as unreadable if two players share an id, a turn of the draft is missing,
+  or a pick was used by a club that didn’t own it. No pick being used twice, or out of its position,
+  is proved for a game that was played from the start, and isn’t checked in a save edited by hand.
+- That the game accepts the trade which two rivals make as a window opens. If it didn’t, that step
+  would panic.
+
+### How far to trust a forecast
+
+A pick’s forecast is an approximation, and nothing about it is proved. **Only this year’s is compared
+with played-out seasons,** 1,000 of them in one league. Forecasts of later years age the squads as
+they stand, with no newcomers or trades, and they’re far too sure of who will go first.
+
+These figures come from 40 careers of 12 years in which the manager made no trade, and no test
+repeats them. They cover the picks that a preseason forecast gave at least an even chance of going
+first.
+
+| The pick’s draft | Average chance given | Went first |
+|-|-|-|
+| This year | 71% | 72% |
+| Next year | 66% | 42% |
+| Two years off | 64% | 30% |
+
+A pick’s worth comes from its forecast, so it has the same limit.
 
 ## What was decided
 
@@ -62,6 +102,7 @@ The brief left these open.
 ## The code
 
 - site/src/rules has the game, with no vars or views. Start with game.stet and trade.stet.
+  promises.stet and ids.stet spell out what the claims on `Game` mean.
 - site/src has the page’s state: the saved career, the trade on the table, and the match on screen.
 - site/src/views has the screens, with their style sheets beside them.
 
