@@ -271,6 +271,11 @@ pub fn Game.turn(self) -> Turn? {
 }
 
 pub fn Game.prospects(self) -> List<Prospect> {
+  claim every it in result {
+    ids.is_newcomers_id(it.id, @league.year)
+      and every made in @selections { made.prospect.id != it.id }
+  }
+
   draft.available(@league, @selections_in(@league.year))
 }
 
