@@ -36,3 +36,25 @@ test "hoarders offer players for picks, and the others picks for players" {
       and (trade.gets[0] is :player(_)) == is_hoarder
   }
 }
+
+test "haggling doesn't swap a pick that the trade improves for two that it spoils" {
+  league = League(3)
+  opening = Trade {
+    proposer: :puddleby,
+    partner: :fogmouth,
+    gives: [:player(2)],
+    gets: [:player(36)],
+  }
+
+  expect opening.refusal(league) is none
+  found = haggle(league, opening) else panic("no trade")
+  expect balance_on_the_cards(league, found) >= balance_on_the_cards(league, opening)
+}
+
+// Makes the trade, and then adds up the worths that the desk would show for what changed hands.
+fn balance_on_the_cards(take league: League, trade: Trade) -> Int {
+  trade.complete(edit league)
+  (trade.gives + trade.gets).sum(asset => {
+    worth(league, asset).total() * if league.owns(:puddleby, asset) { 1 } else { -1 }
+  })
+}
