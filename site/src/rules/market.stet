@@ -55,11 +55,22 @@ fn amendments(league: League, trade: Trade) -> List<Amendment> {
   found
 }
 
+// The worth that the proposer gets, less what it gives, once the trade has had its effect on picks.
+spec fn balance(league: League, trade: Trade) -> Int {
+  after = trade.preview(league)
+  trade.gets.sum(it => worth(after, it).total()) - trade.gives.sum(it => worth(after, it).total())
+}
+
 // Adds to a trade until it would go through, on the best terms that it finds for the proposer.
 pub fn haggle(league: League, trade: Trade) -> Trade? {
   claim if result is some(found) { found.refusal(league) is none }
   claim if result is some(found) {
     found.proposer == trade.proposer and found.partner == trade.partner
+  }
+
+  // A trade that was already agreed is never lost, or made worse.
+  claim if trade.refusal(league) is none {
+    result is some(found) and balance(league, found) >= balance(league, trade)
   }
 
   after = trade.preview(league)

@@ -1,3 +1,4 @@
+import random
 import ./club { rivals }
 import ./picks { Pick }
 import ./samples { level_league, rate, star_league }
@@ -49,6 +50,23 @@ test "haggling doesn't swap a pick that the trade improves for two that it spoil
   expect opening.refusal(league) is none
   found = haggle(league, opening) else panic("no trade")
   expect balance_on_the_cards(league, found) >= balance_on_the_cards(league, opening)
+}
+
+test "haggling does as well as adding any one asset by hand" (seed: u32) {
+  league = League(seed)
+  var rng = random.new(seed)
+  rival = rivals()[rng.below(7)]
+  (ours, theirs) = (league.assets(:puddleby), league.assets(rival))
+  for sold in ours {
+    opening = Trade { proposer: :puddleby, partner: rival, gives: [sold] }
+    found = haggle(league, opening)
+    for by_hand in theirs.map(asset => Trade { ..opening, gets: [asset] }) {
+      if by_hand.refusal(league) is not none { continue }
+      expect found is some(haggled)
+        and haggled.gives.has(sold)
+        and balance_on_the_cards(league, haggled) >= balance_on_the_cards(league, by_hand)
+    }
+  }
 }
 
 // Makes the trade, and then adds up the worths that the desk would show for what changed hands.
