@@ -4,11 +4,14 @@ import ./league { Asset, League, wage_limit }
 import ./trade { Trade }
 import ./worth { worth }
 
+// Each asset costs a little, so that a trade isn't padded out for a trifling gain.
+const cost_of_an_asset = 8
+
 // Some assets to add to one side of a trade, with their worth and wages.
 type Bundle { assets: List<Asset> = [], worth: Int = 0, wages: Int = 0 }
 
-// A way to round out a trade, with what it adds to the proposer's worth and wage bill.
-type Amendment { trade: Trade, gain: Int, wages: Int }
+// A way to round out a trade. `appeal` is what it seems to add for the proposer, at today's worths.
+type Amendment { trade: Trade, appeal: Int }
 
 // Every choice of up to two of a club's assets, apart from those that are already in the trade.
 fn bundles(league: League, club: Club, taken: [Asset]) -> List<Bundle> {
@@ -29,34 +32,37 @@ fn bundles(league: League, club: Club, taken: [Asset]) -> List<Bundle> {
   found
 }
 
-// The ways to add up to three assets, with those that suit the proposer best first.
+fn asset_count(trade: Trade) -> Int { trade.gives.size + trade.gets.size }
+
+// The ways to add up to three assets that leave both clubs within the wage limit.
 fn amendments(league: League, trade: Trade) -> List<Amendment> {
   claim every it in result {
-    it.trade.proposer == trade.proposer and it.trade.partner == trade.partner
+    it.trade.proposer == trade.proposer
+      and it.trade.partner == trade.partner
+      and asset_count(it.trade) >= asset_count(trade)
   }
 
+  after = trade.preview(league)
+  own_room = wage_limit - after.payroll(trade.proposer)
+  their_room = wage_limit - after.payroll(trade.partner)
   var found = List<Amendment>()
   theirs = bundles(league, trade.partner, trade.gets)
   for give in bundles(league, trade.proposer, trade.gives) {
     for get in theirs {
       added = give.assets.size + get.assets.size
-      if added > 3 { continue }
-
-      // Each addition costs a little, so that a trade isn't padded out for a trifling gain.
+      if added > 3 or not (-their_room <= get.wages - give.wages <= own_room) { continue }
       found.push(Amendment {
         trade: Trade { ..trade, gives: trade.gives + give.assets, gets: trade.gets + get.assets },
-        gain: get.worth - give.worth - 8 * added,
-        wages: get.wages - give.wages,
+        appeal: get.worth - give.worth - cost_of_an_asset * added,
       })
     }
   }
 
-  found.sort_by(amendment => -amendment.gain)
   found
 }
 
 // The worth that the proposer gets, less what it gives, once the trade has had its effect on picks.
-spec fn balance(league: League, trade: Trade) -> Int {
+fn balance(league: League, trade: Trade) -> Int {
   after = trade.preview(league)
   trade.gets.sum(it => worth(after, it).total()) - trade.gives.sum(it => worth(after, it).total())
 }
@@ -73,18 +79,14 @@ pub fn haggle(league: League, trade: Trade) -> Trade? {
     result is some(found) and balance(league, found) >= balance(league, trade)
   }
 
-  after = trade.preview(league)
-  own_room = wage_limit - after.payroll(trade.proposer)
-  their_room = wage_limit - after.payroll(trade.partner)
-  for amendment in amendments(league, trade) {
-    is_affordable = -their_room <= amendment.wages <= own_room
-    if is_affordable and amendment.trade.refusal(league) is none { return amendment.trade }
-  }
-
-  none
+  options = [trade] + amendments(league, trade).map(it => it.trade)
+  options
+    .filter(it => it.refusal(league) is none)
+    .max_by(it => balance(league, it) - cost_of_an_asset * asset_count(it))
 }
 
-// A rival's offer for whichever of a club's assets does the most for its plan.
+// A rival's offer for whichever of a club's assets does the most for its plan. It's the one that
+// looks best today, and the trade itself may spoil the picks in it.
 pub fn offer(league: League, rival: Club, to: Club) -> Trade? {
   claim if result is some(found) { found.refusal(league) is none }
   claim if result is some(found) { found.proposer == to and found.partner == rival }
@@ -92,7 +94,8 @@ pub fn offer(league: League, rival: Club, to: Club) -> Trade? {
   plan = league.plan(rival)
   wishes = league.assets(to).map(asset => Trade { proposer: to, partner: rival, gives: [asset] })
   wish = try wishes.max_by(trade => plan.score(trade.preview(league), rival))
-  haggle(league, Trade { ..wish, gets: [try bait(league, rival)] })
+  options = amendments(league, Trade { ..wish, gets: [try bait(league, rival)] })
+  options.sorted_by(it => -it.appeal).first_where(it => it.trade.refusal(league) is none)?.trade
 }
 
 // A hoarder puts up its best player, and any other club its best pick.

@@ -3,12 +3,11 @@ import ./club { rivals }
 import ./picks { Pick }
 import ./samples { level_league, rate, star_league }
 
-test "a star who is put up for sale brings back the buyer's two best assets" {
+test "a star who is put up for sale brings back a starter too, so that the pick isn't spoiled" {
   opening = Trade { proposer: :puddleby, partner: :galeport, gives: [:player(2)] }
   found = haggle(star_league(), opening) else panic("no trade")
   expect found.gives == [:player(2)]
-  expect found.gets.size == 2
-    and found.gets.all(asset => asset is :pick(Pick { origin: :galeport, .. }))
+  expect found.gets == [:player(10), :pick(Pick { year: 1, origin: :galeport })]
 }
 
 test "haggling takes back a wage to keep the buyer under the limit" {
