@@ -1,7 +1,7 @@
 import test_tabs { css, open_tab }
 import ../opening { choose, open_game }
 import ../rules/game { Game }
-import ../rules/samples { level_league, rate, star_league }
+import ../rules/samples { athlete, level_league, rate, star_league }
 
 with test_tabs
 
@@ -41,4 +41,24 @@ test "the weakest club offers its pick for the star" {
   tab = open_game(Game(star_league()))
   lines = tab.texts(css(".offer:first-child .lines > :first-child"))
   expect lines == ["Player 2 Flicker 90, age 24", "Galeport’s Year 1 pick 1st for now"]
+}
+
+test "haggling no longer says that it's hopeless once a release has made room" {
+  var league = star_league()
+  for id in [0, 1] { rate(edit league, id, 99) }
+  league.players.push(athlete(3, :awning, 24, 99))
+  tab = open_game(Game(league))
+  choose(tab, "Player 2")
+  tab.click("Haggle for me")
+  expect tab.has_text(css("#verdict"), "No small addition")
+
+  tab.click("Squad")
+  for id in [0, 3] {
+    for label in ["Release Player {id}", "Let them go"] { tab.click(label) }
+  }
+
+  tab.click("Trades")
+  expect not tab.has_text(css("#verdict"), "No small addition")
+  tab.click("Haggle for me")
+  expect tab.is_enabled("Make the trade")
 }
