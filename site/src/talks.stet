@@ -20,6 +20,9 @@ pub live is_table_empty = @trade.gives.is_empty() and @trade.gets.is_empty()
 pub live is_haggled_out = @failed_haggle == @trade
 pub live can_talk = career.game.is_window_open and not career.game.has_dealt_with(@chosen.partner)
 
+// The desk only says that haggling is no use while that's true.
+tested claim if @is_haggled_out { (market.haggle(career.league, @trade) else @trade) == @trade }
+
 // What the manager has put up stays on the table, so that it can be shopped around.
 pub fn call(partner: Club) {
   if partner != @chosen.partner { @chosen = Trade { ..@trade, partner, gets: [] } }
