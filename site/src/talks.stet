@@ -2,12 +2,12 @@
 import widgets/toasts
 import ./career
 import ./rules/club { Club, home_club }
-import ./rules/league { Asset }
+import ./rules/league { Asset, League }
 import ./rules/market
 import ./rules/trade { Trade }
 
 var chosen = Trade { proposer: home_club, partner: :galeport }
-var failed_haggle: Trade? = none
+var failed_haggle: (Trade, League)? = none
 
 // Anything that has since retired, been used or changed hands drops off the table.
 pub live trade = Trade {
@@ -17,7 +17,7 @@ pub live trade = Trade {
 }
 
 pub live is_table_empty = @trade.gives.is_empty() and @trade.gets.is_empty()
-pub live is_haggled_out = @failed_haggle == @trade
+pub live is_haggled_out = @failed_haggle == (@trade, career.league)
 pub live can_talk = career.game.is_window_open and not career.game.has_dealt_with(@chosen.partner)
 
 // The desk only says that haggling is no use while that's true.
@@ -44,7 +44,7 @@ pub fn put_on_table(offer: Trade) { @chosen = offer }
 
 pub fn haggle() {
   found = market.haggle(career.league, @trade) else @trade
-  if found == @trade { @failed_haggle = found } else { @chosen = found }
+  if found == @trade { @failed_haggle = (found, career.league) } else { @chosen = found }
 }
 
 pub fn clear() {
