@@ -1,4 +1,4 @@
-import test_tabs { css }
+import test_tabs { css, open_tab }
 import ../opening { open_game }
 import ../rules/game { Game }
 import ../rules/samples { rate, star_league }
@@ -31,4 +31,24 @@ test "a release is confirmed first, and outlasts a reload" {
   tab.click("Let them go")
   tab.reload()
   expect tab.texts(css("#wages")) == ["£34k of £110k"]
+}
+
+test "a release isn't carried over into a league that another tab has started" {
+  tab = open_game(Game(star_league()))
+  for label in ["Squad", "Release Player 2"] { tab.click(label) }
+  other = open_tab("/")
+  for label in ["New league", "Start over"] { other.click(label) }
+  wages = other.texts(css("#wages"))
+  tab.click("Let them go")
+  expect other.texts(css("#wages")) == wages
+  expect tab.is_visible("The game has moved on, so Player 2 wasn’t released.")
+}
+
+test "the manager is told if another tab shuts the window before a release" {
+  tab = open_game(Game(star_league()))
+  for label in ["Squad", "Release Player 2"] { tab.click(label) }
+  open_tab("/").click("Start the season")
+  tab.click("Let them go")
+  expect tab.texts(css("#wages")) == ["£77k of £110k"]
+  expect tab.is_visible("The game has moved on, so Player 2 wasn’t released.")
 }
