@@ -2,6 +2,7 @@
 import storage
 import ./rules/game { Game }
 import ./rules/league { League }
+import ./rules/player { Player }
 import ./rules/trade { Trade }
 
 // Everyone's first league is the same, so friends can compare what they made of it.
@@ -15,7 +16,7 @@ pub live league = @game.league
 pub live phase = @game.phase()
 pub live offers = @game.offers()
 
-pub fn release(id: Int) { @saved.change(it => it.release(id)) }
+pub fn release(player: Player) { @saved.change(it => it.release(player)) }
 
 pub fn make_trade(trade: Trade) { @saved.change(it => it.make_trade(trade)) }
 

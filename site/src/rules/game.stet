@@ -142,21 +142,22 @@ pub fn Game.make_trade(edit self, trade: Trade) {
   }
 }
 
-pub fn Game.release(edit self, id: Int) {
+// This takes the whole player, since an id would also match someone in another league.
+pub fn Game.release(edit self, player: Player) {
   // Just that player leaves, and only if they're the manager's and a window is open.
-  claim if old @is_window_open
-      and (old @league).player(id) is some(leaver)
-      and leaver.club == home_club {
-    @league.players == (old @league.players).filter(other => other != leaver)
+  claim succeeds
+    == (old @is_window_open and player.club == home_club and (old @league.players).has(player))
+  claim if succeeds {
+    @league.players == (old @league.players).filter(other => other != player)
       and @departures
-        == old @departures + [Departure { player: leaver, year: @league.year, exit: :released }]
+        == old @departures + [Departure { player, year: @league.year, exit: :released }]
   } else {
     identical(self, old self)
   }
 
-  player = @league.player(id) else return
-  if @is_window_open and player.club == home_club {
-    @departures.push(summer.release(edit @league, player))
+  leaver = @league.player(player.id) else return
+  if @is_window_open and leaver.club == home_club {
+    @departures.push(summer.release(edit @league, leaver))
   }
 }
 

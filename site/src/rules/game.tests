@@ -89,9 +89,9 @@ test "the manager has to get under the limit to play, and can't release a rival'
   rate(edit league, 0, 95)
   var game = Game(league)
   game.close_window()
-  game.release(10)
+  game.release(game.league.squad(:galeport)[0])
   expect game.phase() == :preseason and game.departures.is_empty()
-  game.release(1)
+  game.release(game.league.squad(:puddleby)[1])
   game.close_window()
   expect game.phase() == :first_half
 }
@@ -132,7 +132,7 @@ test "a save can't be read if its draft has a gap, a stolen pick or an open wind
 
 test "a save can't be read if two players share an id, or soon would" {
   var game = Game(star_league())
-  game.release(1)
+  game.release(game.league.squad(:puddleby)[1])
   finish_draft(edit game)
   saved = json.encode(game)
   expect json.try_decode<Game>(saved.replace(`"id":2,`, `"id":39,`)) is not none

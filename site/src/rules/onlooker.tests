@@ -36,7 +36,7 @@ fn use_the_window(edit game: Game, edit rng: Rng) {
     if game.has_dealt_with(rival) { return }
     game.make_trade(market.offer(game.league, rival, home_club) else return)
   } else if game.league.payroll(home_club) > 110 or rng.below(5) == 0 {
-    game.release(rng.choice(game.league.squad(home_club))?.id else return)
+    game.release(rng.choice(game.league.squad(home_club)) else return)
   } else {
     game.close_window()
   }

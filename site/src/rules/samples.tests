@@ -42,7 +42,8 @@ pub fn star_league() -> League {
 pub fn finish_season(edit game: Game) {
   while game.phase() != :draft {
     while game.league.payroll(:puddleby) > wage_limit {
-      game.release(game.league.squad(:puddleby).max_by(player => player.wage())?.id else -1)
+      best_paid = game.league.squad(:puddleby).max_by(player => player.wage())
+      game.release(best_paid else panic("nobody is being paid"))
     }
 
     game.close_window()

@@ -151,7 +151,7 @@ action ask_to_release(player: Player) {
     accept: "Let them go",
     is_destructive: true,
   ) {
-    career.release(player.id)
+    career.release(player)
   }
 }
 
