@@ -13,7 +13,7 @@ import ./promises { drafts_by_the_table, keeps_its_records, only_a_deal_moves_pi
 import ./scouting { Prospect, dice }
 import ./season { deadline_round, fixtures }
 import ./summer { Departure }
-import ./trade { Trade }
+import ./trade { Refusal, Trade }
 import ./worth { worth }
 
 pub type Phase = preseason | first_half | deadline | second_half | final | draft
@@ -155,10 +155,9 @@ pub fn Game.release(edit self, player: Player) {
     identical(self, old self)
   }
 
-  leaver = @league.player(player.id) else return
-  if @is_window_open and leaver.club == home_club {
-    @departures.push(summer.release(edit @league, leaver))
-  }
+  if not @is_window_open { fail Closed.window_shut }
+  if player.club != home_club or not @league.players.has(player) { fail Refusal.not_owned }
+  @departures.push(summer.release(edit @league, player))
 }
 
 // The season can't go on while the manager's club is over the wage limit.

@@ -89,7 +89,7 @@ test "the manager has to get under the limit to play, and can't release a rival'
   rate(edit league, 0, 95)
   var game = Game(league)
   game.close_window()
-  game.release(game.league.squad(:galeport)[0])
+  expect game.release(game.league.squad(:galeport)[0]) fails Refusal.not_owned
   expect game.phase() == :preseason and game.departures.is_empty()
   game.release(game.league.squad(:puddleby)[1])
   game.close_window()

@@ -2,6 +2,7 @@
 import fields
 import extra/data_table { column }
 import widgets/dialog
+import widgets/toasts
 import ../career
 import ../rules/club { home_club }
 import ../rules/league { wage_limit }
@@ -151,7 +152,9 @@ action ask_to_release(player: Player) {
     accept: "Let them go",
     is_destructive: true,
   ) {
-    career.release(player)
+    career.release(player) catch _ {
+      toasts.show("The game has moved on, so {player.name} wasn’t released.", kind: :warning)
+    }
   }
 }
 
