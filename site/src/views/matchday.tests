@@ -66,6 +66,17 @@ test "two tabs that play at once both stop at the deadline" {
   }
 }
 
+test "play that another tab has stopped doesn't start again by itself" {
+  (one, other) = (open_tab("/"), open_tab("/"))
+  for tab in [one, other] { tab.set_frame_rate(4) }
+  one.click("Start the season")
+  for label in ["New league", "Start over"] { other.click(label) }
+  wait(1s)
+  for label in ["Start the season", "Pause"] { other.click(label) }
+  wait(20s)
+  expect other.count(css(".won, .lost")) == 0
+}
+
 test "a club that's over the limit is told why it can't start" {
   var league = star_league()
   rate(edit league, 0, 95)
