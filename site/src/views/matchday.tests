@@ -1,3 +1,4 @@
+import json
 import test_tabs { css, open_tab, wait }
 import ../opening { open_game }
 import ../rules/game { Game }
@@ -75,6 +76,38 @@ test "play that another tab has stopped doesn't start again by itself" {
   for label in ["Start the season", "Pause"] { other.click(label) }
   wait(20s)
   expect other.count(css(".won, .lost")) == 0
+}
+
+type Elsewhere = shut_window | play_round | skip | start_over
+type Changes = List<Elsewhere> where it.size <= 6
+
+test "a press of play lasts for one phase, and each match is shown from its start" (
+  changes: Changes,
+) {
+  var game = Game(star_league())
+  game.close_window()
+  tab = open_game(game)
+  tab.set_frame_rate(4)
+  tab.click("Play on")
+  wait(2s)
+
+  var is_same_phase = true, is_same_match = true
+  for change in changes {
+    match change {
+      :shut_window => game.close_window()
+      :play_round => game.play_round()
+      :skip => game.play_out_phase()
+      :start_over => game = Game(star_league())
+    }
+
+    tab.store(:local, "career", json.encode(game))
+    is_same_phase = is_same_phase and game.phase() == :first_half
+    is_same_match = is_same_match and change == :shut_window
+    expect tab.is_visible("Pause") == is_same_phase
+    if not game.next_contests().is_empty() {
+      expect (tab.texts(css(".score")) != ["0 – 0"]) == is_same_match
+    }
+  }
 }
 
 test "a club that's over the limit is told why it can't start" {
