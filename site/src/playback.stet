@@ -37,12 +37,12 @@ pub fn play() {
 
 pub fn pause() { @watched = none }
 
-pub fn stop() { (@watched, @clock) = (none, 0.0) }
+// A skip, a new league or another tab can all end the match that's on screen.
+task follow_the_game {
+  restart on @contest
 
-// Plays all the matches up to the next stop at once.
-pub fn skip() {
-  career.play_out_phase()
-  stop()
+  @clock = 0.0
+  if not @is_playing { pause() }
 }
 
 fn advance(seconds: F64) {
@@ -50,7 +50,6 @@ fn advance(seconds: F64) {
   if @clock < choreography.length(@contest else return) { return }
   @clock = 0.0
   career.play_round()
-  if not @is_playing { stop() }
 }
 
 task run_clock {

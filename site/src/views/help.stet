@@ -1,7 +1,6 @@
 // The rules in brief, and the way to start again.
 import widgets/dialog
 import ../career
-import ../playback
 import ../rules/history { dynasty_span, dynasty_titles }
 import ../rules/league { wage_limit }
 import ../screens
@@ -18,7 +17,6 @@ action ask_to_start_over() {
     accept: "Start over",
     is_destructive: true,
   ) {
-    playback.stop()
     career.start_over(u32(Random.below(1_000_000)))
     talks.clear()
     screens.show(:desk)

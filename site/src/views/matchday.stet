@@ -91,7 +91,7 @@ view PaceAndSkip(label: Str) {
       }
     </div>
   </div>
-  <button on.click={playback.skip()}>{label}</button>
+  <button on.click={career.play_out_phase()}>{label}</button>
 }
 
 view Results() {
