@@ -1,7 +1,8 @@
-import test_tabs { css, wait }
+import test_tabs { css, open_tab, wait }
 import ../opening { open_game, skip_season }
 import ../rules/game { Game }
 import ../rules/samples { finish_year, level_league, rate }
+import ../screens { Screen }
 
 with test_tabs
 
@@ -36,9 +37,25 @@ fn before_third_title() -> Game {
 }
 
 test "the celebration isn't cut short when the draft starts behind it" {
+  set_time_limit(2m)
   tab = open_game(before_third_title())
   tab.set_frame_rate(4)
   for label in ["Play the final", "Picks"] { tab.click(label) }
   wait(30s)
   expect tab.count(css(".fate")) > 0 and tab.is_visible("A dynasty!")
+}
+
+test "the celebration stays until it's dismissed, on any screen of either of two tabs" {
+  set_time_limit(2m)
+  (one, other) = (open_game(before_third_title()), open_tab("/"))
+  one.set_frame_rate(4)
+  for label in ["Play the final", "Downpour"] { one.click(label) }
+  [one, other][each(0, 1)].click(each(Screen.all).title)
+  wait(10s)
+  for tab in [one, other] {
+    expect tab.is_visible("A dynasty!")
+    tab.click("Keep going")
+    wait(5s)
+    expect not tab.is_visible("A dynasty!")
+  }
 }
