@@ -49,16 +49,14 @@ view Pennants(seasons: [SeasonRecord]) {
   </ol>
 }
 
-// This shows between the final that completes the first dynasty and that year's draft.
+// This follows the final that completes the first dynasty.
 pub view Celebration() {
-  live is_due =
-    dynasty_year(career.game.seasons) == career.league.year and career.game.turn()?.position == 1
-
-  if @is_due { <DynastyDialog/> }
+  if dynasty_year(career.game.seasons) == career.league.year { <DynastyDialog/> }
 }
 
 view DynastyDialog() {
-  var is_open = true
+  // Once the draft has begun, a reload doesn't bring it back.
+  var is_open = career.game.turn()?.position == 1
   live trades = career.game.deals.count(deal => deal.involves(home_club))
 
   fn go_to_wall() {

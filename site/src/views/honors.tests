@@ -43,6 +43,8 @@ test "the celebration isn't cut short when the draft starts behind it" {
   for label in ["Play the final", "Picks"] { tab.click(label) }
   wait(30s)
   expect tab.count(css(".fate")) > 0 and tab.is_visible("A dynasty!")
+  tab.reload()
+  expect not tab.is_visible("A dynasty!")
 }
 
 test "the celebration stays until it's dismissed, on any screen of either of two tabs" {
