@@ -103,6 +103,7 @@ view Results() {
       <li
         class.won={ours > theirs}
         class.lost={ours < theirs}
+        tabindex="0"
         data-tip="Round {round + 1}: {rival.town}"
       >
         <Crest club={rival}/>

@@ -61,6 +61,7 @@ view Holding(pick: Pick) {
 
   <span
     class="club-name"
+    tabindex="0"
     data-tip="About {ordinal(@forecast.position())}. Its chance of going first is {@forecast.percent_first()}%."
   >
     <OddsChart odds={@forecast} club={pick.origin} width={56}/>
