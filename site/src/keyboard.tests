@@ -28,3 +28,14 @@ test "Tab reaches every tooltip on every screen" {
 
   expect reached == tips
 }
+
+test "going back through a rival's assets doesn't put the focus under the toolbar" {
+  set_time_limit(2m)
+  tab = open_tab("/")
+  tab.resize(1280, 500)
+  tab.focus(css("[aria-label='You get'] button:last-child"))
+  for _ in 0..7 {
+    tab.press("shift+tab")
+    expect not tab.bounding_box(css(":focus")).overlaps(tab.bounding_box(css(".bar")))
+  }
+}
