@@ -1,7 +1,8 @@
 // Whatever a mouse can find out or reach, a keyboard can too.
 import test_tabs { css, open_tab, role, wait }
-import ./opening { open_game }
-import ./rules/samples { twice_traded }
+import ./opening { choose, open_game }
+import ./rules/game { Game }
+import ./rules/samples { rate, star_league, twice_traded }
 import ./screens { Screen }
 
 with test_tabs
@@ -37,5 +38,27 @@ test "going back through a rival's assets doesn't put the focus under the toolba
   for _ in 0..7 {
     tab.press("shift+tab")
     expect not tab.bounding_box(css(":focus")).overlaps(tab.bounding_box(css(".bar")))
+  }
+}
+
+test "nothing that stays in view covers the focus, on any screen" {
+  set_time_limit(2m)
+
+  // The warning about wages makes the toolbar as tall as it gets.
+  var league = star_league()
+  rate(edit league, 0, 95)
+  tab = open_game(Game(league))
+  tab.resize(each(375, 1280), 500)
+  choose(tab, "Player 2")
+  tab.click(each(Screen.all).title)
+  stops = tab.count(css(".bar .gold, main :is(button:enabled, input, [tabindex='0'])"))
+  focused = css("main :is(button:not(.to-verdict), input, [data-tip]):focus")
+  for key in ["tab", "shift+tab"] {
+    for _ in 0..stops {
+      tab.press(key)
+      if tab.count(focused) == 0 { continue }
+      box = tab.bounding_box(focused)
+      expect not tab.bounding_boxes(css(".bar, .to-verdict")).any(cover => cover.overlaps(box))
+    }
   }
 }
