@@ -20,6 +20,9 @@ h2 { font-size: 1.5rem }
 h3 { font-size: 1.2rem }
 [role=tabpanel] { margin: 0; padding: 0 }
 
+/* The focus stays clear of the toolbar, and of the button at the foot of a narrow desk. */
+main :is(button, input, [data-tip]) { scroll-margin-block: 11rem 4rem }
+
 .page-width { width: min(100% - 2rem, 76rem); margin-inline: auto }
 .screen { display: grid; grid-template-columns: minmax(0, 1fr); gap: 1.5rem; padding-block: 1.25rem 3rem }
 .part { display: grid; grid-template-columns: minmax(0, 1fr); gap: 0.6rem; align-content: start }
