@@ -49,3 +49,12 @@ test "a rival that's just over the limit keeps its aging star" {
   expect league.payroll(:galeport) == 116
   expect trim_squad(edit league, :galeport).map(it => it.player.id) == [100]
 }
+
+test "a rival that has to let a star go doesn't throw away its newcomer as well" {
+  var league = level_league()
+  for id in [10, 11, 12] { rate(edit league, id, 88) }
+  league.players.push(athlete(100, :flicker, 20, 55, club: :galeport))
+  expect league.payroll(:galeport) == 125
+  expect trim_squad(edit league, :galeport).map(it => it.player.rating) == [88]
+  expect league.payroll(:galeport) == 85
+}
