@@ -40,6 +40,15 @@ pub spec fn has_aged(player: Player, league: League, left: [Departure]) -> Bool 
   }
 }
 
+// The club is within the wage limit, and couldn't have kept anyone whom it released as well.
+spec fn has_cut_just_enough(club: Club, league: League, left: [Departure]) -> Bool {
+  league.payroll(club) <= 110 and every it in left {
+    if it.exit == :released and it.player.club == club {
+      league.squad(club).size >= 6 or league.payroll(club) + it.player.wage() > 110
+    }
+  }
+}
+
 // Moves the league on a year, and returns those who left it.
 pub fn pass_summer(edit league: League, selections: [Selection]) -> List<Departure> {
   proved require every id: Int {
@@ -58,6 +67,10 @@ pub fn pass_summer(edit league: League, selections: [Selection]) -> List<Departu
   claim every player in (old league).players { has_aged(player, league, result) }
   claim every it in selections {
     stays_unless_released(it.prospect.signed_by(it.turn.club), league, result)
+  }
+
+  claim every club: Club {
+    if club.is_rival() { has_cut_just_enough(club, league, result) }
   }
 
   var departures = age_players(edit league)
@@ -124,6 +137,7 @@ spec fn is_trimmed(released: [Departure], was: League, now: League) -> Bool {
 fn trim_rivals(edit league: League) -> List<Departure> {
   proved require has_no_twins(league)
   claim is_trimmed(result, old league, league)
+  claim every club in rivals() { has_cut_just_enough(club, league, result) }
 
   var released = List<Departure>()
   for club in rivals() { released.append(trim_squad(edit league, club)) }
@@ -134,6 +148,11 @@ fn trim_rivals(edit league: League) -> List<Departure> {
 fn trim_squad(edit league: League, club: Club) -> List<Departure> {
   proved require has_no_twins(league) and club.is_rival()
   claim is_trimmed(result, old league, league)
+  claim has_cut_just_enough(club, league, result)
+  claim every it in result { it.player.club == club }
+  claim every other: Club {
+    other == club or league.squad(other) == (old league).squad(other)
+  }
 
   var released = List<Departure>()
   while surplus_player(league, club) is some(player) { released.push(release(edit league, player)) }
