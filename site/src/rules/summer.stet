@@ -104,6 +104,7 @@ spec fn retires_or_ages(player: Player, league: League, retired: [Departure]) ->
 fn age_players(edit league: League) -> List<Departure> {
   claim accounts_for(result, old league, league)
   claim every player in (old league).players { retires_or_ages(player, league, result) }
+  claim every it in result { it.exit == :retired }
 
   var rng = dice(league.seed, league.year, :summer), retired = List<Departure>()
   for done, player in replace(edit league.players, []) {
@@ -134,33 +135,78 @@ spec fn is_trimmed(released: [Departure], was: League, now: League) -> Bool {
     and every player in was.players { stays_unless_released(player, now, released) }
 }
 
+// All those who left were this club's, and every other squad is as it was.
+spec fn concerns_only(club: Club, left: [Departure], was: League, now: League) -> Bool {
+  (every it in left { it.player.club == club })
+    and (every other: Club { other == club or now.squad(other) == was.squad(other) })
+}
+
 fn trim_rivals(edit league: League) -> List<Departure> {
   proved require has_no_twins(league)
   claim is_trimmed(result, old league, league)
   claim every club in rivals() { has_cut_just_enough(club, league, result) }
 
   var released = List<Departure>()
-  for club in rivals() { released.append(trim_squad(edit league, club)) }
+  for done, club in rivals() {
+    invariant is_trimmed(released, old league, league)
+    invariant every it in released { rivals()[..done].has(it.player.club) }
+    invariant every earlier in rivals()[..done] { has_cut_just_enough(earlier, league, released) }
+
+    released.append(trim_squad(edit league, club))
+  }
+
   released
 }
 
 // Raises can take a club over the limit. A rival then lets go of its worst value for money.
 fn trim_squad(edit league: League, club: Club) -> List<Departure> {
   proved require has_no_twins(league) and club.is_rival()
-  claim is_trimmed(result, old league, league)
+  claim is_trimmed(result, old league, league) and concerns_only(club, result, old league, league)
   claim has_cut_just_enough(club, league, result)
-  claim every it in result { it.player.club == club }
-  claim every other: Club {
-    other == club or league.squad(other) == (old league).squad(other)
+
+  var cuts = List<Departure>()
+  while surplus_player(league, club) is some(player) {
+    invariant is_trimmed(cuts, old league, league)
+    invariant concerns_only(club, cuts, old league, league)
+
+    cuts.push(release(edit league, player))
   }
 
+  // A large saving can make room for some who were cut before it, so go back through them.
   var released = List<Departure>()
-  while surplus_player(league, club) is some(player) { released.push(release(edit league, player)) }
+  while cuts.pop() is some(cut) {
+    invariant identical(league, League { ..old league, players: league.players })
+    invariant every id: Int {
+      bearers(id, league.players, released) + bearers(id, [], cuts)
+        == bearers(id, old league.players, [])
+    }
+
+    invariant every it in old league.players {
+      stays_unless_released(it, league, cuts) or stays_unless_released(it, league, released)
+    }
+
+    invariant every it in cuts { it.player.club == club }
+    invariant concerns_only(club, released, old league, league)
+    invariant has_cut_just_enough(club, league, released)
+
+    if has_room_for(league, cut.player) {
+      league.players.push(cut.player)
+    } else {
+      released.push(cut)
+    }
+  }
+
   released
+}
+
+fn has_room_for(league: League, player: Player) -> Bool {
+  league.squad(player.club).size < largest_rival_squad
+    and league.payroll(player.club) + player.wage() <= wage_limit
 }
 
 fn surplus_player(league: League, club: Club) -> Player? {
   claim if result is some(player) { league.players.has(player) and player.club == club }
+  claim if result is none { league.payroll(club) <= wage_limit }
 
   squad = league.squad(club)
   if squad.size > largest_rival_squad {
@@ -182,10 +228,29 @@ fn cost_of_losing(squad: [Player], player: Player) -> Int {
 pub fn release(edit league: League, player: Player) -> Departure {
   proved require league.players.has(player) and bearers(player.id, league.players, []) == 1
   claim accounts_for([result], old league, league)
+  claim concerns_only(player.club, [result], old league, league)
   claim result == Departure { player, year: league.year, exit: :released }
   claim league.players == (old league).players.filter(other => other.id != player.id)
   claim every other in (old league).players { other == player or league.players.has(other) }
 
   league.players.retain(other => other.id != player.id)
+  prove every club: Club {
+    club == player.club or league.squad(club) == (old league).squad(club)
+  } by {
+    if club != player.club {
+      losing_an_outsider_keeps_a_squad(old league.players, player.id, club)
+    }
+  }
+
   Departure { player, year: league.year, exit: :released }
+}
+
+proof fn losing_an_outsider_keeps_a_squad(players: [Player], id: Int, club: Club) {
+  require every it in players { it.id != id or it.club != club }
+  claim players.filter(it => it.id != id).filter(it => it.club == club)
+    == players.filter(it => it.club == club)
+
+  if players.size > 0 {
+    losing_an_outsider_keeps_a_squad(players[..players.size - 1], id, club)
+  }
 }

@@ -17,8 +17,8 @@ test "the old retire, and only a rival is made to release its way under the limi
   rate(edit league, 12, 70, age: 29)
   rate(edit league, 20, 70, age: 30)
   departures = pass_summer(edit league, [])
-  expect departures[..2].map(it => (it.player.id, it.year, it.exit))
-    == [(20, 1, :retired), (12, 2, :released)]
+  expect departures.map(it => (it.player.id, it.year, it.exit))
+    == [(20, 1, :retired), (10, 2, :released)]
   expect league.payroll(:galeport) <= wage_limit < league.payroll(:puddleby)
 }
 
