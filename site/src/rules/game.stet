@@ -9,7 +9,9 @@ import ./ids
 import ./league { League, wage_limit }
 import ./market
 import ./player { Player }
-import ./promises { drafts_by_the_table, keeps_its_records, only_a_deal_moves_picks }
+import ./promises {
+  drafts_by_the_table, keeps_its_records, keeps_the_wage_limit, only_a_deal_moves_picks,
+}
 import ./scouting { Prospect, dice }
 import ./season { deadline_round, fixtures }
 import ./summer { Departure }
@@ -37,6 +39,7 @@ pub type Game {
   }
   claim every method { keeps_its_records(old self, self) }
   claim every method { only_a_deal_moves_picks(old self, self) }
+  claim every method { keeps_the_wage_limit(old self, self) }
   // Rivals never trade on the manager's behalf.
   claim every method except [make_trade] {
     every deal in @deals[old @deals.size..] { not deal.involves(home_club) }
@@ -235,6 +238,7 @@ pub fn Game.play_out_phase(edit self) {
   while @phase() == phase and not @next_contests().is_empty() {
     invariant keeps_its_records(old self, self) and only_a_deal_moves_picks(old self, self)
     invariant every deal in @deals[old @deals.size..] { not deal.involves(home_club) }
+    invariant keeps_the_wage_limit(old self, self)
     invariant @is_window_open or @deals.size == old @deals.size
 
     @play_round()

@@ -22,6 +22,20 @@ pub spec fn only_a_deal_moves_picks(was: Game, now: Game) -> Bool {
   }
 }
 
+// A deal leaves both of its clubs within the limit, whichever method made it. Nor does anything
+// else take a club over it, except the manager's while there's a window in which to get back under.
+pub spec fn keeps_the_wage_limit(was: Game, now: Game) -> Bool {
+  every club: Club {
+    has_dealt = any deal in now.deals[was.deals.size..] { deal.involves(club) }
+    (if has_dealt { now.league.payroll(club) <= 110 })
+      and (if can_carry_on(club, was) { can_carry_on(club, now) })
+  }
+}
+
+spec fn can_carry_on(club: Club, game: Game) -> Bool {
+  game.league.payroll(club) <= 110 or (club == :puddleby and game.is_window_open)
+}
+
 // No pick has been used twice, and this year's went at the positions that their original clubs
 // earned.
 pub spec fn drafts_by_the_table(game: Game) -> Bool {

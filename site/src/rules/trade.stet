@@ -149,6 +149,10 @@ pub fn Trade.complete(self, edit league: League) {
     league.players[i] == Player { ..was, club }
   }
 
+  claim every club: Club {
+    @involves(club) or league.squad(club) == (old league).squad(club)
+  }
+
   // Two different clubs each give something, and only what's theirs.
   claim if succeeds {
     @proposer != @partner
@@ -161,4 +165,19 @@ pub fn Trade.complete(self, edit league: League) {
 
   if @refusal(league) is some(refusal) { fail refusal }
   league = @preview(league)
+  prove every club: Club {
+    @involves(club) or league.squad(club) == (old league).squad(club)
+  } by {
+    if not @involves(club) { same_squad(old league.players, league.players, club) }
+  }
+}
+
+proof fn same_squad(was: [Player], now: [Player], club: Club) {
+  require was.size == now.size and every i, player in was {
+    now[i] == player or (player.club != club and now[i].club != club)
+  }
+
+  claim now.filter(it => it.club == club) == was.filter(it => it.club == club)
+
+  if was.size > 0 { same_squad(was[..was.size - 1], now[..now.size - 1], club) }
 }
