@@ -21,6 +21,9 @@ claim never uses Deal.new except [Game.make_trade]
 // Starting over is the one thing that erases the records, so it's always confirmed first.
 claim before career.start_over(_) { dialog.confirm returned true }
 
+// Nor can a release be undone.
+claim before career.release(_) { dialog.confirm returned true }
+
 view Page() {
   <div class="light page" id="top">
     <Masthead/>

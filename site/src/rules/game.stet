@@ -52,6 +52,10 @@ pub type Game {
   claim every method except [start_next_year] {
     @league.year == old @league.year and @league.plans == old @league.plans
   }
+  // The results that place this year's picks are never changed or lost.
+  claim every method except [start_next_year] {
+    (old @league.season.rounds).is_prefix_of(@league.season.rounds)
+  }
   // A new game starts out so. Unlike the first claims, this isn't tested as a save is read.
   claim every method {
     if drafts_by_the_table(old self) { drafts_by_the_table(self) }

@@ -37,14 +37,14 @@ fn snapshot(league: League, asset: Asset) -> Snapshot? {
 }
 
 // A trade that was made. `round` is how many rounds of that year had been played.
-pub data Deal {
-  key number: Int,
-  year: Int,
-  round: Int,
-  proposer: Club,
-  partner: Club,
-  gave: List<Snapshot>,
-  got: List<Snapshot>,
+pub type Deal {
+  pub readonly key number: Int,
+  pub readonly year: Int,
+  pub readonly round: Int,
+  pub readonly proposer: Club,
+  pub readonly partner: Club,
+  pub readonly gave: List<Snapshot>,
+  pub readonly got: List<Snapshot>,
 }
 
 pub Deal is Json
