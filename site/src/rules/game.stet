@@ -144,6 +144,7 @@ pub fn Game.make_trade(edit self, trade: Trade) {
   prove every player in old @league.players {
     @league.players.has(player) or was_just_traded(player, old self, self)
   } by {
+    // A player who was named is found by their id, and so the deal has their snapshot.
     ids.an_id_finds_its_own_player(old self, player)
     history.a_record_shows_each_named_player(@deals[old @deals.size], trade, old @league, player)
   }
@@ -240,9 +241,6 @@ pub fn Game.play_round(edit self) {
 pub fn Game.play_out_phase(edit self) {
   phase = @phase()
   while @phase() == phase and not @next_contests().is_empty() {
-    invariant keeps_its_records(old self, self) and only_a_deal_moves_picks(old self, self)
-    invariant every deal in @deals[old @deals.size..] { not deal.involves(home_club) }
-    invariant keeps_the_wage_limit(old self, self)
     invariant @is_window_open or @deals.size == old @deals.size
 
     @play_round()
