@@ -12,12 +12,33 @@ only been tried in Chromium.
     stet test           # some of the tests need Chromium
     stet prove
 
+## Open questions for the owner
+
+The brief doesn’t settle these. The figures come from runs that no test repeats.
+
+1. **Should forecasts allow for newcomers?** Those of later years are
+   [far too sure](#how-far-to-trust-a-forecast), and rivals price picks by them. The page’s only
+   warning is “if the squads only age”. A better forecast would change every price.
+2. **Must a hoarder get a pick in every trade?** Selling a good player makes its own picks worth
+   more, and that counts as improving its plan. It got no pick in 77 of the 338 one-for-one trades
+   that hoarders would accept in 20 new leagues. The alternative is to refuse those.
+3. **Should a rival value what it can’t keep?** Its plan and its prices ignore next summer’s wages
+   and its squad’s size. In 40 careers, 108 of the 507 newcomers who were chosen with a traded pick
+   were released that same summer. The alternative is to count only those whom it would keep.
+4. **Should an offer be a trap?** Offers go by what picks are worth before the trade, and in a new
+   league about two in three leave the manager down after it. They could be chosen as haggling is.
+5. **Should a save that was edited by hand be refused?** One in which a pick was used twice loads
+   and plays on. Refusing it would set that whole career aside.
+6. **Must a career outlast a browser that’s killed?** That can undo the last minute of play. Stet has
+   a safer kind of storage, but existing saves would have to be moved to it.
+
 ## How to play
 
 The gold button moves the year on. The game is saved in your browser as you go.
 
 - **Trades.** Open an offer, or choose players and picks from each side. You see the rival’s answer,
-  and what the trade would do to your picks. “Haggle for me” tries to round the trade out.
+  and what the trade would do to your picks. “Haggle for me” adds up to three assets, going by what
+  they’d be worth after the trade.
 - **Squad.** See where each career and wage is heading, and release players.
 - **Season.** Watch or skip 14 rounds and a final, with a trade deadline halfway.
 - **Picks.** See who owns every pick, and draft newcomers after the final.
@@ -33,32 +54,36 @@ These are proved, for calls that return without a panic. The files are in site/s
 |-|-|-|
 | Every future pick has exactly one owner | Each pick of this year and the next two is in one club’s holdings, once, and in no other’s. No method of `Game` moves a pick without recording a deal that names it, and then it goes from its owner to the other club. | picks, trade, promises |
 | Each pick is used once, by its owner | The year can’t end until all eight are used, and none is used twice. A rival can’t use the manager’s. The newcomer joins the owner’s club, though a rival may release or trade them that same summer. | game, promises, summer |
-| A pick’s position comes from its original club’s finish | The table goes by matches won, then by baskets scored less those conceded, and then by town. The final isn’t counted. Picks are used in the reverse of their original clubs’ order. | contest, season, promises |
+| A pick’s position comes from its original club’s finish | The table goes by matches won, then by baskets scored less those conceded, and then by town. The final isn’t counted, and no result is changed within its year. Picks are used in the reverse of their original clubs’ order. | contest, season, promises |
 | Rivals accept only trades that improve their stated plan | After a trade, each rival in it scores strictly higher by its plan, which changes only in the summer. That covers trades between two rivals. A strength is that of the best lineup that the club could field, now or after two summers without luck. | trade, game, plan, lineup |
-| No completed trade leaves either club over the wage limit | After a trade, both payrolls are at most £110k, and the manager can’t shut a window while over that. A payroll is the sum of the club’s wages. A wage is £5k up to the age of 22, and then from £2k to £60k, by a formula of the rating. | trade, game, league, player |
+| No completed trade leaves either club over the wage limit | After any method of `Game` makes a deal, both payrolls are at most £110k. No club that began under that ever plays while over it. A payroll is the sum of the club’s wages. A wage is £5k up to the age of 22, and then from £2k to £60k, by a formula of the rating. | trade, game, promises, league, player |
 | A trade does what it says | The named players change clubs, and nobody else does. The deal that’s recorded has the trade’s clubs, date and assets, and is never rewritten. A refused trade changes nothing. | trade, game, history |
 | Fair trades are accepted | In an open window, a trade goes through exactly when it meets those rules and the ones under “What was decided”. The game never trades on the manager’s behalf. | trade, game |
-| No two players share an id | That includes those who have left, and those who have just been chosen. A release removes just the one player. | ids, game |
+| No two players share an id | That includes those who have left, and those who have just been chosen. | ids, game |
+| Nobody is released by mistake | The manager’s release removes the very player who was named, or fails and changes nothing. Once a rival has made its summer cuts, it has no room for anyone whom it released. | game, summer |
+| Haggling does no harm | It never returns a trade that would be refused for its terms. If the trade was already agreed, the worth that the manager gets, less what they give, doesn’t fall. | market |
 | Players improve, peak and fade | Each summer ages every player. Within a scale of 30 to 99, a rating rises until the age of 24, moves by at most 2 a summer until 26, and then falls. Players retire after 30. | player, summer |
 
-Two claims in site/src/app.stet cover the whole page: only `Game.make_trade` calls `Deal.new`, and
-starting over is always confirmed first.
+Three claims in site/src/app.stet cover the whole page: only `Game.make_trade` calls `Deal.new`, and
+each call of `career.start_over` or `career.release` follows a yes in a dialog.
 
 ### Where the proofs stop
 
 These are only tested:
 
-- A pick’s worth, and the prices that a rival puts on things. So a hoarder’s gain and a fair price
-  are proved only in terms of those figures.
-- The fixtures, each side’s chance of winning, the order of a year’s phases, and which plan a rival
-  takes up.
-- That rivals get back under the wage limit before they play, and that playing a round moves no
-  player except by a deal.
-- That offers and haggling find good trades. It’s proved that none that they find is refused for
-  its terms.
+- What players and picks are worth, and the prices that a rival puts on them. So a hoarder’s gain, a
+  fair price and haggling’s gain are proved only in terms of those figures.
+- The fixtures, each side’s chance of winning, the order of a year’s phases, who is recorded as
+  champion, and what counts as a dynasty.
+- Which plan a rival takes up, and which players it chooses to release.
+- That a new league’s clubs begin under the wage limit, and that playing a round moves no player
+  except by a deal.
+- That offers are found at all, and that haggling does as well as adding one asset by hand. It’s
+  proved that no offer is refused for its terms.
 - How the history wall follows a deal onward, with the wins and titles that it credits. It’s
   compared after every step of random careers with an onlooker who follows each asset as it goes.
-- Saving, what the page draws, and that a button passes the right trade or player to the rules.
+- Saving, a game that’s open in two tabs, the keyboard, what the page draws, and that a button passes
+  the right trade or player to the rules.
 
 These are checked as the page runs:
 
@@ -80,11 +105,12 @@ first.
 
 | The pick’s draft | Average chance given | Went first |
 |-|-|-|
-| This year | 71% | 72% |
-| Next year | 66% | 42% |
-| Two years off | 64% | 30% |
+| This year | 70% | 69% |
+| Next year | 66% | 43% |
+| Two years off | 64% | 33% |
 
-A pick’s worth comes from its forecast, so it has the same limit.
+Nor does 0% mean never. Over 300 first seasons, a pick that was shown at 0% before some round still
+went first 0.7% of the time. A pick’s worth comes from its forecast, so it has the same limits.
 
 ## What was decided
 
@@ -95,6 +121,7 @@ The brief left these open.
 - Both sides of a trade have to give something.
 - Summer raises can take a club over the wage limit. It has to get back under before it plays, and
   any trade that it makes has to take it all the way. Released players leave the league.
+- Each summer a rival also cuts its squad to six. The manager’s can be of any size.
 - Ties in the table go by the margin of baskets, and then by the town’s name. The final decides the
   title, and doesn’t change the draft order.
 - A league’s luck is fixed when it’s founded, so a reload can’t change a result.
