@@ -232,6 +232,9 @@ pub fn Game.play_round(edit self) {
 
   contests = @next_contests()
   if contests.is_empty() { return }
+
+  // The table can still change, since none of this year's picks has been used.
+  prove every made in @selections { made.turn.pick.year < @league.year }
   for played in contests { @league.credit_win(played.winner()) }
   if @phase() == :final { return @crown(contests[0]) }
   @league.season.rounds.push(contests)
@@ -337,6 +340,14 @@ pub fn Game.start_next_year(edit self) {
 
   if @phase() != :draft or @turn() is not none { return }
   selections = @selections_in(@league.year)
+
+  // No newcomer has the id of anyone who came before.
+  prove every id: Int {
+    ids.bearers(id, @league.players, @departures) + selections.count(it => it.prospect.id == id)
+      <= 1
+  }
+
   @departures.append(summer.pass_summer(edit @league, selections))
+  prove every id: Int { ids.bearers(id, @league.players, @departures) <= 1 }
   @open_window()
 }
