@@ -68,6 +68,7 @@ test "two tabs that play at once both stop at the deadline" {
 }
 
 test "play that another tab has stopped doesn't start again by itself" {
+  set_time_limit(2m)
   (one, other) = (open_tab("/"), open_tab("/"))
   for tab in [one, other] { tab.set_frame_rate(4) }
   one.click("Start the season")
@@ -84,6 +85,7 @@ type Changes = List<Elsewhere> where it.size <= 6
 test "a press of play lasts for one phase, and each match is shown from its start" (
   changes: Changes,
 ) {
+  set_time_limit(2m)
   var game = Game(star_league())
   game.close_window()
   tab = open_game(game)

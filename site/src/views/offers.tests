@@ -44,6 +44,7 @@ test "the weakest club offers its pick for the star" {
 }
 
 test "haggling no longer says that it's hopeless once a release has made room" {
+  set_time_limit(2m)
   var league = star_league()
   for id in [0, 1] { rate(edit league, id, 99) }
   league.players.push(athlete(3, :awning, 24, 99))

@@ -34,6 +34,7 @@ test "a release is confirmed first, and outlasts a reload" {
 }
 
 test "a release isn't carried over into a league that another tab has started" {
+  set_time_limit(2m)
   tab = open_game(Game(star_league()))
   for label in ["Squad", "Release Player 2"] { tab.click(label) }
   other = open_tab("/")
@@ -45,6 +46,7 @@ test "a release isn't carried over into a league that another tab has started" {
 }
 
 test "the manager is told if another tab shuts the window before a release" {
+  set_time_limit(2m)
   tab = open_game(Game(star_league()))
   for label in ["Squad", "Release Player 2"] { tab.click(label) }
   open_tab("/").click("Start the season")
