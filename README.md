@@ -12,26 +12,6 @@ only been tried in Chromium.
     stet test           # some of the tests need Chromium
     stet prove
 
-## Open questions for the owner
-
-The brief doesn’t settle these. The figures come from runs that no test repeats.
-
-1. **Should forecasts allow for newcomers?** Those of later years are
-   [far too sure](#how-far-to-trust-a-forecast), and rivals price picks by them. The page’s only
-   warning is “if the squads only age”. A better forecast would change every price.
-2. **Must a hoarder get a pick in every trade?** Selling a good player makes its own picks worth
-   more, and that counts as improving its plan. It got no pick in 77 of the 338 one-for-one trades
-   that hoarders would accept in 20 new leagues. The alternative is to refuse those.
-3. **Should a rival value what it can’t keep?** Its plan and its prices ignore next summer’s wages
-   and its squad’s size. In 40 careers, 108 of the 507 newcomers who were chosen with a traded pick
-   were released that same summer. The alternative is to count only those whom it would keep.
-4. **Should an offer be a trap?** Offers go by what picks are worth before the trade, and in a new
-   league about two in three leave the manager down after it. They could be chosen as haggling is.
-5. **Should a save that was edited by hand be refused?** One in which a pick was used twice loads
-   and plays on. Refusing it would set that whole career aside.
-6. **Must a career outlast a browser that’s killed?** That can undo the last minute of play. Stet has
-   a safer kind of storage, but existing saves would have to be moved to it.
-
 ## How to play
 
 The gold button moves the year on. The game is saved in your browser as you go.
@@ -125,6 +105,27 @@ The brief left these open.
 - Ties in the table go by the margin of baskets, and then by the town’s name. The final decides the
   title, and doesn’t change the draft order.
 - A league’s luck is fixed when it’s founded, so a reload can’t change a result.
+- In each match of a forecast, the gap between the clubs’ strengths counts in full for this year’s
+  pick, by half for next year’s and by a third for the one after, without rounding.
+- A pick’s eight chances add up to 100%, and once its year’s 14 rounds are played, all of that is on
+  its true position. Until then, a chance that rounds to 0% or 100% reads “under 1%” or “over 99%”.
+- A hoarder may take a trade that brings it no pick. The desk explains whenever such a trade meets
+  its plan, even if the price or the wages still stand in the way.
+- An offer may tempt, since a rival builds it by today’s worths. But its card gives each pick’s likely
+  position before and after, and each side’s worth after, just as the desk will show them.
+- The three cards are the offers with the most worth got less given after the trade, best first, even
+  if that’s below zero. Ties go by the town’s name.
+- A club that pays exactly £110k “is at the limit”.
+- On the wall, a player’s note gives their role. A pick’s keeps the position that it “looked” when it
+  was traded, even if that came from an older forecast.
+
+## Limits
+
+- A rival prices players whom it may not be able to keep. Its plan and its prices ignore next
+  summer’s wages and its squad’s size, so it may release a newcomer whose pick it paid for.
+- A save that was edited by hand isn’t always refused. One in which a pick was used twice loads and
+  plays on.
+- If the browser is killed, the last minute of play can be lost.
 
 ## The code
 
