@@ -34,6 +34,27 @@ test "a save that can't be read is reported" {
   expect tab.is_visible("Your saved game couldn’t be read, so this is a new one.")
 }
 
+// This was saved while forecasts still counted the whole gap between clubs in later years.
+const old_save: [u8] = embed "old_saves/after_mizzles_offer.json"
+
+test "an old save keeps its squads, its owners and how each pick looked" {
+  tab = open_blank_tab()
+  tab.store(:local, "career", old_save.utf8_lossy())
+  tab.visit("/")
+  tab.click(css("#call-mizzle"))
+  expect tab.texts(css("[aria-label='You give'] .asset:not(.ticket) strong"))
+    == ["Juno Tempest", "Dev Gamp", "Enzo Silva", "Ned Pluvia"]
+  theirs = tab.texts(css("[aria-label='You get'] strong"))
+  expect theirs.has("Lulu Misty") and theirs.has("Uma Park")
+  tab.click("Picks")
+  expect tab.texts(css(".owner"))[6..9] == ["Yours", "Yours", "Mizzle"]
+  tab.click("History")
+  expect tab.texts(css(".note.pick")) == [
+    "Mizzle’s Year 1 pick Looked 1st, not yet used",
+    "Mizzle’s Year 2 pick Looked 2nd, not yet used",
+  ]
+}
+
 test "every screen fits a phone" {
   set_time_limit(2m)
   var game = twice_traded()
