@@ -1,5 +1,5 @@
 // Where a future pick is likely to fall. The forecast takes each squad as it stands and ages it.
-// It knows nothing of trades or newcomers to come.
+// It knows nothing of trades or newcomers to come, so it trusts those squads less in later years.
 import ./club { Club, club_count }
 import ./contest { win_chance }
 import ./league { League }
@@ -56,7 +56,9 @@ fn outlooks(league: League, years_ahead: Int, rounds_left: Int) -> List<Outlook>
   var clubs = Club.all.map(club => outlook_so_far(league, club, years_ahead))
   for round in round_count - rounds_left..round_count {
     for (host, guest) in fixtures(round) {
-      chance = win_chance(F64(strengths[Int(host)] - strengths[Int(guest)]))
+      // The gap counts in full this year, by half next year, and by a third the year after.
+      gap = strengths[Int(host)] - strengths[Int(guest)]
+      chance = win_chance(F64(gap) / F64(years_ahead + 1))
       clubs[Int(host)].add_match(chance)
       clubs[Int(guest)].add_match(1.0 - chance)
     }

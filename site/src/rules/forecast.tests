@@ -1,6 +1,7 @@
 import random
 import ./contest { league_target, play }
-import ./samples { level_league, rate, star_league }
+import ./samples { athlete, level_league, rate, star_league }
+import ./worth { pick_worth }
 
 fn play_rounds(edit league: League, count: Int, edit rng: random.Rng) {
   strengths = Club.all.map(club => league.strength(club))
@@ -50,5 +51,27 @@ test "a club that's about to lose its star to age has a late pick now, and an ea
   var league = level_league()
   rate(edit league, 22, 95, age: 30)
   expect odds(league, Pick { year: 1, origin: :mizzle }).position() >= 7
-  expect odds(league, Pick { year: 2, origin: :mizzle }).position() == 1
+  next_year = odds(league, Pick { year: 2, origin: :mizzle })
+  expect next_year.position() == 2 and next_year.chances.max() == next_year.chances[0]
+}
+
+test "the first league's picks have the positions, chances and worths that the owner worked out" {
+  (pick, expected) = each(
+    (Pick { year: 1, origin: :mizzle }, (1, 70, 121)),
+    (Pick { year: 2, origin: :fogmouth }, (3, 36, 52)),
+    (Pick { year: 3, origin: :fogmouth }, (3, 29, 45)),
+  )
+  league = League(3)
+  forecast = odds(league, pick)
+  expect (forecast.position(), forecast.percent_first(), pick_worth(league, pick)) == expected
+}
+
+test "a gap counts in full, then by half and then by a third, and isn't rounded" {
+  (years_ahead, edge) = each((0, 7.0), (1, 3.5), (2, 2.333_333_333))
+
+  // A reserve makes Puddleby stronger than the rest by 7 tenths, in all three years.
+  var league = level_league()
+  league.players.push(athlete(3, :awning, 24, 47))
+  wins = outlooks(league, years_ahead, round_count)[Int(Club.puddleby)].wins
+  expect (wins - 14.0 * win_chance(edge)).abs() < 0.000_001
 }

@@ -84,6 +84,13 @@ test "a rival deals once in each window" {
   expect not game.has_dealt_with(:galeport)
 }
 
+// The deal's record is drawn up first, so this forecasts a pick that's -1 years ahead.
+test "a trade for last year's pick is refused" {
+  var game = Game(star_league())
+  finish_year(edit game)
+  expect game.make_trade(star_sale) fails Refusal.not_owned
+}
+
 test "the manager has to get under the limit to play, and can't release a rival's player" {
   var league = star_league()
   rate(edit league, 0, 95)

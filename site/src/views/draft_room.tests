@@ -22,6 +22,15 @@ test "the board names one owner for each of the 24 picks" {
   expect tab.attribute(css("{bars}:last-of-type"), "height") == "1"
 }
 
+test "the board says that later years are rougher guesses" {
+  tab = open_tab("/")
+  tab.click("Picks")
+  expect tab.has_text(
+    css(".panel .heading p"),
+    "Later years are rougher guesses, since newcomers and trades are still to come.",
+  )
+}
+
 test "the draft reverses the table, and a bought pick brings in a newcomer" {
   var league = star_league()
   league.players.retain(player => player.club != :galeport)

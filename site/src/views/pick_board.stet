@@ -38,7 +38,10 @@ pub view PickBoard() {
   <section class="panel part">
     <div class="heading">
       <h2>"Who owns every pick"</h2>
-      <p>"The bars show each position’s chance, if the squads only age."</p>
+      <p>
+        "The bars show each position’s chance. "
+        "Later years are rougher guesses, since newcomers and trades are still to come."
+      </p>
     </div>
     <data_table.Table table={@table} label="Who owns every pick" class="ledger">
       view cell(row, field) {
