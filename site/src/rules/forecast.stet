@@ -6,8 +6,9 @@ import ./league { League }
 import ./picks { Pick }
 import ./season { fixtures, round_count }
 
-// The chance of each position in the draft, from the first to the eighth.
-pub data Odds { chances: List<F64> }
+// The chance of each position in the draft, from the first to the eighth. The position is settled
+// once the pick's year has no rounds left to play.
+pub data Odds { chances: List<F64>, is_settled: Bool }
 
 // The position that's nearest to the average.
 pub fn Odds.position(self) -> Int {
@@ -22,12 +23,22 @@ pub fn Odds.percent_first(self) -> Int { (@chances[0] * 100.0).round().to_int_cl
 const fortunes = [-1.75, -1.0, -0.6, -0.28, 0.0, 0.28, 0.6, 1.0, 1.75]
 
 pub fn odds(league: League, pick: Pick) -> Odds {
+  claim result.chances.size == 8
+  claim result.is_settled == (pick.year == league.year and league.season.rounds.size == 14)
+
+  // Once its year's rounds are played, all of a pick's chance is on its true position.
+  claim if result.is_settled {
+    every index, chance in result.chances {
+      chance == if index + 1 == league.season.draft_position(pick.origin) { 1.0 } else { 0.0 }
+    }
+  }
+
   var chances = List.filled(club_count, 0.0)
   years_ahead = pick.year - league.year
   rounds_left = round_count - if years_ahead == 0 { league.season.rounds.size } else { 0 }
   if rounds_left == 0 {
     chances[league.season.draft_position(pick.origin) - 1] = 1.0
-    return Odds { chances }
+    return Odds { chances, is_settled: true }
   }
 
   var others = outlooks(league, years_ahead, rounds_left)
@@ -38,7 +49,7 @@ pub fn odds(league: League, pick: Pick) -> Odds {
     }
   }
 
-  Odds { chances }
+  Odds { chances, is_settled: false }
 }
 
 // How many wins a club should end the season with, and how much doubt there is about that.

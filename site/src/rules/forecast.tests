@@ -1,5 +1,7 @@
 import random
 import ./contest { league_target, play }
+import ./picks { picks_on_offer }
+import ./player { Role }
 import ./samples { athlete, level_league, rate, star_league }
 import ./worth { pick_worth }
 
@@ -74,4 +76,23 @@ test "a gap counts in full, then by half and then by a third, and isn't rounded"
   league.players.push(athlete(3, :awning, 24, 47))
   wins = outlooks(league, years_ahead, round_count)[Int(Club.puddleby)].wins
   expect (wins - 14.0 * win_chance(edge)).abs() < 0.000_001
+}
+
+// Plays a season, and looks at all 24 picks before it and after each round.
+fn expect_whole_chances(take league: League) {
+  var rng = random.new(league.seed)
+  for played in 0..=round_count {
+    if played > 0 { play_rounds(edit league, 1, edit rng) }
+    for pick in picks_on_offer(league.year) {
+      chances = odds(league, pick).chances
+      expect chances.all(chance => chance >= 0.0) and (chances.sum() - 1.0).abs() < 1e-12
+    }
+  }
+}
+
+test "a pick's chances add up to 100% all season" (seed: u32) { expect_whole_chances(League(seed)) }
+
+test "they add up even if the best possible squad plays clubs with nobody" {
+  best = List.filled_by(4, id => athlete(id, Role.all[id % 3], 24, 99))
+  expect_whole_chances(League { ..level_league(), players: best[..each(0, 4)] })
 }

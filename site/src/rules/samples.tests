@@ -38,6 +38,13 @@ pub fn star_league() -> League {
   league
 }
 
+pub fn play_to_round(edit game: Game, round: Int) {
+  for _ in game.league.season.rounds.size..round {
+    game.close_window()
+    game.play_round()
+  }
+}
+
 // Plays to the end of the final, releasing the best paid if that's needed to get under the limit.
 pub fn finish_season(edit game: Game) {
   while game.phase() != :draft {

@@ -6,7 +6,7 @@ import ../rules/picks { Pick }
 import ../rules/player { Player, last_age }
 import ../rules/worth { pick_worth, player_worth }
 import ./art { Crest, Portrait }
-import ./words { money, ordinal }
+import ./words { chance_of_first, money, ordinal }
 
 pub view AssetCard(league: League, asset: Asset) {
   match asset {
@@ -41,7 +41,7 @@ view PlayerCard(player: Player) {
 }
 
 fn position_text(forecast: Odds) -> Text {
-  "{if forecast.chances.has(1.0) { "Goes" } else { "About" }} {ordinal(forecast.position())}"
+  "{if forecast.is_settled { "Goes" } else { "About" }} {ordinal(forecast.position())}"
 }
 
 pub view Ticket(league: League, pick: Pick) {
@@ -66,7 +66,7 @@ pub view OddsChart(odds: Odds, club: Club, width: Int = 62) {
     viewBox="0 0 64 40"
     width={width}
     role="img"
-    aria-label="{odds.percent_first()}% chance of the first pick"
+    aria-label="{chance_of_first(odds)} chance of the first pick"
   >
     for index, chance in odds.chances key index {
       height = (1.0 + 29.0 * chance / @full_height).round()

@@ -1,8 +1,10 @@
-import test_tabs { becomes_true, css, open_tab, wait }
+import test_tabs { BrowserTab, becomes_true, css, open_tab, wait }
 import ../opening { open_game, skip_season }
+import ../rules/club { Club }
 import ../rules/game { Game }
+import ../rules/league { League }
 import ../rules/picks { Pick }
-import ../rules/samples { finish_season, star_league }
+import ../rules/samples { finish_season, play_to_round, star_league }
 
 with test_tabs
 
@@ -29,6 +31,51 @@ test "the board says that later years are rougher guesses" {
     css(".panel .heading p"),
     "Later years are rougher guesses, since newcomers and trades are still to come.",
   )
+}
+
+// The board gives a pick's chance twice: in its tooltip, and as the label of its bars.
+fn expect_chance(tab: BrowserTab, origin: Club, year: Int, chance: Str) {
+  cell = "tbody tr:nth-child({Int(origin) + 1}) > :nth-child({year + 3})"
+  expect tab.attribute(css("{cell} .odds"), "aria-label") == "{chance} chance of the first pick"
+  expect tab.attribute(css("{cell} [data-tip]"), "data-tip") is some(tip)
+    and tip.ends_with("Its chance of going first is {chance}.")
+}
+
+test "a long shot has a chance of under 1%" {
+  tab = open_tab("/")
+  tab.click("Picks")
+  expect_chance(tab, :sopping, 1, "under 1%")
+  expect_chance(tab, :dewhurst, 1, "1%")
+  expect_chance(tab, :fogmouth, 2, "36%")
+}
+
+test "after round 14, the bottom club's pick has 100% and the other seven have 0%" {
+  var game = Game(League(3))
+  play_to_round(edit game, 14)
+  tab = open_game(game)
+  tab.click("Picks")
+  for place, club in game.league.season.standings() {
+    expect_chance(tab, club, 1, if place == 7 { "100%" } else { "0%" })
+  }
+}
+
+test "even a club with no players isn't sure to pick first until that year's last round" {
+  (rounds, theirs, ours) = each((13, "over 99%", "under 1%"), (14, "100%", "0%"))
+  var league = star_league()
+  league.players.retain(player => player.club != :galeport)
+  var game = Game(league)
+  play_to_round(edit game, rounds)
+  tab = open_game(game)
+  tab.click("Picks")
+  expect_chance(tab, :galeport, 1, theirs)
+  expect_chance(tab, :puddleby, 2, "under 1%")
+  for (screen, panel) in [
+    ("Season", ".matchday"),
+    ("Trades", "[aria-label='You give'] > :nth-child(5)"),
+  ] {
+    tab.click(screen)
+    expect tab.attribute(css("{panel} .odds"), "aria-label") == "{ours} chance of the first pick"
+  }
 }
 
 test "the draft reverses the table, and a bought pick brings in a newcomer" {

@@ -9,7 +9,7 @@ import ../rules/picks { Pick, years_on_offer }
 import ../rules/scouting { newcomers }
 import ./art { ClubName }
 import ./cards { OddsChart }
-import ./words { ordinal, tenths }
+import ./words { chance_of_first, ordinal, tenths }
 
 pub data BoardRow { club: Club, plan: Text, strength: Int }
 pub BoardRow is fields.Fields
@@ -65,7 +65,7 @@ view Holding(pick: Pick) {
   <span
     class="club-name"
     tabindex="0"
-    data-tip="About {ordinal(@forecast.position())}. Its chance of going first is {@forecast.percent_first()}%."
+    data-tip="About {ordinal(@forecast.position())}. Its chance of going first is {chance_of_first(@forecast)}."
   >
     <OddsChart odds={@forecast} club={pick.origin} width={56}/>
     <span
