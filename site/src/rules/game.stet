@@ -90,12 +90,26 @@ pub fn Game.has_dealt_with(self, rival: Club) -> Bool {
   @deals_this_window().any(deal => deal.involves(rival) and deal.involves(home_club))
 }
 
-// The offers that would bring in the most come first.
+// The offers that would leave the manager best off come first, and ties go by town.
 pub fn Game.offers(self) -> List<Trade> {
+  claim every later in 0..result.size {
+    every earlier in 0..later {
+      lead = market.balance(@league, result[earlier]) - market.balance(@league, result[later])
+      lead > 0 or (lead == 0 and result[earlier].partner.town <= result[later].partner.town)
+    }
+  }
+
+  // No offer is kept from the manager while its rival is free to deal.
+  claim every rival: Club {
+    if @is_window_open and rival.is_rival() and not @has_dealt_with(rival) {
+      if market.offer(@league, rival, home_club) is some(offer) { result.has(offer) }
+    }
+  }
+
   if not @is_window_open { return [] }
   callers = rivals().filter(rival => not @has_dealt_with(rival))
   offers = callers.filter_map(rival => market.offer(@league, rival, home_club))
-  offers.sorted_by(offer => -offer.gets.sum(asset => worth(@league, asset).total()))
+  offers.sorted_by(offer => (-market.balance(@league, offer), offer.partner.town))
 }
 
 pub fn Game.make_trade(edit self, trade: Trade) {
@@ -107,6 +121,13 @@ pub fn Game.make_trade(edit self, trade: Trade) {
     identical(@league, trade.preview(old @league))
       and deal.is_record_of(trade, old @league)
       and deal.number == @deals.size
+  }
+
+  // What an offer's card says will be so after the trade is so.
+  claim if succeeds {
+    promised = market.totals_after(old @league, trade)
+    promised.given == trade.gives.sum(it => worth(@league, it).total())
+      and promised.got == trade.gets.sum(it => worth(@league, it).total())
   }
 
   // Nobody changes clubs without being named in the deal.

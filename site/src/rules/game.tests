@@ -84,6 +84,17 @@ test "a rival deals once in each window" {
   expect not game.has_dealt_with(:galeport)
 }
 
+fn offered_balances(game: Game) -> List<(Club, Int)> {
+  game.offers().map(offer => (offer.partner, market.balance(game.league, offer)))
+}
+
+test "offers come best first, even those that leave the manager down" {
+  expect offered_balances(Game(League(3))) == [
+    (:mizzle, 25), (:squall, 12), (:thunderby, 2), (:dewhurst, 0), (:sopping, -2), (:fogmouth, -31),
+    (:galeport, -78),
+  ]
+}
+
 // The deal's record is drawn up first, so this forecasts a pick that's -1 years ahead.
 test "a trade for last year's pick is refused" {
   var game = Game(star_league())

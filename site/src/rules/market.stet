@@ -61,10 +61,20 @@ fn amendments(league: League, trade: Trade) -> List<Amendment> {
   found
 }
 
-// The worth that the proposer gets, less what it gives, once the trade has had its effect on picks.
-fn balance(league: League, trade: Trade) -> Int {
+// The worth that the proposer gives and gets, once the trade has had its effect on picks.
+pub data Totals { given: Int, got: Int }
+
+pub fn totals_after(league: League, trade: Trade) -> Totals {
   after = trade.preview(league)
-  trade.gets.sum(it => worth(after, it).total()) - trade.gives.sum(it => worth(after, it).total())
+  Totals {
+    given: trade.gives.sum(it => worth(after, it).total()),
+    got: trade.gets.sum(it => worth(after, it).total()),
+  }
+}
+
+pub fn balance(league: League, trade: Trade) -> Int {
+  totals = totals_after(league, trade)
+  totals.got - totals.given
 }
 
 // Adds to a trade until it would go through, on the best terms that it finds for the proposer.

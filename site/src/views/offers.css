@@ -3,7 +3,7 @@
 .offer {
   display: grid;
   grid-template-columns: auto 1fr;
-  align-content: start;
+  grid-template-rows: auto auto 1fr auto;
   align-items: baseline;
   gap: 0.25rem 0.75rem;
   padding: 0.6rem 0.9rem 0.75rem;
@@ -19,4 +19,5 @@
 .caller strong { font: 700 1.1rem var(--font-heading) }
 u { color: var(--primary-text); font-size: 0.8rem }
 .lines { display: grid }
+.totals { grid-column: 1 / -1; padding-top: 0.4rem; border-top: 1px solid var(--line); font-size: 0.8rem }
 small { color: #5d6672 }

@@ -2,6 +2,7 @@
 import ../career
 import ../rules/forecast { odds }
 import ../rules/league { Asset, League }
+import ../rules/market
 import ../rules/trade { Trade }
 import ../talks
 import ./art { ClubName }
@@ -31,6 +32,8 @@ fn look_at(trade: Trade) {
 }
 
 view Offer(trade: Trade) {
+  live totals = market.totals_after(career.league, trade)
+
   <button
     class="plain offer"
     style.border-top-color={trade.partner.color}
@@ -43,6 +46,9 @@ view Offer(trade: Trade) {
     <AssetLines assets={trade.gives}/>
     <small>"Offers"</small>
     <AssetLines assets={trade.gets}/>
+    <span class="totals">
+      "Worth after the trade: you give {@totals.given}, you get {@totals.got}"
+    </span>
   </button>
 }
 

@@ -63,3 +63,20 @@ test "haggling no longer says that it's hopeless once a release has made room" {
   tab.click("Haggle for me")
   expect tab.is_enabled("Make the trade")
 }
+
+test "the first cards are the three that leave the manager best off, with their totals" {
+  tab = open_tab("/")
+  expect tab.texts(css(".offer strong")) == ["Mizzle", "Squall", "Thunderby"]
+  expect tab.texts(css(".totals")) == [
+    "Worth after the trade: you give 111, you get 136",
+    "Worth after the trade: you give 79, you get 91",
+    "Worth after the trade: you give 103, you get 105",
+  ]
+}
+
+test "when every offer is a bad one, three are still shown, and ties go by town" {
+  game = Game(star_league())
+  expect game.offers().map(offer => market.balance(game.league, offer))
+    == [-62, -72, -72, -72, -72, -72, -72]
+  expect open_game(game).texts(css(".offer strong")) == ["Galeport", "Dewhurst", "Fogmouth"]
+}
