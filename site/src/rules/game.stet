@@ -4,10 +4,12 @@ import json { Json }
 import ./club { Club, club_count, home_club, rivals }
 import ./contest { Contest, final_target, league_target }
 import ./draft { Selection, Turn }
+import ./forecast { odds }
 import ./history { Deal, SeasonRecord }
 import ./ids
 import ./league { League, wage_limit }
 import ./market
+import ./picks { Pick }
 import ./player { Player }
 import ./promises {
   drafts_by_the_table, keeps_its_records, keeps_the_wage_limit, only_a_deal_moves_picks,
@@ -128,6 +130,9 @@ pub fn Game.make_trade(edit self, trade: Trade) {
     promised = market.totals_after(old @league, trade)
     promised.given == trade.gives.sum(it => worth(@league, it).total())
       and promised.got == trade.gets.sum(it => worth(@league, it).total())
+      and every pick: Pick {
+        market.position_after(old @league, trade, pick) == odds(@league, pick).position()
+      }
   }
 
   // Nobody changes clubs without being named in the deal.

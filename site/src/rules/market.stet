@@ -1,6 +1,8 @@
 // Searches for trades. It only proposes, and `Trade.refusal` decides.
 import ./club { Club }
+import ./forecast { odds }
 import ./league { Asset, League, wage_limit }
+import ./picks { Pick }
 import ./trade { Trade }
 import ./worth { worth }
 
@@ -59,6 +61,11 @@ fn amendments(league: League, trade: Trade) -> List<Amendment> {
   }
 
   found
+}
+
+// Where a pick is likely to fall once the trade is made.
+pub fn position_after(league: League, trade: Trade, pick: Pick) -> Int {
+  odds(trade.preview(league), pick).position()
 }
 
 // The worth that the proposer gives and gets, once the trade has had its effect on picks.

@@ -1,6 +1,5 @@
 import random
 import ./club { rivals }
-import ./picks { Pick }
 import ./samples { level_league, rate, star_league }
 
 test "a star who is put up for sale brings back a starter too, so that the pick isn't spoiled" {

@@ -3,6 +3,7 @@ import ../career
 import ../rules/forecast { odds }
 import ../rules/league { Asset, League }
 import ../rules/market
+import ../rules/picks { Pick }
 import ../rules/trade { Trade }
 import ../talks
 import ./art { ClubName }
@@ -43,27 +44,33 @@ view Offer(trade: Trade) {
       <strong><ClubName club={trade.partner}/></strong><u>"Look closer"</u>
     </span>
     <small>"Wants"</small>
-    <AssetLines assets={trade.gives}/>
+    <AssetLines trade={trade} assets={trade.gives}/>
     <small>"Offers"</small>
-    <AssetLines assets={trade.gets}/>
+    <AssetLines trade={trade} assets={trade.gets}/>
     <span class="totals">
       "Worth after the trade: you give {@totals.given}, you get {@totals.got}"
     </span>
   </button>
 }
 
-fn name_and_detail(league: League, asset: Asset) -> (Text, Text)? {
+fn shift_text(league: League, trade: Trade, pick: Pick) -> Text {
+  now = ordinal(odds(league, pick).position())
+  after = ordinal(market.position_after(league, trade, pick))
+  if now == after { "{now} either way" } else { "{now} now, {after} after" }
+}
+
+fn name_and_detail(league: League, trade: Trade, asset: Asset) -> (Text, Text)? {
   match asset {
     :player(id) => league.player(id)
       .map(player => (player.name, "{player.role.title} {player.rating}, age {player.age}"))
-    :pick(pick) => (pick.title(), "{ordinal(odds(league, pick).position())} for now")
+    :pick(pick) => (pick.title(), shift_text(league, trade, pick))
   }
 }
 
-view AssetLines(assets: [Asset]) {
+view AssetLines(trade: Trade, assets: [Asset]) {
   <span class="lines">
     for asset in assets key asset {
-      (name, detail) = name_and_detail(career.league, asset) else continue
+      (name, detail) = name_and_detail(career.league, trade, asset) else continue
       <span><b>{name}</b>" "<small>{detail}</small></span>
     }
   </span>

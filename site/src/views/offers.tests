@@ -1,7 +1,7 @@
-import test_tabs { css, open_tab }
+import test_tabs { BrowserTab, css, open_tab }
 import ../opening { choose, open_game }
 import ../rules/game { Game }
-import ../rules/samples { athlete, level_league, rate, star_league }
+import ../rules/samples { athlete, finish_year, level_league, play_to_round, rate, star_league }
 
 with test_tabs
 
@@ -40,7 +40,7 @@ test "haggling says so when it finds nothing, until the trade is changed" {
 test "the weakest club offers its pick for the star" {
   tab = open_game(Game(star_league()))
   lines = tab.texts(css(".offer:first-child .lines > :first-child"))
-  expect lines == ["Player 2 Flicker 90, age 24", "Galeport’s Year 1 pick 1st for now"]
+  expect lines == ["Player 2 Flicker 90, age 24", "Galeport’s Year 1 pick 1st now, 8th after"]
 }
 
 test "haggling no longer says that it's hopeless once a release has made room" {
@@ -79,4 +79,68 @@ test "when every offer is a bad one, three are still shown, and ties go by town"
   expect game.offers().map(offer => market.balance(game.league, offer))
     == [-62, -72, -72, -72, -72, -72, -72]
   expect open_game(game).texts(css(".offer strong")) == ["Galeport", "Dewhurst", "Fogmouth"]
+}
+
+test "a card gives each pick's position before and after, whether it's wanted or offered" {
+  tab = open_tab("/")
+  expect tab.texts(css(".offer:nth-child(1) .lines > span")) == [
+    "Lulu Misty Flicker 89, age 25",
+    "Uma Park Twirler 73, age 27",
+    "Mizzle’s Year 1 pick 1st now, 6th after",
+    "Juno Tempest Awning 72, age 21",
+    "Mizzle’s Year 2 pick 3rd now, 5th after",
+  ]
+  wanted_by_squall = tab.texts(css(".offer:nth-child(2) .lines"))[0]
+  expect wanted_by_squall.contains("Puddleby’s Year 3 pick 4th either way")
+}
+
+test "Mizzle's offer brings the 136 that its card promised" {
+  tab = open_tab("/")
+  tab.click(css(".offer:first-child"))
+  tab.click("Make the trade")
+  ours = tab.texts(css("[aria-label='You give'] .about"))
+  expect ours.has("Mizzle’s Year 1 pick About 6th · worth 26")
+  expect ours.has("Mizzle’s Year 2 pick About 5th · worth 27")
+  expect ours.has("Juno Tempest Awning, 21 · £5k · worth 83")
+}
+
+// What one side of the desk says about an asset, after its name.
+fn on_the_desk(tab: BrowserTab, side: Str, name: Str) -> Text {
+  cards = tab.texts(css("[aria-label='{side}'] .about"))
+  card = cards.first_where(it => it.starts_with("{name} ")) else panic("it isn't on that side")
+  card.replace("{name} ", "")
+}
+
+fn worth_on_the_desk(tab: BrowserTab, side: Str, names: [Text]) -> Int {
+  names.sum(name => on_the_desk(tab, side, name).cut_last(' ').1?.to_int() else panic("no worth"))
+}
+
+test "whatever a card promises, the desk shows once the trade is made" {
+  set_time_limit(2m)
+  (seed, year, round) = each<(u32, Int, Int)>((1, 1, 0), (3, 1, 7), (4, 2, 0), (5, 2, 7))
+  var game = Game(League(seed))
+  for _ in 1..year { finish_year(edit game) }
+  play_to_round(edit game, round)
+  expect game.league.season.rounds.size == round
+
+  tab = open_game(game)
+  card = ".offer:nth-child({each(1, 2, 3)})"
+  wanted = tab.texts(css("{card} .lines:nth-child(3) b"))
+  offered = tab.texts(css("{card} .lines:nth-child(5) b"))
+  details = tab.texts(css("{card} .lines small"))
+  totals = tab.texts(css("{card} .totals"))
+  tab.click(css(card))
+  before = wanted.map(name => on_the_desk(tab, "You give", name))
+    + offered.map(name => on_the_desk(tab, "You get", name))
+
+  tab.click("Make the trade")
+  given = worth_on_the_desk(tab, "You get", wanted)
+  got = worth_on_the_desk(tab, "You give", offered)
+  expect totals == ["Worth after the trade: you give {given}, you get {got}"]
+  for index, name in wanted + offered {
+    if not name.ends_with(" pick") { continue }
+    after = on_the_desk(tab, if wanted.has(name) { "You get" } else { "You give" }, name)
+    (was, now) = (before[index].words().list()[1], after.words().list()[1])
+    expect details[index] == if was == now { "{now} either way" } else { "{was} now, {now} after" }
+  }
 }
