@@ -4,6 +4,7 @@ import ./club { Club }
 import ./league { Asset, League, wage_limit }
 import ./picks { Pick, PickBook }
 import ./player { Player }
+import ./worth { pick_worth }
 
 // `gives` goes from the proposer to the partner, and `gets` comes back.
 pub data Trade { proposer: Club, partner: Club, gives: List<Asset> = [], gets: List<Asset> = [] }
@@ -72,6 +73,22 @@ pub fn Trade.refusal(self, league: League) -> Refusal? {
   if after.payroll(@proposer) > wage_limit { return :over_limit(@proposer) }
   if after.payroll(@partner) > wage_limit { return :over_limit(@partner) }
   @objection(league, after) else @reversed().objection(league, after)
+}
+
+// Whether the partner is a hoarder whose plan is met, though the trade brings it no pick.
+pub fn Trade.only_lifts_kept_picks(self, league: League) -> Bool {
+  // What the desk then says is true: they get no pick, and those that they keep are worth more.
+  claim if result and @proposer != @partner {
+    after = @preview(league)
+    kept = after.picks.held_by(@partner, league.year)
+    kept.all(pick => league.picks.owner(pick) == @partner)
+      and kept.sum(pick => pick_worth(after, pick)) > kept.sum(pick => pick_worth(league, pick))
+  }
+
+  plan = league.plan(@partner)
+  plan == :hoard
+    and not @gives.any(asset => asset is :pick(_))
+    and plan.score(@preview(league), @partner) > plan.score(league, @partner)
 }
 
 // There's at least one asset, each is the club's to give, and none is named twice.

@@ -1,7 +1,7 @@
 import test_tabs { BrowserTab, css, open_tab }
 import ../opening { choose, open_game }
 import ../rules/game { Game }
-import ../rules/samples { rate, star_league }
+import ../rules/samples { level_league, rate, star_league }
 
 with test_tabs
 
@@ -73,4 +73,50 @@ test "a player who is released in another tab drops off the table" {
   for label in ["Squad", "Release Player 2", "Let them go"] { other.click(label) }
   expect tab.is_disabled("Make the trade")
   expect tab.texts(css(".holdings [aria-pressed=true] strong")) == ["Player 12"]
+}
+
+const no_pick = "They get no pick, but this makes the picks they keep worth more."
+
+test "the desk explains why a hoarder takes a trade that brings it no pick" {
+  tab = open_tab("/")
+  tab.click(css("#call-squall"))
+  for name in ["Lulu Misty", "Vic Weir"] { choose(tab, name) }
+  expect tab.texts(css(".speech")) == ["It’s a deal."] and tab.is_visible(no_pick)
+  expect tab.texts(css(".conditions b"))[0] == "80 → 88"
+
+  // Those are the very figures on their tickets.
+  expect worth_of_their_tickets(tab) == 80
+  tab.click("Make the trade")
+  expect worth_of_their_tickets(tab) == 88 and not tab.is_visible(no_pick)
+}
+
+fn worth_of_their_tickets(tab: BrowserTab) -> Int {
+  tickets = tab.texts(css("[aria-label='You get'] .ticket small"))
+  tickets.sum(ticket => ticket.cut_last(' ').1?.to_int() else panic("no worth"))
+}
+
+test "it doesn't if the hoarder gets a pick" {
+  tab = open_tab("/")
+  tab.click(css(".offer strong", text: "Squall"))
+  expect tab.is_enabled("Make the trade") and not tab.is_visible(no_pick)
+}
+
+test "it doesn't for a club with another plan, whether that's met or its picks gain" {
+  tab = open_tab("/")
+  tab.click(css("#call-mizzle"))
+  (sold, is_agreed) = each(("Lulu Misty", true), ("Ned Pluvia", false))
+  for name in [sold, "Juno Tempest"] { choose(tab, name) }
+  expect tab.is_enabled("Make the trade") == is_agreed and not tab.is_visible(no_pick)
+}
+
+test "the explanation goes by a hoarder's plan, and not by its price" {
+  var league = level_league()
+  league.plans[1] = :hoard
+  tab = open_game(Game(league))
+  for name in ["Player 0", "Player 10"] { choose(tab, name) }
+  expect_refusal(tab, "No. That doesn’t improve our plan.", ["The worth of their picks"])
+  expect not tab.is_visible(no_pick)
+  choose(tab, "Player 11")
+  expect_refusal(tab, "It suits our plan, but you’re asking too much.", ["At their prices"])
+  expect tab.is_visible(no_pick)
 }

@@ -123,6 +123,9 @@ view Conditions(trade: Trade, after: League) {
     <WageCondition label="Their wages" payroll={after.payroll(trade.partner)}/>
     <WageCondition label="Your wages" payroll={after.payroll(home_club)}/>
   </ul>
+  if trade.only_lifts_kept_picks(career.league) {
+    <p class="muted">"They get no pick, but this makes the picks they keep worth more."</p>
+  }
 }
 
 view WageCondition(label: Str, payroll: Int) {
