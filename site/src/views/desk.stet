@@ -58,15 +58,17 @@ view RivalButton(club: Club) {
   </button>
 }
 
+fn room_text(room: Int) -> Text {
+  if room > 0 { "{money(room)} under" } else if room < 0 { "{money(-room)} over" } else { "at" }
+}
+
 view Holdings(club: Club, title: Str, chosen: [Asset]) {
   live room = wage_limit - career.league.payroll(club)
 
   <section class="holdings" aria-label={title}>
     <div class="heading">
       <h3>{title}</h3>
-      <p>
-        "{club.town} is {money(@room.abs())} {if @room < 0 { "over" } else { "under" }} the limit"
-      </p>
+      <p>"{club.town} is {room_text(@room)} the limit"</p>
     </div>
     for asset in career.league.assets(club) key asset {
       <button

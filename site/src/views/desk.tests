@@ -44,6 +44,18 @@ test "a card has the player's age, wage, worth and rating" {
     == ["Puddleby is £33k under the limit", "Galeport is £74k under the limit"]
 }
 
+test "a club that pays exactly £110k is at the limit" {
+  (rating, payroll, expected) = each(
+    (45, 109, "Galeport is £1k under the limit"),
+    (48, 110, "Galeport is at the limit"),
+    (51, 111, "Galeport is £1k over the limit"),
+  )
+  var league = level_league()
+  for (id, to) in [(10, 99), (11, 92), (12, rating)] { rate(edit league, id, to) }
+  expect league.payroll(:galeport) == payroll
+  expect open_game(Game(league)).texts(css(".holdings p"))[1] == expected
+}
+
 fn expect_refusal(tab: BrowserTab, reply: Str, unmet: List<Text>) {
   expect tab.texts(css(".speech")) == [reply]
   expect tab.texts(css(".unmet .mark + span")) == unmet
