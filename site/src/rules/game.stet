@@ -4,12 +4,10 @@ import json { Json }
 import ./club { Club, club_count, home_club, rivals }
 import ./contest { Contest, final_target, league_target }
 import ./draft { Selection, Turn }
-import ./forecast { odds }
 import ./history { Deal, SeasonRecord }
 import ./ids
 import ./league { League, wage_limit }
 import ./market
-import ./picks { Pick }
 import ./player { Player }
 import ./promises {
   drafts_by_the_table, keeps_its_records, keeps_the_wage_limit, only_a_deal_moves_picks,
@@ -18,7 +16,6 @@ import ./scouting { Prospect, dice }
 import ./season { deadline_round, fixtures }
 import ./summer { Departure }
 import ./trade { Refusal, Trade }
-import ./worth { worth }
 
 pub type Phase = preseason | first_half | deadline | second_half | final | draft
 
@@ -110,6 +107,10 @@ pub fn Game.offers(self) -> List<Trade> {
 
   if not @is_window_open { return [] }
   callers = rivals().filter(rival => not @has_dealt_with(rival))
+  prove every rival: Club {
+    if rival.is_rival() and not @has_dealt_with(rival) { callers.has(rival) }
+  }
+
   offers = callers.filter_map(rival => market.offer(@league, rival, home_club))
   offers.sorted_by(offer => (-market.balance(@league, offer), offer.partner.town))
 }
@@ -123,16 +124,6 @@ pub fn Game.make_trade(edit self, trade: Trade) {
     identical(@league, trade.preview(old @league))
       and deal.is_record_of(trade, old @league)
       and deal.number == @deals.size
-  }
-
-  // What an offer's card says will be so after the trade is so.
-  claim if succeeds {
-    promised = market.totals_after(old @league, trade)
-    promised.given == trade.gives.sum(it => worth(@league, it).total())
-      and promised.got == trade.gets.sum(it => worth(@league, it).total())
-      and every pick: Pick {
-        market.position_after(old @league, trade, pick) == odds(@league, pick).position()
-      }
   }
 
   // Nobody changes clubs without being named in the deal.

@@ -1,4 +1,4 @@
-import ./picks { picks_on_offer }
+import ./picks { Pick, picks_on_offer }
 import ./samples { finish_draft, finish_season, finish_year, rate, star_league }
 
 const sold_pick = Pick { year: 1, origin: :galeport }

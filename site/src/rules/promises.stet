@@ -1,8 +1,12 @@
 // What every method of a Game has to keep true, including any that's added later. The claims that
 // hold them to it are below that type.
 import ./club { Club }
+import ./forecast { odds }
 import ./game { Game }
+import ./market
 import ./picks { Pick }
+import ./trade { Trade }
+import ./worth { worth }
 
 // What has been written down is never changed or lost.
 pub spec fn keeps_its_records(was: Game, now: Game) -> Bool {
@@ -69,5 +73,20 @@ pub proof fn each_pick_is_used_once_by_its_owner(game: Game, pick: Pick) {
     if game.selections.find_where(it => it.turn.pick == pick) is some(at) {
       count_differs_at(game.selections, at, it => it.turn.pick == pick, _ => false)
     }
+  }
+}
+
+// What an offer's card says will be so after the trade is so. `Game.make_trade` claims what this
+// requires.
+pub proof fn a_card_comes_true(was: Game, now: Game, trade: Trade, pick: Pick) {
+  require identical(now.league, trade.preview(was.league))
+
+  claim if market.totals_after(was.league, trade) returns promised {
+    promised.given == trade.gives.sum(it => worth(now.league, it).total())
+      and promised.got == trade.gets.sum(it => worth(now.league, it).total())
+  }
+
+  claim if market.position_after(was.league, trade, pick) returns promised {
+    promised == odds(now.league, pick).position()
   }
 }

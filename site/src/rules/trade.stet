@@ -2,7 +2,7 @@
 import json { Json }
 import ./club { Club }
 import ./league { Asset, League, wage_limit }
-import ./picks { Pick, PickBook }
+import ./picks { Pick, PickBook, picks_on_offer }
 import ./player { Player }
 import ./worth { pick_worth }
 
@@ -85,10 +85,27 @@ pub fn Trade.only_lifts_kept_picks(self, league: League) -> Bool {
       and kept.sum(pick => pick_worth(after, pick)) > kept.sum(pick => pick_worth(league, pick))
   }
 
+  // A hoarder never takes such a trade without the desk saying why.
+  claim if @partner.is_rival() and league.plan(@partner) == :hoard and @suits_both(league) {
+    result or any asset in @gives { asset is :pick(_) }
+  }
+
   plan = league.plan(@partner)
-  plan == :hoard
-    and not @gives.any(asset => asset is :pick(_))
-    and plan.score(@preview(league), @partner) > plan.score(league, @partner)
+  if plan != :hoard or @gives.any(asset => asset is :pick(_)) { return false }
+  after = @preview(league)
+  proof fewer_picks_are_worth_no_more(league, after.picks, @partner, picks_on_offer(league.year))
+  plan.score(after, @partner) > plan.score(league, @partner)
+}
+
+proof fn fewer_picks_are_worth_no_more(league: League, book: PickBook, club: Club, picks: [Pick]) {
+  claim if every it in picks { book.owner(it) != club or league.picks.owner(it) == club } {
+    picks.filter(it => book.owner(it) == club).sum(it => pick_worth(league, it))
+      <= picks.filter(it => league.picks.owner(it) == club).sum(it => pick_worth(league, it))
+  }
+
+  if picks.size > 0 {
+    fewer_picks_are_worth_no_more(league, book, club, picks[..picks.size - 1])
+  }
 }
 
 // There's at least one asset, each is the club's to give, and none is named twice.

@@ -75,7 +75,9 @@ view SpellNote(spell: Spell, club: Club) {
     <Portrait club={club} look={spell.first.id}/>
     <div>
       <strong>{spell.first.name}</strong>
-      <small>"{spell.first.role.title} · {spell.wins().with_noun("win", "wins")}, best rating {spell.best_rating()}"</small>
+      <small>
+        "{spell.first.role.title} · {spell.wins().with_noun("win", "wins")}, best rating {spell.best_rating()}"
+      </small>
       <small>{ending_text(spell)}</small>
       if spell.titles() > 0 {
         <small class="titles">
