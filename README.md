@@ -16,9 +16,9 @@ only been tried in Chromium.
 
 The gold button moves the year on. The game is saved in your browser as you go.
 
-- **Trades.** Open an offer, or choose players and picks from each side. You see the rival’s answer,
-  and what the trade would do to your picks. “Haggle for me” adds up to three assets, going by what
-  they’d be worth after the trade.
+- **Trades.** Open an offer, whose card says what each side would be worth after it, or choose
+  players and picks from each side. You see the rival’s answer, and what the trade would do to your
+  picks. “Haggle for me” adds up to three assets, going by what they’d be worth after the trade.
 - **Squad.** See where each career and wage is heading, and release players.
 - **Season.** Watch or skip 14 rounds and a final, with a trade deadline halfway.
 - **Picks.** See who owns every pick, and draft newcomers after the final.
@@ -42,6 +42,9 @@ These are proved, for calls that return without a panic. The files are in site/s
 | No two players share an id | That includes those who have left, and those who have just been chosen. | ids, game |
 | Nobody is released by mistake | The manager’s release removes the very player who was named, or fails and changes nothing. Once a rival has made its summer cuts, it has no room for anyone whom it released. | game, summer |
 | Haggling does no harm | It never returns a trade that would be refused for its terms. If the trade was already agreed, the worth that the manager gets, less what they give, doesn’t fall. | market |
+| An offer’s card comes true | The positions and totals that are worked out for after a trade are those of the league once it’s made. The offers are in order of worth got less given, and then by town, and none is left out of that order while its rival is free to deal. | promises, game |
+| A finished season leaves no doubt | A pick has eight chances. It’s settled exactly when its year’s 14 rounds are played, and then its true position has 100% and the others have none. | forecast |
+| A hoarder’s trade for no pick is explained | The rule for showing the desk’s sentence holds for every such trade that a hoarder accepts from the manager. Whenever it holds, they gain no pick, and the picks that they keep are worth more in total. | trade |
 | Players improve, peak and fade | Each summer ages every player. Within a scale of 30 to 99, a rating rises until the age of 24, moves by at most 2 a summer until 26, and then falls. Players retire after 30. | player, summer |
 
 Three claims in site/src/app.stet cover the whole page: only `Game.make_trade` calls `Deal.new`, and
@@ -52,7 +55,10 @@ each call of `career.start_over` or `career.release` follows a yes in a dialog.
 These are only tested:
 
 - What players and picks are worth, and the prices that a rival puts on them. So a hoarder’s gain, a
-  fair price and haggling’s gain are proved only in terms of those figures.
+  fair price, a card’s totals and haggling’s gain are proved only in terms of those figures.
+- A pick’s likely position, and its chances until it’s settled, including that they add up to 100%.
+- That a card and the desk print the figures that the rules work out, and that the cards are the
+  first three offers. Page tests take offers, and compare each card with the desk afterward.
 - The fixtures, each side’s chance of winning, the order of a year’s phases, who is recorded as
   champion, and what counts as a dynasty.
 - Which plan a rival takes up, and which players it chooses to release.
@@ -75,22 +81,29 @@ These are checked as the page runs:
 
 ### How far to trust a forecast
 
-A pick’s forecast is an approximation, and nothing about it is proved. **Only this year’s is compared
-with played-out seasons,** 1,000 of them in one league. Forecasts of later years age the squads as
-they stand, with no newcomers or trades, and they’re far too sure of who will go first.
+A pick’s forecast is an approximation, and nothing about its accuracy is proved. The tests compare
+only this year’s with played-out seasons, 1,000 of them in one league.
 
-These figures come from 40 careers of 12 years in which the manager made no trade, and no test
-repeats them. They cover the picks that a preseason forecast gave at least an even chance of going
-first.
+**Its limit is that it knows nothing of newcomers or trades to come.** It ages the squads as they
+stand, and counts less of the gap between clubs in later years. That makes its favorites about right
+on average, but it can’t tell which club a newcomer or a trade will lift.
 
-| The pick’s draft | Average chance given | Went first |
-|-|-|-|
-| This year | 70% | 69% |
-| Next year | 66% | 43% |
-| Two years off | 64% | 33% |
+These figures come from 80 careers of 12 years (seeds 1 to 80) in which the manager made no trade, so
+they may not hold for one who does. No test repeats them. A draft’s favorite is the pick that a
+preseason forecast gave the best chance of going first.
 
-Nor does 0% mean never. Over 300 first seasons, a pick that was shown at 0% before some round still
-went first 0.7% of the time. A pick’s worth comes from its forecast, so it has the same limits.
+| The draft | Forecasts | Average chance given to its favorite | The favorite went first |
+|-|-|-|-|
+| This year | 960 | 60% | 60% |
+| Next year | 880 | 38% | 41% |
+| Two years off | 800 | 31% | 29% |
+
+Another 400 careers gave the same, to within two points. In those, the rare favorite that had an even
+chance or better two years off was still overrated: 115 were given 55%, and 41% of them went first.
+
+Nor does “under 1%” mean never. Over 300 first seasons, when that year’s pick was shown so before a
+round, it went first 0.7% of the time. A pick’s worth comes from its forecast, so it has the same
+limits.
 
 ## What was decided
 
@@ -133,6 +146,7 @@ The brief left these open.
   promises.stet and ids.stet spell out what the claims on `Game` mean.
 - site/src has the page’s state: the saved career, the trade on the table, and the match on screen.
 - site/src/views has the screens, with their style sheets beside them.
+- site/src/old_saves has a career that earlier code saved, which a test opens.
 
 The page uses Stet’s look, data_table, tabs, dialog, toasts and tooltips. It leaves out three parts
 that might have fit. tree_view is for selecting from rows, and the wall’s notes are cards to read,
