@@ -161,8 +161,10 @@ pub fn Game.make_trade(edit self, trade: Trade) {
   prove every player in old @league.players {
     @league.players.has(player) or was_just_traded(player, old self, self)
   } by {
-    // A player who was named is found by their id, and so the deal has their snapshot.
+    // A player who was named is found by their id.
     ids.an_id_finds_its_own_player(old self, player)
+
+    // So the deal has their snapshot.
     history.a_record_shows_each_named_player(@deals[old @deals.size], trade, old @league, player)
   }
 }
