@@ -26,6 +26,25 @@ The gold button moves the year on. The game is saved in your browser as you go.
 
 Everyone’s first league is the same. “New league” draws a random one.
 
+### Protected picks
+
+- **The terms.** When a pick on the desk is being given by its original club, yours or the rival, you
+  can make it top 1, top 2 or top 3 protected. Its backup is that club’s pick for the following year.
+  The club must own the backup, unprotected, and keep it out of the trade. A pick two years off can’t
+  be protected.
+- **Until it’s settled,** the pick belongs to the buyer, who may trade it on. Its terms go with it, and
+  can’t be changed. The backup stays with its club, marked “Pledged”, and nobody can trade it. If the
+  original club holds the pick again as a window closes, the protection and the pledge end then.
+- **It’s settled** as round 14 of its year ends. If its position is within the protection, it goes back
+  to its original club, and its last owner gets the backup, unprotected. Otherwise its owner keeps it,
+  and the backup is freed. That isn’t a trade, so nobody can refuse it and it has no number.
+- **Its worth** counts each protected position as the backup’s ordinary worth. The pledged backup is
+  worth the rest of what the two would ordinarily be worth together.
+- **Rivals and haggling** never add or change protection, and never reach for a backup. They may deal
+  in a pick that’s already protected. Taking a pick off the table drops the terms that you’d set.
+- **On the wall,** the last owner of a pick that went back carries on with the backup, and isn’t
+  credited with the newcomer whom the original club took.
+
 ## The rules that it keeps
 
 These are proved, for calls that return without a panic. The files are in site/src/rules.
@@ -131,6 +150,10 @@ The brief left these open.
 - A club that pays exactly £110k “is at the limit”.
 - On the wall, a player’s note gives their role. A pick’s keeps the position that it “looked” when it
   was traded, even if that came from an older forecast.
+- Putting a backup on the table drops the terms that you’d set for its pick, and the desk says why.
+- A note on the wall gives the terms that its pick was traded on, and how those ended. If they ended
+  with a window, it doesn’t say what came of any later terms.
+- If a club trades to get its own pick back, and then loses it as a backup, that thread ends there.
 
 ## Limits
 
