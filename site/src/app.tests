@@ -1,6 +1,7 @@
+import json
 import test_tabs { css, open_blank_tab, open_tab, wait }
 import ./opening { open_game }
-import ./rules/samples { finish_season, finish_year, twice_traded }
+import ./rules/samples { finish_season, finish_year, haggling_career, twice_traded }
 
 with test_tabs
 
@@ -53,6 +54,13 @@ test "an old save keeps its squads, its owners and how each pick looked" {
     "Mizzle’s Year 1 pick Looked 1st, not yet used",
     "Mizzle’s Year 2 pick Looked 2nd, not yet used",
   ]
+}
+
+// This is `haggling_career`, as it was played and saved before picks could be protected.
+const save_before_protection: [u8] = embed "old_saves/third_deadline.json"
+
+test "a career with no protection plays just as it did, and its save reads back" {
+  expect json.decode<Game>(save_before_protection) == haggling_career()
 }
 
 test "every screen fits a phone" {

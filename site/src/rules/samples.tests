@@ -2,6 +2,7 @@
 import ./club { Club }
 import ./game { Game }
 import ./league { League, wage_limit }
+import ./market
 import ./picks { Pick }
 import ./plan { Plan }
 import ./player { Age, Player, Rating, Role }
@@ -89,6 +90,22 @@ pub fn twice_traded() -> Game {
     gives: [:player(22)],
     gets: [:pick(pick)],
   })
+
+  game
+}
+
+// The first league at its third deadline. In each window the manager haggled over the best card.
+pub fn haggling_career() -> Game {
+  var game = Game(League(3))
+  for year in 1..=3 {
+    for round in [0, 7] {
+      play_to_round(edit game, round)
+      best = game.offers().first() else panic("nobody called")
+      game.make_trade(market.haggle(game.league, best) else panic("an agreed trade was lost"))
+    }
+
+    if year < 3 { finish_year(edit game) }
+  }
 
   game
 }
