@@ -95,7 +95,15 @@ pub fn League.owns(self, club: Club, asset: Asset) -> Bool {
   }
 }
 
-// All that a club could trade: its players from the best down, and then its picks.
+pub fn League.is_pledged(self, asset: Asset) -> Bool {
+  asset is :pick(pick) and @picks.is_pledged(pick)
+}
+
+pub fn League.can_trade(self, club: Club, asset: Asset) -> Bool {
+  @owns(club, asset) and not @is_pledged(asset)
+}
+
+// All that a club has: its players from the best down, and then its picks.
 pub fn League.assets(self, club: Club) -> List<Asset> {
   players = @squad(club).sorted_by(player => -player.rating).map(player => Asset.player(player.id))
   players + @picks.held_by(club, @year).map(pick => Asset.pick(pick))

@@ -15,10 +15,14 @@ type Bundle { assets: List<Asset> = [], worth: Int = 0, wages: Int = 0 }
 // A way to round out a trade. `appeal` is what it seems to add for the proposer, at today's worths.
 type Amendment { trade: Trade, appeal: Int }
 
+fn for_sale(league: League, club: Club) -> List<Asset> {
+  league.assets(club).filter(asset => not league.is_pledged(asset))
+}
+
 // Every choice of up to two of a club's assets, apart from those that are already in the trade.
 fn bundles(league: League, club: Club, taken: [Asset]) -> List<Bundle> {
   var found: List<Bundle> = [Bundle {}]
-  for asset in league.assets(club).filter(asset => not taken.has(asset)) {
+  for asset in for_sale(league, club).filter(asset => not taken.has(asset)) {
     (value, wage) = (worth(league, asset).total(), league.wage(asset))
     larger = found.filter(bundle => bundle.assets.size < 2).map(bundle => {
       Bundle {
@@ -41,6 +45,7 @@ fn amendments(league: League, trade: Trade) -> List<Amendment> {
   claim every it in result {
     it.trade.proposer == trade.proposer
       and it.trade.partner == trade.partner
+      and it.trade.terms == trade.terms
       and asset_count(it.trade) >= asset_count(trade)
   }
 
@@ -88,7 +93,9 @@ pub fn balance(league: League, trade: Trade) -> Int {
 pub fn haggle(league: League, trade: Trade) -> Trade? {
   claim if result is some(found) { found.refusal(league) is none }
   claim if result is some(found) {
-    found.proposer == trade.proposer and found.partner == trade.partner
+    found.proposer == trade.proposer
+      and found.partner == trade.partner
+      and found.terms == trade.terms
   }
 
   // A trade that was already agreed is never lost, or made worse.
@@ -107,9 +114,10 @@ pub fn haggle(league: League, trade: Trade) -> Trade? {
 pub fn offer(league: League, rival: Club, to: Club) -> Trade? {
   claim if result is some(found) { found.refusal(league) is none }
   claim if result is some(found) { found.proposer == to and found.partner == rival }
+  claim if result is some(found) { found.terms.is_empty() }
 
   plan = league.plan(rival)
-  wishes = league.assets(to).map(asset => Trade { proposer: to, partner: rival, gives: [asset] })
+  wishes = for_sale(league, to).map(asset => Trade { proposer: to, partner: rival, gives: [asset] })
   wish = try wishes.max_by(trade => plan.score(trade.preview(league), rival))
   options = amendments(league, Trade { ..wish, gets: [try bait(league, rival)] })
   options.sorted_by(it => -it.appeal).first_where(it => it.trade.refusal(league) is none)?.trade
@@ -118,6 +126,6 @@ pub fn offer(league: League, rival: Club, to: Club) -> Trade? {
 // A hoarder puts up its best player, and any other club its best pick.
 fn bait(league: League, rival: Club) -> Asset? {
   sells_picks = league.plan(rival) != :hoard
-  for_sale = league.assets(rival).filter(asset => (asset is :pick(_)) == sells_picks)
-  for_sale.max_by(asset => worth(league, asset).soon + worth(league, asset).picks)
+  choices = for_sale(league, rival).filter(asset => (asset is :pick(_)) == sells_picks)
+  choices.max_by(asset => worth(league, asset).soon + worth(league, asset).picks)
 }

@@ -1,6 +1,8 @@
 import random
 import ./club { rivals }
-import ./samples { level_league, rate, star_league }
+import ./samples {
+  first_league_after, level_league, own_pick_for_fitz, play_to_round, puddleby_1, rate, star_league,
+}
 
 test "a star who is put up for sale brings back a starter too, so that the pick isn't spoiled" {
   opening = Trade { proposer: :puddleby, partner: :galeport, gives: [:player(2)] }
@@ -73,4 +75,35 @@ fn balance_on_the_cards(take league: League, trade: Trade) -> Int {
   (trade.gives + trade.gets).sum(asset => {
     worth(league, asset).total() * if league.owns(:puddleby, asset) { 1 } else { -1 }
   })
+}
+
+test "no offer or haggle reaches for a backup, in either window" {
+  var game = first_league_after([own_pick_for_fitz(:top_3)])
+  play_to_round(edit game, each(0, 7))
+  haggled = rivals().filter_map(rival => {
+    haggle(game.league, Trade {
+      proposer: :puddleby,
+      partner: rival,
+      gets: [game.league.assets(rival)[1]],
+    })
+  })
+
+  expect game.offers().size >= 3 and haggled.size >= 3
+  for trade in game.offers() + haggled {
+    expect not trade.has_pick(puddleby_1.backup()) and trade.terms.is_empty()
+  }
+}
+
+test "a club whose best pick is pledged offers its next best" {
+  var league = star_league()
+  sold = Pick { year: 1, origin: :galeport }
+  league.picks.hand_over(sold, :squall)
+  league.picks.protect(sold, :top_3)
+  expect offer(league, :galeport, :puddleby)?.gets[0] == :pick(Pick { ..sold, year: 3 })
+}
+
+test "haggling keeps the terms, and leaves their backup alone" {
+  opening = Trade { ..own_pick_for_fitz(each(:top_1, :top_3)), gets: [] }
+  found = haggle(League(3), opening) else panic("no trade")
+  expect found.terms == opening.terms and not found.has_pick(puddleby_1.backup())
 }

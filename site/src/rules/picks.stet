@@ -11,9 +11,25 @@ pub Pick is Json
 
 pub fn Pick.title(self) -> Text { "{@origin.town}’s Year {@year} pick" }
 
+// What the buyer of a protected pick gets instead, if that goes back to its original club.
+pub fn Pick.backup(self) -> Pick { Pick { ..self, year: @year + 1 } }
+
+// A pick goes back if its position is `top` or better.
+pub table Protection | top: Int | title: Str {
+  top_1              | 1        | "Top 1 protected"
+  top_2              | 2        | "Top 2 protected"
+  top_3              | 3        | "Top 3 protected"
+}
+
+pub Protection is Json
+
 // A pick belongs to its original club until it's traded. Clubs keep no lists of their own, so no
-// pick can be lost or held twice.
-pub type PickBook { traded: Map<Pick, Club> = Map() }
+// pick can be lost or held twice. Nor are pledges listed, so none can outlast its protection.
+pub type PickBook {
+  traded: Map<Pick, Club> = Map(),
+  pub readonly protections: Map<Pick, Protection> = Map(),
+}
+
 pub PickBook is Json
 
 pub fn PickBook.new() -> PickBook {
@@ -29,6 +45,20 @@ pub fn PickBook.hand_over(edit self, pick: Pick, owner: Club) {
   claim every other: Pick { other == pick or @owner(other) == (old self).owner(other) }
 
   @traded[pick] = owner
+}
+
+pub fn PickBook.protection(self, pick: Pick) -> Protection? { @protections.get(pick) }
+
+// The pick that this one is the backup of, if that's protected.
+pub fn PickBook.pledged_for(self, backup: Pick) -> Pick? {
+  pick = Pick { ..backup, year: backup.year - 1 }
+  if @protections.has(pick) { pick } else { none }
+}
+
+pub fn PickBook.is_pledged(self, pick: Pick) -> Bool { @pledged_for(pick) is not none }
+
+pub fn PickBook.protect(edit self, pick: Pick, protection: Protection) {
+  @protections[pick] = protection
 }
 
 pub fn picks_on_offer(this_year: Int) -> List<Pick> {

@@ -1,9 +1,9 @@
 // Values that several files' tests share.
 import ./club { Club }
 import ./game { Game }
-import ./league { League, wage_limit }
+import ./league { Asset, League, wage_limit }
 import ./market
-import ./picks { Pick }
+import ./picks { Pick, Protection }
 import ./plan { Plan }
 import ./player { Age, Player, Rating, Role }
 import ./trade { Trade }
@@ -107,5 +107,42 @@ pub fn haggling_career() -> Game {
     if year < 3 { finish_year(edit game) }
   }
 
+  game
+}
+
+pub fn named(league: League, name: Str) -> Asset {
+  :player(league.players.first_where(it => it.name == name)?.id else panic("no such player"))
+}
+
+pub fn protecting(trade: Trade, pick: Pick, protection: Protection?) -> Trade {
+  Trade { ..trade, terms: Map.of_pairs([(pick, protection else return trade)]) }
+}
+
+pub const puddleby_1 = Pick { year: 1, origin: :puddleby }
+pub const mizzle_1 = Pick { year: 1, origin: :mizzle }
+pub const mizzle_2 = Pick { year: 2, origin: :mizzle }
+
+// The next three are trades that can be made as the first league begins.
+pub fn own_pick_for_fitz(protection: Protection?) -> Trade {
+  gets = [named(League(3), "Fitz Chen")]
+  sale = Trade { proposer: :puddleby, partner: :squall, gives: [:pick(puddleby_1)], gets }
+  protecting(sale, puddleby_1, protection)
+}
+
+pub fn uma_for_mizzle_2(protection: Protection?) -> Trade {
+  gives = [named(League(3), "Uma Park")]
+  purchase = Trade { proposer: :puddleby, partner: :mizzle, gives, gets: [:pick(mizzle_2)] }
+  protecting(purchase, mizzle_2, protection)
+}
+
+pub fn uma_and_ned_for_mizzle_1(protection: Protection?) -> Trade {
+  gives = ["Uma Park", "Ned Pluvia"].map(name => named(League(3), name))
+  purchase = Trade { proposer: :puddleby, partner: :mizzle, gives, gets: [:pick(mizzle_1)] }
+  protecting(purchase, mizzle_1, protection)
+}
+
+pub fn first_league_after(trades: [Trade]) -> Game {
+  var game = Game(League(3))
+  for trade in trades { game.make_trade(trade) }
   game
 }

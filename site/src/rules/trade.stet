@@ -2,21 +2,63 @@
 import json { Json }
 import ./club { Club }
 import ./league { Asset, League, wage_limit }
-import ./picks { Pick, PickBook, picks_on_offer }
+import ./picks { Pick, PickBook, Protection, picks_on_offer, years_on_offer }
 import ./player { Player }
 import ./worth { pick_worth }
 
-// `gives` goes from the proposer to the partner, and `gets` comes back.
-pub data Trade { proposer: Club, partner: Club, gives: List<Asset> = [], gets: List<Asset> = [] }
+// `gives` goes from the proposer to the partner, and `gets` comes back. `terms` has the protection
+// that this trade adds, and not any that a pick already has.
+pub data Trade {
+  proposer: Club,
+  partner: Club,
+  gives: List<Asset> = [],
+  gets: List<Asset> = [],
+  terms: Map<Pick, Protection> = Map(),
+}
+
 pub Trade is Json
 
-pub type Refusal = one_sided | not_owned | over_limit(Club) | against_plan(Club) | too_cheap(Club)
+pub type Refusal =
+  | one_sided
+  | not_owned
+  | pledged
+  | cannot_protect
+  | over_limit(Club)
+  | against_plan(Club)
+  | too_cheap(Club)
+
+// Why a trade can't protect a pick.
+pub type Obstacle =
+  | not_in_trade
+  | already_protected
+  | not_original_club
+  | too_far_off
+  | backup_gone
+  | backup_protected
+  | backup_in_trade
 
 pub fn Trade.involves(self, club: Club) -> Bool { club == @proposer or club == @partner }
 
 // The same trade, as the partner sees it.
 pub fn Trade.reversed(self) -> Trade {
-  Trade { proposer: @partner, partner: @proposer, gives: @gets, gets: @gives }
+  Trade { proposer: @partner, partner: @proposer, gives: @gets, gets: @gives, terms: @terms }
+}
+
+pub fn Trade.has_pick(self, pick: Pick) -> Bool {
+  @gives.has(:pick(pick)) or @gets.has(:pick(pick))
+}
+
+// Returns none if the trade may protect the pick.
+pub fn Trade.obstacle(self, league: League, pick: Pick) -> Obstacle? {
+  if not @has_pick(pick) { return :not_in_trade }
+  if league.picks.protection(pick) is not none { return :already_protected }
+  if league.picks.owner(pick) != pick.origin { return :not_original_club }
+  backup = pick.backup()
+  if backup.year >= league.year + years_on_offer { return :too_far_off }
+  if league.picks.owner(backup) != pick.origin { return :backup_gone }
+  if league.picks.protection(backup) is not none { return :backup_protected }
+  if @has_pick(backup) { return :backup_in_trade }
+  none
 }
 
 fn Trade.club_after(self, player: Player) -> Club {
@@ -38,6 +80,7 @@ fn hand_over_picks(edit book: PickBook, assets: [Asset], owner: Club) {
 fn Trade.exchange(self, edit league: League) {
   hand_over_picks(edit league.picks, @gives, @partner)
   hand_over_picks(edit league.picks, @gets, @proposer)
+  for pick, protection in @terms { league.picks.protect(pick, protection) }
   league.players = league.players.map(player => Player { ..player, club: @club_after(player) })
 }
 
@@ -69,6 +112,11 @@ pub fn Trade.refusal(self, league: League) -> Refusal? {
     return :not_owned
   }
 
+  if @gives.any(it => league.is_pledged(it)) or @gets.any(it => league.is_pledged(it)) {
+    return :pledged
+  }
+
+  if @terms.any((pick, _) => @obstacle(league, pick) is not none) { return :cannot_protect }
   after = @preview(league)
   if after.payroll(@proposer) > wage_limit { return :over_limit(@proposer) }
   if after.payroll(@partner) > wage_limit { return :over_limit(@partner) }
@@ -127,8 +175,25 @@ spec fn suits_partner(trade: Trade, before: League, after: League) -> Bool {
       and plan.price(after, trade.gives) >= plan.price(after, trade.gets))
 }
 
+// No backup is in the trade. Each pick that it protects is this year's or next year's, has no terms
+// yet, and is being given by its original club, which owns the backup, unprotected, and keeps it.
+pub spec fn Trade.respects_protection(self, league: League) -> Bool {
+  book = league.picks
+  (every pick, _ in book.protections { not @has_pick(pick.backup()) }) and every pick, _ in @terms {
+    is_given_by_origin = (pick.origin == @proposer and @gives.has(:pick(pick)))
+      or (pick.origin == @partner and @gets.has(:pick(pick)))
+    is_given_by_origin
+      and pick.year - league.year <= 1
+      and book.protection(pick) is none
+      and book.owner(pick.backup()) == pick.origin
+      and book.protection(pick.backup()) is none
+      and not @has_pick(pick.backup())
+  }
+}
+
 pub spec fn Trade.suits_both(self, league: League) -> Bool {
   @proposer != @partner
+    and @respects_protection(league)
     and suits_partner(self, league, @preview(league))
     and suits_partner(@reversed(), league, @preview(league))
 }
@@ -171,6 +236,12 @@ pub fn Trade.complete(self, edit league: League) {
         was == now
       }
     }
+  }
+
+  // A pick keeps the terms that it has, and gains only those that the trade sets.
+  claim every pick: Pick {
+    (was, now) = ((old league).picks.protection(pick), league.picks.protection(pick))
+    now == if succeeds and was is none { @terms.get(pick) } else { was }
   }
 
   // Each player who's named goes to the other club, and nobody else moves. Nobody is lost or

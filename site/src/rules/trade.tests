@@ -1,5 +1,5 @@
 import ./plan { Plan }
-import ./samples { athlete, level_league, rate, star_league }
+import ./samples { athlete, level_league, protecting, rate, star_league }
 
 fn pick(year: Int, origin: Club) -> Asset { :pick(Pick { year, origin }) }
 
@@ -96,4 +96,54 @@ test "the named players swap clubs, and everyone else stays put" {
   moved = league.players.filter(player => not before.players.has(player))
   expect moved.map(player => (player.id, player.club))
     == [(0, :galeport), (2, :galeport), (10, :puddleby)]
+}
+
+const theirs = Pick { year: 1, origin: :galeport }
+
+test "a protected pick goes to its buyer, and its backup stays put and can't be traded" {
+  var league = star_league()
+  sale = with_galeport([:player(2)], [:pick(theirs)])
+  protecting(each(sale, sale.reversed()), theirs, :top_2).complete(edit league)
+  expect league.picks.owner(theirs) == :puddleby and league.picks.protection(theirs) == :top_2
+  expect picks_on_offer(1).filter(it => league.picks.is_pledged(it)) == [theirs.backup()]
+  expect league.picks.owner(theirs.backup()) == :galeport
+
+  for_backup = with_galeport([:player(0)], [pick(2, :galeport)])
+  expect each(for_backup, for_backup.reversed()).refusal(league) == :pledged
+}
+
+test "only its original club can protect a pick, and only with a backup that's free" {
+  var league = star_league()
+  league.picks.hand_over(Pick { year: 1, origin: :mizzle }, :galeport)
+  league.picks.hand_over(Pick { year: 3, origin: :galeport }, :squall)
+  league.picks.protect(Pick { year: 2, origin: :puddleby }, :top_1)
+  trade = with_galeport(
+    [:player(2), pick(1, :puddleby), pick(2, :puddleby)],
+    [pick(1, :mizzle), pick(1, :galeport), pick(2, :galeport)],
+  )
+
+  (year, origin, expected) = each<(Int, Club, Obstacle)>(
+    (1, :squall, :not_in_trade),
+    (2, :puddleby, :already_protected),
+    (1, :mizzle, :not_original_club),
+    (2, :galeport, :backup_gone),
+    (1, :puddleby, :backup_protected),
+    (1, :galeport, :backup_in_trade),
+  )
+  expect trade.obstacle(league, Pick { year, origin }) == expected
+  expect protecting(trade, Pick { year, origin }, :top_3).refusal(league) == :cannot_protect
+}
+
+test "a pick two years off can't be protected" {
+  year = each(1, 2, 3)
+  trade = with_galeport([:player(2)], [pick(year, :galeport)])
+  expect trade.obstacle(star_league(), Pick { year, origin: :galeport })
+    == if year == 3 { :too_far_off } else { none }
+}
+
+test "a backup that comes home in the same trade is too late" {
+  var league = star_league()
+  league.picks.hand_over(theirs.backup(), :puddleby)
+  trade = with_galeport([:player(2), pick(2, :galeport)], [:pick(theirs)])
+  expect trade.obstacle(league, theirs) == :backup_gone
 }

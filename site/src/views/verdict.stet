@@ -22,6 +22,8 @@ fn reply(refusal: Refusal?) -> Str {
   match refusal else return "It’s a deal." {
     :one_sided => "Go on. Each of us has to put something in."
     :not_owned => "Something here has changed hands."
+    :pledged => "A pledged pick can’t be traded."
+    :cannot_protect => "That pick can’t be protected."
     :over_limit(club) if club.is_rival() => "That leaves us over the wage limit."
     :over_limit(_) => "That leaves you over the wage limit."
     :against_plan(_) => "No. That doesn’t improve our plan."
