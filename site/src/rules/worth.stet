@@ -1,7 +1,7 @@
 // What the scouts think a player or a pick is worth, on one scale for both.
 import ./forecast
 import ./league { Asset, League }
-import ./picks { Pick }
+import ./picks { Pick, Protection }
 import ./player { Player }
 import ./scouting
 
@@ -32,14 +32,49 @@ pub fn player_worth(player: Player) -> Worth {
   Worth { soon: soon / 5000, later: later / 5000 }
 }
 
-// The worth of the newcomer at each position, weighted by the chance that the pick falls there.
+// Protection only moves worth from a pick to its backup.
 pub fn pick_worth(league: League, pick: Pick) -> Int {
+  if league.picks.protection(pick) is some(protection) {
+    return shares(league, pick, protection).pick
+  }
+
+  if league.picks.pledged_for(pick) is some(sold)
+      and league.picks.protection(sold) is some(protection) {
+    return shares(league, sold, protection).backup
+  }
+
+  ordinary_worth(league, pick)
+}
+
+fn ordinary_worth(league: League, pick: Pick) -> Int {
+  expected_worth(league, pick).round().to_int_clamped(0, 999)
+}
+
+// How a protected pick and its backup divide what they would ordinarily be worth.
+type Shares { pick: Int, backup: Int }
+
+fn shares(league: League, pick: Pick, protection: Protection) -> Shares {
+  backup = ordinary_worth(league, pick.backup())
+  both = ordinary_worth(league, pick) + backup
+  share = expected_worth(league, pick, protected: protection.top, instead: backup)
+    .round()
+    .to_int_clamped(0, both)
+  Shares { pick: share, backup: both - share }
+}
+
+// The worth of the newcomer at each position, weighted by the chance that the pick falls there. The
+// first few positions may be protected, and bring something else instead.
+fn expected_worth(league: League, pick: Pick, protected: Int = 0, instead: Int = 0) -> F64 {
   chances = forecast.odds(league, pick).chances
-  var expected = 0.0
+  var from_newcomer = 0.0, from_backup = 0.0
   for rank, prospect in scouting.newcomers(league.seed, pick.year) {
-    expected += chances[rank] * F64(player_worth(prospect.signed_by(pick.origin)).total())
+    if rank < protected {
+      from_backup += chances[rank] * F64(instead)
+    } else {
+      from_newcomer += chances[rank] * F64(player_worth(prospect.signed_by(pick.origin)).total())
+    }
   }
 
   // A newcomer's cheap wage makes up for the wait until this year's draft, but not for later ones.
-  (expected * (1.0 - 0.1 * F64(pick.year - league.year))).round().to_int_clamped(0, 999)
+  from_newcomer * (1.0 - 0.1 * F64(pick.year - league.year)) + from_backup
 }
