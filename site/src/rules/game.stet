@@ -10,10 +10,12 @@ import ./league { League, wage_limit }
 import ./market
 import ./player { Player }
 import ./promises {
-  drafts_by_the_table, keeps_its_records, keeps_the_wage_limit, only_a_deal_moves_picks,
+  drafts_by_the_table, keeps_its_records, keeps_the_wage_limit, keeps_to_the_terms,
+  only_a_deal_or_settling_moves_picks,
 }
 import ./scouting { Prospect, dice }
 import ./season { deadline_round, fixtures }
+import ./settlement { Settlement, can_all_be_paid }
 import ./summer { Departure }
 import ./trade { Refusal, Trade }
 
@@ -28,6 +30,7 @@ pub type Game {
   pub readonly selections: List<Selection> = [],
   pub readonly departures: List<Departure> = [],
   pub readonly seasons: List<SeasonRecord> = [],
+  pub readonly settlements: List<Settlement> = [],
 }
   // allow(slow-guard): a career adds only eight players a year.
   claim ids.are_unique(@league, @departures) and ids.are_chosen_once(@selections)
@@ -36,8 +39,14 @@ pub type Game {
   claim if @selections.size > 8 * (@league.year - 1) {
     @league.season.final is not none and not @is_window_open
   }
+  claim can_all_be_paid(@league, @is_window_open)
   claim every method { keeps_its_records(old self, self) }
-  claim every method { only_a_deal_moves_picks(old self, self) }
+  claim every method { only_a_deal_or_settling_moves_picks(old self, self) }
+  claim every method { keeps_to_the_terms(old self, self) }
+  // Only the manager's trades add protection.
+  claim every method except [make_trade] {
+    every pick, _ in @league.picks.protections { (old @league).picks.protections.has(pick) }
+  }
   claim every method { keeps_the_wage_limit(old self, self) }
   // Rivals never trade on the manager's behalf.
   claim every method except [make_trade] {
@@ -64,7 +73,7 @@ pub Game is Json
 
 pub fn Game.new(take league: League) -> Game {
   require league.year == 1
-  proved require ids.are_unique(league, [])
+  proved require ids.are_unique(league, []) and can_all_be_paid(league, true)
   claim identical(result.league, league) and drafts_by_the_table(result)
 
   Game { league }
@@ -189,10 +198,12 @@ pub fn Game.release(edit self, player: Player) {
 
 // The season can't go on while the manager's club is over the wage limit.
 pub fn Game.close_window(edit self) {
-  claim identical(@league, old @league)
+  claim identical(@league, League { ..old @league, picks: @league.picks })
   claim @is_window_open == (old @is_window_open and @league.payroll(home_club) > 110)
 
-  if @league.payroll(home_club) <= wage_limit { @is_window_open = false }
+  if @league.payroll(home_club) > wage_limit { return }
+  @settlements.append(settlement.lapse(edit @league.picks, @deals.size))
+  @is_window_open = false
 }
 
 // There's one new deal, and it shows the player just like this as they were traded.
@@ -258,6 +269,9 @@ pub fn Game.play_round(edit self) {
   if @phase() == :final { return @crown(contests[0]) }
   @league.season.rounds.push(contests)
   if @league.season.rounds.size == deadline_round { @open_window() }
+  if @league.season.is_complete() {
+    @settlements.append(settlement.settle(edit @league, @deals.size))
+  }
 }
 
 pub fn Game.play_out_phase(edit self) {

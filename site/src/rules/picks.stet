@@ -34,6 +34,7 @@ pub PickBook is Json
 
 pub fn PickBook.new() -> PickBook {
   claim every pick: Pick { result.owner(pick) == pick.origin }
+  claim result.protections.is_empty()
 
   PickBook {}
 }
@@ -60,6 +61,8 @@ pub fn PickBook.is_pledged(self, pick: Pick) -> Bool { @pledged_for(pick) is not
 pub fn PickBook.protect(edit self, pick: Pick, protection: Protection) {
   @protections[pick] = protection
 }
+
+pub fn PickBook.unprotect(edit self, pick: Pick) { @protections.swap_remove(pick) }
 
 pub fn picks_on_offer(this_year: Int) -> List<Pick> {
   claim every pick in result { this_year <= pick.year < this_year + years_on_offer }

@@ -14,15 +14,51 @@ pub spec fn keeps_its_records(was: Game, now: Game) -> Bool {
     and was.selections.is_prefix_of(now.selections)
     and was.departures.is_prefix_of(now.departures)
     and was.seasons.is_prefix_of(now.seasons)
+    and was.settlements.is_prefix_of(now.settlements)
     and was.league.seed == now.league.seed
 }
 
-// Either no pick has moved, or there's one new deal, which says just how they have.
-pub spec fn only_a_deal_moves_picks(was: Game, now: Game) -> Bool {
-  if now.deals.size == was.deals.size { return identical(now.league.picks, was.league.picks) }
+// The pick was protected, and round 14 of its year has just ended.
+spec fn is_settled(pick: Pick, was: Game, now: Game) -> Bool {
+  was.league.picks.protection(pick) is not none
+    and pick.year == was.league.year
+    and was.league.season.rounds.size < 14 <= now.league.season.rounds.size
+}
+
+// Either there's one new deal, which says just how picks have moved, or none has moved but those
+// that were settled, and their backups.
+pub spec fn only_a_deal_or_settling_moves_picks(was: Game, now: Game) -> Bool {
+  if now.deals.size == was.deals.size {
+    return every pick: Pick {
+      now.league.picks.owner(pick) == was.league.picks.owner(pick)
+        or is_settled(pick, was, now)
+        or (was.league.picks.pledged_for(pick) is some(sold) and is_settled(sold, was, now))
+    }
+  }
+
   now.deals.size == was.deals.size + 1 and every pick: Pick {
     deal = now.deals[was.deals.size]
     deal.explains(pick, was.league.picks.owner(pick), now.league.picks.owner(pick))
+  }
+}
+
+// A protected pick keeps its terms until it's settled, or its original club holds it as a window
+// closes. Settling sends it back, and the backup to its last owner, just if it's within the terms.
+pub spec fn keeps_to_the_terms(was: Game, now: Game) -> Bool {
+  (before, after) = (was.league.picks, now.league.picks)
+  every pick, protection in before.protections {
+    holder = before.owner(pick)
+    if is_settled(pick, was, now) {
+      goes_back = now.league.season.draft_position(pick.origin) <= protection.top
+      after.protection(pick) is none
+        and after.protection(pick.backup()) is none
+        and after.owner(pick) == (if goes_back { pick.origin } else { holder })
+        and after.owner(pick.backup()) == (if goes_back { holder } else { pick.origin })
+    } else if was.is_window_open and not now.is_window_open and holder == pick.origin {
+      after.protection(pick) is none
+    } else {
+      after.protection(pick) == protection
+    }
   }
 }
 

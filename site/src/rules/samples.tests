@@ -146,3 +146,17 @@ pub fn first_league_after(trades: [Trade]) -> Game {
   for trade in trades { game.make_trade(trade) }
   game
 }
+
+// Mizzle's Year 1 pick was bought top 3 protected, and has just been sold back at the deadline.
+pub fn sold_back_to_mizzle() -> Game {
+  var game = first_league_after([uma_and_ned_for_mizzle_1(:top_3)])
+  play_to_round(edit game, 7)
+  game.make_trade(Trade {
+    proposer: :puddleby,
+    partner: :mizzle,
+    gives: [:pick(mizzle_1), named(game.league, "Dev Gamp")],
+    gets: [named(game.league, "Kit Spoke")],
+  })
+
+  game
+}
