@@ -21,7 +21,7 @@ h3 { font-size: 1.2rem }
 [role=tabpanel] { margin: 0; padding: 0 }
 
 /* The focus stays clear of the toolbar, and of the button at the foot of a narrow desk. */
-main :is(button, input, [data-tip]) { scroll-margin-block: 11rem 4rem }
+main :is(button, input, select, [data-tip]) { scroll-margin-block: 11rem 4rem }
 
 .page-width { width: min(100% - 2rem, 76rem); margin-inline: auto }
 .screen { display: grid; grid-template-columns: minmax(0, 1fr); gap: 1.5rem; padding-block: 1.25rem 3rem }
@@ -36,6 +36,7 @@ main :is(button, input, [data-tip]) { scroll-margin-block: 11rem 4rem }
 .ledger thead th { background: white }
 .tag { padding: 0.1rem 0.5rem; border-radius: 1rem; background: #e9eff5; color: var(--ink); font-size: 0.75rem; white-space: nowrap }
 .tag.yours { background: var(--gold); font-weight: 700 }
+.tag.protection { background: var(--ink); color: white }
 .club-name { display: inline-flex; align-items: center; gap: 0.45rem; vertical-align: middle }
 .good { color: var(--good) }
 .bad { color: var(--bad) }

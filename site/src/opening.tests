@@ -13,6 +13,8 @@ pub fn open_game(game: Game) -> BrowserTab {
 // Puts a player or a pick on the trade desk's table, or takes it off.
 pub fn choose(tab: BrowserTab, name: Str) { tab.click(css(".holdings strong", text: name)) }
 
+pub fn protect(tab: BrowserTab, pick: Str, terms: Str) { tab.type("Protection for {pick}", terms) }
+
 // Goes from the preseason to the end of the final.
 pub fn skip_season(tab: BrowserTab) {
   for label in ["Start the season", "Skip to the deadline"] { tab.click(label) }

@@ -4,16 +4,23 @@ import ./career
 import ./rules/club { Club, home_club }
 import ./rules/league { Asset, League }
 import ./rules/market
+import ./rules/picks { Pick, Protection }
 import ./rules/trade { Trade }
 
 var chosen = Trade { proposer: home_club, partner: :galeport }
 var failed_haggle: (Trade, League)? = none
 
-// Anything that has since retired, been used or changed hands drops off the table.
-pub live trade = Trade {
+// Anything that has since retired, been used, been pledged or changed hands drops off the table.
+live on_table = Trade {
   ..@chosen,
-  gives: @chosen.gives.filter(asset => career.league.owns(home_club, asset)),
-  gets: @chosen.gets.filter(asset => career.league.owns(@chosen.partner, asset)),
+  gives: @chosen.gives.filter(asset => career.league.can_trade(home_club, asset)),
+  gets: @chosen.gets.filter(asset => career.league.can_trade(@chosen.partner, asset)),
+}
+
+// So do the terms for a pick that has left it, or can no longer be protected.
+pub live trade = Trade {
+  ..@on_table,
+  terms: @on_table.terms.filter((pick, _) => @on_table.obstacle(career.league, pick) is none),
 }
 
 pub live is_table_empty = @trade.gives.is_empty() and @trade.gets.is_empty()
@@ -37,6 +44,14 @@ pub fn toggle(asset: Asset) {
     Trade { ..@trade, gives: toggled(@trade.gives, asset) }
   } else {
     Trade { ..@trade, gets: toggled(@trade.gets, asset) }
+  }
+}
+
+pub fn set_terms(pick: Pick, protection: Protection?) {
+  @chosen = @trade
+  match protection {
+    some(wanted) => @chosen.terms[pick] = wanted
+    none => @chosen.terms.swap_remove(pick)
   }
 }
 

@@ -17,7 +17,10 @@ pub fn Odds.position(self) -> Int {
   average.round().to_int_clamped(1, club_count)
 }
 
-pub fn Odds.percent_first(self) -> Int { (@chances[0] * 100.0).round().to_int_clamped(0, 100) }
+// The chance of one of the first few positions.
+pub fn Odds.percent_within(self, top: Int) -> Int {
+  (@chances[..top].sum() * 100.0).round().to_int_clamped(0, 100)
+}
 
 // Nine equally likely seasons for a club, in standard deviations from its expected wins.
 const fortunes = [-1.75, -1.0, -0.6, -0.28, 0.0, 0.28, 0.6, 1.0, 1.75]

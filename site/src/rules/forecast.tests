@@ -45,7 +45,7 @@ test "once the season is over, the position is certain" {
   var league = star_league(), rng = random.new(5)
   play_rounds(edit league, round_count, edit rng)
   table = league.season.standings()
-  expect odds(league, Pick { year: 1, origin: table[7] }).percent_first() == 100
+  expect odds(league, Pick { year: 1, origin: table[7] }).percent_within(1) == 100
   expect odds(league, Pick { year: 1, origin: table[1] }).position() == 7
 }
 
@@ -65,7 +65,7 @@ test "the first league's picks have the positions, chances and worths that the o
   )
   league = League(3)
   forecast = odds(league, pick)
-  expect (forecast.position(), forecast.percent_first(), pick_worth(league, pick)) == expected
+  expect (forecast.position(), forecast.percent_within(1), pick_worth(league, pick)) == expected
 }
 
 test "a gap counts in full, then by half and then by a third, and isn't rounded" {

@@ -74,7 +74,7 @@ view Holdings(club: Club, title: Str, chosen: [Asset]) {
       <button
         class="plain"
         aria-pressed={chosen.has(asset)}
-        disabled={not talks.can_talk}
+        disabled={not talks.can_talk or career.league.is_pledged(asset)}
         on.click={talks.toggle(asset)}
       >
         <AssetCard league={career.league} asset={asset}/>

@@ -10,6 +10,7 @@ import ../rules/worth { pick_worth }
 import ../talks
 import ./art { Crest }
 import ./cards { OddsChart }
+import ./terms { Terms }
 import ./words { money, ordinal, tenths }
 
 table pitch(plan: Plan) -> Str {
@@ -56,6 +57,7 @@ pub view Verdict() {
         </p>
       } else {
         <Conditions trade={@trade} after={@after}/>
+        <Terms trade={@trade} after={@after}/>
         <Buttons is_agreed={@refusal is none}/>
         <Consequences trade={@trade} after={@after}/>
       }
@@ -96,7 +98,8 @@ view Consequences(trade: Trade, after: League) {
   </dl>
   for pick in after.picks.held_by(home_club, after.year) key pick {
     has_moved = odds(career.league, pick).position() != odds(after, pick).position()
-    if has_moved or trade.gets.has(:pick(pick)) { <PickShift pick={pick} after={after}/> }
+    is_new_backup = trade.terms.any((sold, _) => sold.backup() == pick)
+    if has_moved or is_new_backup or trade.gets.has(:pick(pick)) { <PickShift pick={pick} after={after}/> }
   }
 }
 

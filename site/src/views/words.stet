@@ -15,9 +15,11 @@ pub fn ordinal(place: Int) -> Text {
   }
 }
 
+pub fn chance_of_first(odds: Odds) -> Text { chance_within(odds, 1) }
+
 // Nothing is called certain while there are rounds left to play.
-pub fn chance_of_first(odds: Odds) -> Text {
-  match odds.percent_first() {
+pub fn chance_within(odds: Odds, top: Int) -> Text {
+  match odds.percent_within(top) {
     0 if not odds.is_settled => "under 1%"
     100 if not odds.is_settled => "over 99%"
     percent => "{percent}%"
