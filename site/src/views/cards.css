@@ -17,6 +17,7 @@
 
 .ticket { border: 1px dashed #c4a453; background: var(--ticket) }
 .about { display: grid; flex: 1 }
+.about .tag { justify-self: start; margin-top: 0.15rem }
 small { color: #5d6672; font-size: 0.76rem }
 
 .figure { display: grid; justify-items: end; white-space: nowrap }

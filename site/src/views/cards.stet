@@ -2,7 +2,7 @@
 import ../rules/club { Club }
 import ../rules/forecast { Odds, odds }
 import ../rules/league { Asset, League }
-import ../rules/picks { Pick }
+import ../rules/picks { Pick, PickBook }
 import ../rules/player { Player, last_age }
 import ../rules/worth { pick_worth, player_worth }
 import ./art { Crest, Portrait }
@@ -52,9 +52,18 @@ pub view Ticket(league: League, pick: Pick) {
     <span class="about">
       <strong>{pick.title()}</strong>
       <small>"{position_text(@forecast)} · worth {pick_worth(league, pick)}"</small>
+      <ProtectionTag book={league.picks} pick={pick}/>
     </span>
     <OddsChart odds={@forecast} club={pick.origin}/>
   </span>
+}
+
+pub view ProtectionTag(book: PickBook, pick: Pick) {
+  if book.protection(pick) is some(protection) {
+    <span class="tag protection">{protection.title}</span>
+  } else if book.is_pledged(pick) {
+    <span class="tag protection">"Pledged"</span>
+  }
 }
 
 // A bar for the chance of each position, with the first pick on the left.

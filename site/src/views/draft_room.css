@@ -7,6 +7,8 @@
 .eight li.mine { background: #ffe9a8 }
 .order li.now { background: var(--ink); color: white }
 
+.settled { display: grid; gap: 0.3rem; padding: 0.6rem 1rem; background: var(--ticket) }
+
 .prospects li { display: grid; justify-items: center; gap: 0.15rem; padding: 0.75rem 0.25rem; text-align: center }
 .prospects b { font-size: 1.3rem }
 .prospects button, .fate { height: 1.9rem; margin-top: 0.3rem }

@@ -4,6 +4,8 @@ import ../rules/club { club_count, home_club }
 import ../rules/draft { turn_at }
 import ../rules/lineup { starter, volunteer_rating }
 import ../rules/scouting { Prospect, newcomers }
+import ../rules/season { Season }
+import ../rules/settlement { Settlement }
 import ./art { Crest, Portrait }
 import ./pick_board { PickBoard }
 import ./words { ordinal }
@@ -36,6 +38,7 @@ pub view DraftRoom() {
         </p>
       </div>
       if career.phase == :draft { <Order/> }
+      <Settlements/>
       <ul class="bare eight prospects">
         for prospect in newcomers(career.league.seed, career.league.year) {
           <ProspectCard prospect={prospect}/>
@@ -59,6 +62,30 @@ view Order() {
       </li>
     }
   </ol>
+}
+
+fn settlement_text(season: Season, settled: Settlement) -> Text {
+  (pick, holder) = (settled.pick, settled.holder.town)
+  outcome = if settled.outcome == :went_back {
+    "it went back to {pick.origin.town}, and {holder} gets {pick.backup().title()} instead"
+  } else {
+    "{holder} keeps it, and {pick.backup().title()} is no longer pledged"
+  }
+
+  position = ordinal(season.draft_position(pick.origin))
+  "{pick.title()} was top {settled.protection.top} protected and landed {position}, so {outcome}."
+}
+
+view Settlements() {
+  live settled = career.game.settlements.filter(
+    it => it.pick.year == career.league.year and it.outcome != :lapsed
+  )
+
+  if not @settled.is_empty() {
+    <ul class="bare panel settled" aria-label="Protected picks">
+      for it in @settled key it.pick { <li>{settlement_text(career.league.season, it)}</li> }
+    </ul>
+  }
 }
 
 view ProspectCard(prospect: Prospect) {

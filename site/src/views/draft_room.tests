@@ -4,7 +4,11 @@ import ../rules/club { Club }
 import ../rules/game { Game }
 import ../rules/league { League }
 import ../rules/picks { Pick }
-import ../rules/samples { finish_season, play_to_round, star_league }
+import ../rules/samples {
+  finish_season, finish_year, first_league_after, own_pick_for_fitz, play_to_round,
+  sold_back_to_mizzle, star_league, uma_for_mizzle_2,
+}
+import ../rules/trade { Trade }
 
 with test_tabs
 
@@ -118,4 +122,73 @@ test "two tabs that watch one draft make each choice once, and leave the manager
   for tab in tabs {
     expect tab.count(css(".fate")) == game.league.season.draft_position(:puddleby) - 1
   }
+}
+
+test "the board and the tickets show the terms and the pledge" {
+  tab = open_game(first_league_after([own_pick_for_fitz(:top_3), uma_for_mizzle_2(:top_1)]))
+  tab.click(css("#call-mizzle"))
+  expect tab.texts(css(".ticket:has(.protection) :is(strong, .protection)")) == [
+    "Puddleby’s Year 2 pick",
+    "Pledged",
+    "Mizzle’s Year 2 pick",
+    "Top 1 protected",
+    "Mizzle’s Year 3 pick",
+    "Pledged",
+  ]
+  tab.click("Picks")
+  expect tab.texts(css(".tags"))[..9] == [
+    "Squall Top 3 protected",
+    "Yours Pledged",
+    "Yours",
+    "Galeport",
+    "Galeport",
+    "Galeport",
+    "Mizzle",
+    "Yours Top 1 protected",
+    "Mizzle Pledged",
+  ]
+  expect tab.count(css(".protection")) == 4
+}
+
+test "the draft says how its protected pick was settled, once round 14 is played" {
+  set_time_limit(2m)
+  (trades, expected) = each<(List<Trade>, Text)>(
+    (
+      [own_pick_for_fitz(:top_3)],
+      "Puddleby’s Year 1 pick was top 3 protected and landed 5th, so Fogmouth keeps it, and Puddleby’s Year 2 pick is no longer pledged.",
+    ),
+    (
+      [own_pick_for_fitz(:top_1), uma_for_mizzle_2(:top_1)],
+      "Puddleby’s Year 1 pick was top 1 protected and landed 1st, so it went back to Puddleby, and Fogmouth gets Puddleby’s Year 2 pick instead.",
+    ),
+  )
+  var game = first_league_after(trades)
+  play_to_round(edit game, 13)
+  tab = open_game(game)
+  tab.click("Picks")
+  expect tab.count(css(".settled")) == 0 and tab.texts(css(".tags"))[1] == "Yours Pledged"
+  for label in ["Season", "Skip to the final", "Skip to the result", "Go to the draft"] {
+    tab.click(label)
+  }
+
+  expect tab.texts(css(".settled li")) == [expected]
+  expect tab.count(css("tbody tr:first-child .protection")) == 0
+  if trades.size == 2 {
+    expect tab.texts(css(".tags"))[..2] == ["Yours", "Fogmouth"]
+    tab.click("Draft Bea Haddad")
+    expect tab.texts(css(".fate")) == ["1st, to Puddleby"]
+  }
+}
+
+test "it says nothing of a protection that ended with a window, or of last year's" {
+  var game = sold_back_to_mizzle()
+  if each(false, true) {
+    game = first_league_after([own_pick_for_fitz(:top_3)])
+    finish_year(edit game)
+  }
+
+  finish_season(edit game)
+  tab = open_game(game)
+  tab.click("Picks")
+  expect game.settlements.size == 1 and tab.count(css(".settled, .protection")) == 0
 }

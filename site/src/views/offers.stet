@@ -72,6 +72,9 @@ view AssetLines(trade: Trade, assets: [Asset]) {
     for asset in assets key asset {
       (name, detail) = name_and_detail(career.league, trade, asset) else continue
       <span><b>{name}</b>" "<small>{detail}</small></span>
+      if asset is :pick(pick) and career.league.picks.protection(pick) is some(protection) {
+        <span class="terms">"{protection.title}, with Year {pick.backup().year} pledged"</span>
+      }
     }
   </span>
 }

@@ -1,6 +1,7 @@
 import test_tabs { BrowserTab, css, open_tab }
 import ../opening { choose, open_game }
 import ../rules/game { Game }
+import ../rules/picks { Pick }
 import ../rules/samples { athlete, finish_year, level_league, play_to_round, rate, star_league }
 
 with test_tabs
@@ -112,7 +113,10 @@ fn on_the_desk(tab: BrowserTab, side: Str, name: Str) -> Text {
 }
 
 fn worth_on_the_desk(tab: BrowserTab, side: Str, names: [Text]) -> Int {
-  names.sum(name => on_the_desk(tab, side, name).cut_last(' ').1?.to_int() else panic("no worth"))
+  names.sum(name => {
+    rest = on_the_desk(tab, side, name).cut_text("worth ").1 else panic("no worth")
+    rest.cut(' ').0.to_int() else panic("not a number")
+  })
 }
 
 test "whatever a card promises, the desk shows once the trade is made" {
@@ -143,4 +147,20 @@ test "whatever a card promises, the desk shows once the trade is made" {
     (was, now) = (before[index].words().list()[1], after.words().list()[1])
     expect details[index] == if was == now { "{now} either way" } else { "{was} now, {now} after" }
   }
+}
+
+test "a card gives a protected pick's terms and pledge, and counts its protected worth" {
+  var league = star_league()
+  pick = Pick { year: 1, origin: :galeport }
+  league.picks.hand_over(pick, :squall)
+  league.picks.protect(pick, :top_1)
+  tab = open_game(Game(league))
+  card = ".offer:first-child"
+  offered = tab.texts(css("{card} .lines:nth-child(5) b"))
+  expect offered[0] == "Galeport’s Year 1 pick"
+  expect tab.texts(css(".offer .terms")) == ["Top 1 protected, with Year 2 pledged"]
+  totals = tab.texts(css("{card} .totals"))[0]
+  for target in [css(card), css("#verdict .primary")] { tab.click(target) }
+  expect on_the_desk(tab, "You give", offered[0]).ends_with("Top 1 protected")
+  expect totals.ends_with("you get {worth_on_the_desk(tab, "You give", offered)}")
 }

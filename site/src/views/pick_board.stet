@@ -8,7 +8,7 @@ import ../rules/league { League }
 import ../rules/picks { Pick, years_on_offer }
 import ../rules/scouting { newcomers }
 import ./art { ClubName }
-import ./cards { OddsChart }
+import ./cards { OddsChart, ProtectionTag }
 import ./words { chance_of_first, ordinal, tenths }
 
 pub data BoardRow { club: Club, plan: Text, strength: Int }
@@ -68,12 +68,15 @@ view Holding(pick: Pick) {
     data-tip="About {ordinal(@forecast.position())}. Its chance of going first is {chance_of_first(@forecast)}."
   >
     <OddsChart odds={@forecast} club={pick.origin} width={56}/>
-    <span
-      class="owner"
-      class.tag={@owner != pick.origin or @owner == home_club}
-      class.yours={@owner == home_club}
-    >
-      if @owner == home_club { "Yours" } else { {@owner.town} }
+    <span class="tags">
+      <span
+        class="owner"
+        class.tag={@owner != pick.origin or @owner == home_club}
+        class.yours={@owner == home_club}
+      >
+        if @owner == home_club { "Yours" } else { {@owner.town} }
+      </span>
+      <ProtectionTag book={career.league.picks} pick={pick}/>
     </span>
   </span>
 }

@@ -1,0 +1,1 @@
+.tags { display: grid; justify-items: start; gap: 0.15rem }
