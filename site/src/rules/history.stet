@@ -3,7 +3,7 @@ import json { Json }
 import ./club { Club, home_club }
 import ./forecast
 import ./league { Asset, League }
-import ./picks { Pick }
+import ./picks { Pick, Protection }
 import ./player { Player }
 import ./trade { Trade, are_own_assets }
 
@@ -36,7 +36,8 @@ fn snapshot(league: League, asset: Asset) -> Snapshot? {
   }
 }
 
-// A trade that was made. `round` is how many rounds of that year had been played.
+// A trade that was made. `round` is how many rounds of that year had been played. `terms` has the
+// protection that its picks were traded with, whether this trade set it or an earlier one.
 pub type Deal {
   pub readonly key number: Int,
   pub readonly year: Int,
@@ -45,6 +46,7 @@ pub type Deal {
   pub readonly partner: Club,
   pub readonly gave: List<Snapshot>,
   pub readonly got: List<Snapshot>,
+  pub readonly terms: Map<Pick, Protection> = Map(),
 }
 
 pub Deal is Json
@@ -104,6 +106,7 @@ pub fn Deal.new(number: Int, before: League, trade: Trade) -> Deal {
     partner: trade.partner,
     gave: trade.gives.filter_map(asset => snapshot(before, asset)),
     got: trade.gets.filter_map(asset => snapshot(before, asset)),
+    terms: trade.preview(before).picks.protections.filter((pick, _) => trade.has_pick(pick)),
   }
 }
 

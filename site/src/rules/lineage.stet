@@ -4,8 +4,9 @@ import ./draft { Selection }
 import ./game { Game }
 import ./history { Deal, Snapshot }
 import ./league { Asset }
-import ./picks { Pick }
+import ./picks { Pick, Protection }
 import ./player { Player }
+import ./settlement { Outcome, Settlement }
 import ./summer { Exit }
 
 pub type Ending = kept | traded(deal: Int) | left(exit: Exit, year: Int)
@@ -21,24 +22,35 @@ pub fn Spell.best_rating(self) -> Int {
   max(@last.rating, @last.past[@last.past.size - summers..].max() else @last.rating)
 }
 
-// `forecast` is the position that was expected just before the trade. `selection` is how the pick
-// was used in the end, by this club or by a later owner.
-pub data PickStory { pick: Pick, forecast: Int, selection: Selection?, traded_in: Int? }
+pub data PickStory {
+  pick: Pick,
+  // The position that was expected just before the trade. A backup wasn't traded, so it has none.
+  forecast: Int?,
+  // How the pick was used in the end, by this club or by a later owner.
+  selection: Selection?,
+  traded_in: Int?,
+  // The terms that it was traded with, and how those ended.
+  protection: Protection? = none,
+  outcome: Outcome? = none,
+  // The club had bought its own pick back, and then had to hand it to this one as a backup.
+  paid_to: Club? = none,
+}
 
-// What one asset became for the club that got it. A pick that the club used has both parts.
-pub data Thread { pick: PickStory? = none, spell: Spell? = none }
+// What one asset became for the club that got it. If a pick went back while the club held it, the
+// backup comes next. If the club used either, the newcomer's spell follows.
+pub data Thread { pick: PickStory? = none, backup: PickStory? = none, spell: Spell? = none }
 
 // The number of the trade that carried the thread on, if there was one.
 pub fn Thread.next_deal(self) -> Int? {
   if @spell?.ending is some(:traded(number)) { return number }
-  (try @pick).traded_in
+  (@backup else try @pick).traded_in
 }
 
 pub fn threads(game: Game, deal: Deal, club: Club) -> List<Thread> {
   received = if club == deal.proposer { deal.got } else { deal.gave }
   received.map(snapshot => match snapshot {
     :player(player) => Thread { spell: follow_player(game, player, deal.number) }
-    :pick(pick, forecast) => follow_pick(game, pick, forecast, deal.number)
+    :pick(pick, forecast) => follow_pick(game, pick, forecast, deal)
   })
 }
 
@@ -66,11 +78,42 @@ fn follow_player(game: Game, first: Player, after: Int) -> Spell {
   Spell { first, last: game.league.player(first.id) else first, ending: :kept }
 }
 
-fn follow_pick(game: Game, pick: Pick, forecast: Int, after: Int) -> Thread {
+fn story_of(game: Game, pick: Pick, forecast: Int?, after: Int) -> PickStory {
   selection = game.selections.first_where(it => it.turn.pick == pick)
   traded_in = next_move(game, :pick(pick), after).map(((number, _)) => number)
-  var thread = Thread { pick: PickStory { pick, forecast, selection, traded_in } }
-  if traded_in is none and selection is some(used) {
+  PickStory { pick, forecast, selection, traded_in }
+}
+
+// The settlement that handed the pick over as a backup, if that was its next move after the deal.
+fn next_payment(game: Game, story: PickStory, after: Int) -> Settlement? {
+  game.settlements.first_where(it => {
+    it.outcome == :went_back
+      and it.pick.backup() == story.pick
+      and after <= it.after_deal
+      and not (story.traded_in is some(number) and number <= it.after_deal)
+  })
+}
+
+fn follow_pick(game: Game, pick: Pick, forecast: Int, deal: Deal) -> Thread {
+  after = deal.number
+  var story = story_of(game, pick, forecast, after)
+  if next_payment(game, story, after) is some(payment) {
+    (story.paid_to, story.traded_in) = (payment.holder, none)
+  }
+
+  if deal.terms.get(pick) is some(protection) {
+    story.protection = protection
+    story.outcome =
+      game.settlements.first_where(it => it.pick == pick and after <= it.after_deal)?.outcome
+  }
+
+  var thread = Thread { pick: story }
+  if story.outcome == :went_back and story.traded_in is none {
+    thread.backup = story_of(game, pick.backup(), none, after)
+  }
+
+  last = thread.backup else story
+  if last.traded_in is none and last.paid_to is none and last.selection is some(used) {
     thread.spell = follow_player(game, used.prospect.signed_by(used.turn.club), after)
   }
 

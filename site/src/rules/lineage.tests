@@ -1,4 +1,8 @@
-import ./samples { finish_season, finish_year, rate, star_league, twice_traded }
+import ./market
+import ./samples {
+  bought_back_and_pledged, finish_season, finish_year, play_to_round, protecting, rate, star_league,
+  twice_traded,
+}
 import ./trade { Trade }
 
 const bought = Pick { year: 1, origin: :galeport }
@@ -70,4 +74,58 @@ test "a player who is traded on stops adding to the first trade" {
   expect thread.next_deal() == 2 and thread.spell?.wins() == 0
   expect threads(game, game.deals[1], :galeport)[0].spell?.wins() == game.league.player(22)?.wins
   expect game.league.player(22)?.wins != 0
+}
+
+test "a club that loses a pick as a backup isn't credited with what its new owner does" {
+  var game = bought_back_and_pledged()
+  finish_year(edit game)
+  is_sold_on = each(false, true)
+  if is_sold_on {
+    opening = Trade { proposer: :puddleby, partner: :galeport, gives: [:pick(bought.backup())] }
+    game.make_trade(market.haggle(game.league, opening) else panic("no trade"))
+  }
+
+  sale = if is_sold_on { game.deals.size } else { none }
+  finish_year(edit game)
+  lost = threads(game, game.deals[0], :galeport)[1]
+  expect lost.pick?.paid_to == :puddleby and lost.next_deal() is none and lost.spell is none
+  won = threads(game, game.deals[1], :puddleby)[0]
+  expect won.backup?.pick == bought.backup() and won.next_deal() == sale
+  expect (won.spell is none) == is_sold_on
+
+  // Buying it back once more starts a thread that the old payment doesn't touch.
+  if sale is some(number) {
+    again = threads(game, game.deals[number - 1], :galeport)[0]
+    expect again.pick?.paid_to is none and again.spell is not none
+  }
+}
+
+test "terms that ended with a window aren't confused with the pick's later ones" {
+  var league = star_league()
+  for id in [10, 11] { rate(edit league, id, 45) }
+  league.picks.hand_over(bought, :puddleby)
+  league.picks.protect(bought, :top_1)
+  var game = Game(league)
+  game.make_trade(Trade {
+    proposer: :puddleby,
+    partner: :galeport,
+    gives: [:pick(bought), :player(0)],
+    gets: [:player(10)],
+  })
+
+  play_to_round(edit game, 7)
+  sale = Trade {
+    proposer: :puddleby,
+    partner: :galeport,
+    gives: [:player(2)],
+    gets: [:pick(bought)],
+  }
+
+  game.make_trade(protecting(sale, bought, :top_3))
+  finish_year(edit game)
+  (first, second) =
+    (threads(game, game.deals[0], :galeport)[0], threads(game, game.deals[1], :puddleby)[0])
+  expect first.pick?.protection == :top_1 and first.pick?.outcome == :lapsed
+  expect first.next_deal() == 2 and first.backup is none and first.spell is none
+  expect second.pick?.protection == :top_3 and second.pick?.outcome == :went_back
 }

@@ -160,3 +160,23 @@ pub fn sold_back_to_mizzle() -> Game {
 
   game
 }
+
+// Galeport got its Year 2 pick back in trade 1, and at the deadline pledged it for the star.
+pub fn bought_back_and_pledged() -> Game {
+  var league = star_league()
+  for id in [10, 11] { rate(edit league, id, 45) }
+  pick = Pick { year: 1, origin: :galeport }
+  league.picks.hand_over(pick.backup(), :puddleby)
+  var game = Game(league)
+  game.make_trade(Trade {
+    proposer: :puddleby,
+    partner: :galeport,
+    gives: [:player(0), :pick(pick.backup())],
+    gets: [:player(10)],
+  })
+
+  play_to_round(edit game, 7)
+  sale = Trade { proposer: :puddleby, partner: :galeport, gives: [:player(2)], gets: [:pick(pick)] }
+  game.make_trade(protecting(sale, pick, :top_3))
+  game
+}

@@ -14,6 +14,7 @@ pub view Haul(deal: Deal, club: Club, is_nested: Bool = false) {
     for index, thread in @found key index {
       <li>
         if thread.pick is some(story) { <PickNote story={story}/> }
+        if thread.backup is some(story) { <PickNote story={story}/> }
         if thread.spell is some(spell) { <SpellNote spell={spell} club={club}/> }
       </li>
     }
@@ -36,26 +37,36 @@ view Onward(deal: Deal, club: Club, starts_open: Bool) {
 }
 
 view PickNote(story: PickStory) {
+  live has_left = story.traded_in is not none or story.paid_to is not none
+
   <div class="note pick">
     <Crest club={story.pick.origin} size={26}/>
     <div>
       <strong>{story.pick.title()}</strong>
       <small>
-        "Looked {ordinal(story.forecast)}, "
+        if story.forecast is some(looked) { "Looked {ordinal(looked)}, " } else { "The backup, " }
         if story.selection is some(used) {
           position = used.turn.position
-          <b class.good={position < story.forecast} class.bad={position > story.forecast}>
+          expected = story.forecast else position
+          <b class.good={position < expected} class.bad={position > expected}>
             "landed {ordinal(position)}"
           </b>
         } else {
           "not yet used"
         }
       </small>
-      if story.traded_in is some(number) {
-        <small>"Sent on in trade {number}"</small>
-        if story.selection is some(used) {
-          <small>"{used.turn.club.town} took {used.prospect.name}"</small>
-        }
+      if story.protection is some(protection) {
+        <small>
+          {protection.title}
+          if story.outcome == :lapsed { ", until {story.pick.origin.town} had it again" }
+        </small>
+      }
+      if story.traded_in is some(number) { <small>"Sent on in trade {number}"</small> }
+      if story.paid_to is some(club) { <small>"Went to {club.town} as a backup"</small> }
+      if story.outcome == :went_back {
+        <small>"Went back to {story.pick.origin.town}"</small>
+      } else if @has_left and story.selection is some(used) {
+        <small>"{used.turn.club.town} took {used.prospect.name}"</small>
       }
     </div>
   </div>

@@ -99,7 +99,9 @@ view Consequences(trade: Trade, after: League) {
   for pick in after.picks.held_by(home_club, after.year) key pick {
     has_moved = odds(career.league, pick).position() != odds(after, pick).position()
     is_new_backup = trade.terms.any((sold, _) => sold.backup() == pick)
-    if has_moved or is_new_backup or trade.gets.has(:pick(pick)) { <PickShift pick={pick} after={after}/> }
+    if has_moved or is_new_backup or trade.gets.has(:pick(pick)) {
+      <PickShift pick={pick} after={after}/>
+    }
   }
 }
 

@@ -1,8 +1,11 @@
-import test_tabs { css, open_tab }
+import test_tabs { BrowserTab, css, open_tab }
 import ../opening { open_game }
 import ../rules/game { Game }
 import ../rules/league { League }
-import ../rules/samples { finish_season, finish_year, twice_traded }
+import ../rules/samples {
+  bought_back_and_pledged, finish_draft, finish_season, finish_year, first_league_after,
+  own_pick_for_fitz, sold_back_to_mizzle, twice_traded, uma_and_ned_for_mizzle_1, uma_for_mizzle_2,
+}
 import ./words { ordinal }
 
 with test_tabs
@@ -51,4 +54,61 @@ test "each player's note gives their role" {
     "Lulu Misty Flicker · 0 wins, best rating 89 Still there, rated 89 at 25",
     "Uma Park Twirler · 0 wins, best rating 73 Still there, rated 73 at 27",
   ]
+}
+
+fn open_wall(game: Game) -> BrowserTab {
+  tab = open_game(game)
+  for label in ["History", "Rivals’ trades too"] { tab.click(label) }
+  tab
+}
+
+// The notes on what the proposer (1) or the partner (2) got, without those of later trades.
+fn notes(tab: BrowserTab, deal: Int, side: Int) -> List<Text> {
+  tab.texts(css("#trade-{deal} > div:nth-of-type({side}) > .haul > li > .note"))
+}
+
+test "only the last owner of a pick that went back carries on, and with the backup" {
+  var game = first_league_after([own_pick_for_fitz(:top_1), uma_for_mizzle_2(:top_1)])
+  finish_draft(edit game)
+  tab = open_wall(game)
+  expect notes(tab, 1, 2) == [
+    "Puddleby’s Year 1 pick Looked 5th, landed 1st Top 1 protected Sent on in trade 3 Went back to Puddleby",
+  ]
+  expect notes(tab, 3, 1).filter(it => it.contains("pick")) == [
+    "Puddleby’s Year 1 pick Looked 3rd, landed 1st Top 1 protected Went back to Puddleby",
+    "Puddleby’s Year 2 pick The backup, not yet used",
+  ]
+  expect notes(tab, 2, 1) == ["Mizzle’s Year 2 pick Looked 3rd, not yet used Top 1 protected"]
+  expect not tab.has_text(css(".wall"), "Bea Haddad")
+}
+
+test "a thread runs from the pick that went back to its backup, and on to the newcomer" {
+  var game = first_league_after([uma_and_ned_for_mizzle_1(:top_3)])
+  for _ in 0..2 { finish_year(edit game) }
+  [pick, backup, newcomer] = notes(open_wall(game), 1, 1) else panic("not three notes")
+  expect pick == "Mizzle’s Year 1 pick Looked 1st, landed 3rd Top 3 protected Went back to Mizzle"
+  expect backup == "Mizzle’s Year 2 pick The backup, landed 4th"
+  expect newcomer.starts_with("Hugo Sato ")
+}
+
+test "a protected pick that stays becomes its own newcomer" {
+  var game = first_league_after([uma_and_ned_for_mizzle_1(:top_2)])
+  finish_draft(edit game)
+  [pick, newcomer] = notes(open_wall(game), 1, 1) else panic("not two notes")
+  expect pick == "Mizzle’s Year 1 pick Looked 1st, landed 3rd Top 2 protected"
+  expect newcomer.starts_with("{game.selections[2].prospect.name} ")
+}
+
+test "a note says when a protection ended early" {
+  var game = sold_back_to_mizzle()
+  game.close_window()
+  expect notes(open_wall(game), 1, 1) == [
+    "Mizzle’s Year 1 pick Looked 1st, not yet used Top 3 protected, until Mizzle had it again Sent on in trade 3",
+  ]
+}
+
+test "a note says when its pick was lost as a backup" {
+  var game = bought_back_and_pledged()
+  finish_season(edit game)
+  expect notes(open_wall(game), 1, 2)[1].ends_with("not yet used Went to Puddleby as a backup")
 }
