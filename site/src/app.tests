@@ -1,7 +1,10 @@
 import json
 import test_tabs { css, open_blank_tab, open_tab, wait }
-import ./opening { open_game }
-import ./rules/samples { finish_season, finish_year, haggling_career, twice_traded }
+import ./opening { choose, open_game, protect }
+import ./rules/samples {
+  finish_season, finish_year, first_league_after, haggling_career, own_pick_for_fitz,
+  uma_for_mizzle_2, twice_traded,
+}
 
 with test_tabs
 
@@ -10,6 +13,7 @@ test "a new manager is welcomed, and can read the rules" {
   expect tab.texts(css(".welcome b"))[1] == tab.texts(css(".holdings strong"))[0]
   tab.click("How to play")
   expect tab.has_text(css("dialog"), "within £110k")
+  expect tab.has_text(css("dialog"), "top 1, 2 or 3 protected")
   tab.click("Got it")
   for label in ["Start the season", "Trades"] { tab.click(label) }
   expect tab.count(css(".welcome")) == 0
@@ -63,6 +67,34 @@ test "a career with no protection plays just as it did, and its save reads back"
   expect json.decode<Game>(save_before_protection) == haggling_career()
 }
 
+test "that save opens with its squads, owners and wall, and nothing protected or pledged" {
+  tab = open_blank_tab()
+  tab.store(:local, "career", save_before_protection.utf8_lossy())
+  tab.visit("/")
+  expect tab.texts(css("#date")) == ["Year 3 · Trade deadline"]
+  expect tab.texts(css("[aria-label='You give'] strong")) == [
+    "Ada Berg",
+    "Dev Zephyr",
+    "Uma Gutter",
+    "Otto Deluge",
+    "Ned Pluvia",
+    "Enzo Eaves",
+    "Arlo Cirrus",
+    "Puddleby’s Year 3 pick",
+    "Squall’s Year 3 pick",
+    "Puddleby’s Year 4 pick",
+    "Squall’s Year 4 pick",
+    "Puddleby’s Year 5 pick",
+    "Squall’s Year 5 pick",
+  ]
+  expect tab.count(css(".protection")) == 0
+  tab.click("Picks")
+  expect tab.texts(css(".tags"))[..3] == ["Yours", "Yours", "Yours"]
+  expect tab.count(css(".protection")) == 0
+  tab.click("History")
+  expect tab.count(css("article")) == 6 and not tab.has_text(css(".wall"), "protected")
+}
+
 test "every screen fits a phone" {
   set_time_limit(2m)
   var game = twice_traded()
@@ -71,6 +103,24 @@ test "every screen fits a phone" {
   tab = open_game(game)
   tab.resize(375, 800)
   for screen in ["Trades", "Squad", "Season", "Picks", "History"] {
+    tab.click(screen)
+    expect not tab.overflows_horizontally(css("html"))
+  }
+}
+
+test "so does each that shows protection" {
+  set_time_limit(2m)
+  var game = first_league_after([own_pick_for_fitz(:top_1), uma_for_mizzle_2(:top_1)])
+  is_settled = each(false, true)
+  if is_settled { finish_season(edit game) }
+  tab = open_game(game)
+  tab.resize(375, 800)
+  if not is_settled {
+    for name in ["Mizzle’s Year 2 pick", "Galeport’s Year 1 pick"] { choose(tab, name) }
+    protect(tab, "Galeport’s Year 1 pick", "Top 3 protected")
+  }
+
+  for screen in ["Trades", "Picks", "History"] {
     tab.click(screen)
     expect not tab.overflows_horizontally(css("html"))
   }

@@ -62,3 +62,19 @@ test "nothing that stays in view covers the focus, on any screen" {
     }
   }
 }
+
+test "the keyboard can protect a pick and make the trade" {
+  set_time_limit(2m)
+  tab = open_tab("/")
+  tab.resize(each(375, 1280), 500)
+  tab.click(css("#call-squall"))
+  for name in ["Puddleby’s Year 1 pick", "Fitz Chen"] { choose(tab, name) }
+  tab.focus("Make the trade")
+  tab.press("shift+tab")
+  expect tab.is_focused("Protection for Puddleby’s Year 1 pick")
+  expect not tab.bounding_box(css(":focus")).overlaps(tab.bounding_box(css(".bar")))
+  for _ in 0..2 { tab.press("down") }
+  expect tab.has_text(css(".terms"), "If it lands in the top 2")
+  for key in ["tab", "enter"] { tab.press(key) }
+  expect tab.texts(css(".holdings .protection")) == ["Pledged", "Top 2 protected"]
+}

@@ -60,6 +60,13 @@ view Rules() {
     "within {money(wage_limit)}."
   </p>
   <p>
+    <b>"Protection. "</b>
+    "When a club trades its own pick for this year or next, you can make it top 1, 2 or 3 protected. "
+    "Its pick for the following year is then pledged as the backup, and can’t be traded. "
+    "If the pick lands that high after round 14, it goes back, and its last owner gets the backup. "
+    "The terms go with the pick, and end early only if its own club holds it as a window closes."
+  </p>
+  <p>
     <b>"Plans. "</b>
     "“Worth” is the scouts’ price. A club that means to win now pays extra for today’s stars, "
     "one that’s growing for tomorrow’s, and a hoarder for picks. Plans can change each summer."
