@@ -8,6 +8,7 @@ import ./history { Deal, SeasonRecord }
 import ./ids
 import ./league { League, wage_limit }
 import ./market
+import ./picks { Pick }
 import ./player { Player }
 import ./promises {
   drafts_by_the_table, keeps_its_records, keeps_the_wage_limit, keeps_to_the_terms,
@@ -39,6 +40,8 @@ pub type Game {
   claim if @selections.size > 8 * (@league.year - 1) {
     @league.season.final is not none and not @is_window_open
   }
+  // Nothing is traded once the year's picks have been settled.
+  claim if @is_window_open { @league.season.has_rounds_left() }
   claim can_all_be_paid(@league, @is_window_open)
   claim every method { keeps_its_records(old self, self) }
   claim every method { only_a_deal_or_settling_moves_picks(old self, self) }
@@ -73,7 +76,8 @@ pub Game is Json
 
 pub fn Game.new(take league: League) -> Game {
   require league.year == 1
-  proved require ids.are_unique(league, []) and can_all_be_paid(league, true)
+  proved require ids.are_unique(league, [])
+  proved require league.season.has_rounds_left() and can_all_be_paid(league, true)
   claim identical(result.league, league) and drafts_by_the_table(result)
 
   Game { league }
@@ -110,7 +114,9 @@ pub fn Game.offers(self) -> List<Trade> {
   // No offer is kept from the manager while its rival is free to deal.
   claim every rival: Club {
     if @is_window_open and rival.is_rival() and not @has_dealt_with(rival) {
-      if market.offer(@league, rival, home_club) is some(offer) { result.has(offer) }
+      if market.offer(@league, rival, home_club) is some(offer) {
+        any it in result { identical(it, offer) }
+      }
     }
   }
 
@@ -121,7 +127,16 @@ pub fn Game.offers(self) -> List<Trade> {
   }
 
   offers = callers.filter_map(rival => market.offer(@league, rival, home_club))
-  offers.sorted_by(offer => (-market.balance(@league, offer), offer.partner.town))
+  prove every rival in callers {
+    if market.offer(@league, rival, home_club) is some(offer) {
+      any it in offers { identical(it, offer) }
+    }
+  }
+
+  spec unranked = offers
+  ranked = offers.sorted_by(offer => (-market.balance(@league, offer), offer.partner.town))
+  proof permutation_has_same_items(ranked, unranked)
+  ranked
 }
 
 pub fn Game.make_trade(edit self, trade: Trade) {
@@ -133,6 +148,13 @@ pub fn Game.make_trade(edit self, trade: Trade) {
     identical(@league, trade.preview(old @league))
       and deal.is_record_of(trade, old @league)
       and deal.number == @deals.size
+  }
+
+  // The only protection that's added is what the trade names.
+  claim every pick: Pick {
+    was = (old @league).picks.protection(pick)
+    @league.picks.protection(pick)
+      == if succeeds and was is none { trade.terms.get(pick) } else { was }
   }
 
   // Nobody changes clubs without being named in the deal.
@@ -214,8 +236,13 @@ spec fn was_just_traded(player: Player, was: Game, now: Game) -> Bool {
 
 // As a window opens, one rival that wants to win goes shopping at one that's hoarding.
 fn Game.open_window(edit self) {
-  proved require @league.season.final is none
+  proved require @league.season.has_rounds_left()
   claim @is_window_open and @departures == old @departures
+  claim @league.season == old @league.season
+  claim every pick: Pick {
+    @league.picks.protection(pick) == (old @league).picks.protection(pick)
+  }
+
   claim every player in old @league.players {
     @league.players.has(player)
       or (player.club.is_rival() and was_just_traded(player, old self, self))
@@ -268,9 +295,11 @@ pub fn Game.play_round(edit self) {
   for played in contests { @league.credit_win(played.winner()) }
   if @phase() == :final { return @crown(contests[0]) }
   @league.season.rounds.push(contests)
-  if @league.season.rounds.size == deadline_round { @open_window() }
+  if @league.season.rounds.size == deadline_round { return @open_window() }
   if @league.season.is_complete() {
-    @settlements.append(settlement.settle(edit @league, @deals.size))
+    @settlements.append(
+      settlement.settle(edit @league.picks, @league.year, @league.season, @deals.size)
+    )
   }
 }
 
@@ -376,11 +405,24 @@ pub fn Game.start_next_year(edit self) {
 
   // No newcomer has the id of anyone who came before.
   prove every id: Int {
+    ids.bearers(id, @league.players, @departures) == 0 or ids.is_issued_before(id, @league.year)
+  }
+
+  prove every id: Int {
+    selections.count(it => it.prospect.id == id) == 0 or ids.is_newcomers_id(id, @league.year)
+  }
+
+  prove every id: Int {
     ids.bearers(id, @league.players, @departures) + selections.count(it => it.prospect.id == id)
       <= 1
   }
 
   @departures.append(summer.pass_summer(edit @league, selections))
   prove every id: Int { ids.bearers(id, @league.players, @departures) <= 1 }
+  prove every id: Int {
+    ids.bearers(id, @league.players, @departures) == 0 or ids.is_issued_before(id, @league.year)
+  }
+
+  prove ids.are_unique(@league, @departures)
   @open_window()
 }

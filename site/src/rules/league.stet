@@ -27,7 +27,8 @@ pub data League {
 pub League is Json
 
 pub fn League.new(seed: u32) -> League {
-  claim result.year == 1 and ids.are_unique(result, []) and result.picks.protections.is_empty()
+  claim result.year == 1 and ids.are_unique(result, [])
+  claim result.season == Season {} and result.picks.protections.is_empty()
 
   players = scouting.founders(seed, wage_limit - 10)
   var league = League {

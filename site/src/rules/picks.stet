@@ -44,6 +44,7 @@ pub fn PickBook.owner(self, pick: Pick) -> Club { @traded.get(pick) else pick.or
 pub fn PickBook.hand_over(edit self, pick: Pick, owner: Club) {
   claim @owner(pick) == owner
   claim every other: Pick { other == pick or @owner(other) == (old self).owner(other) }
+  claim identical(@protections, old @protections)
 
   @traded[pick] = owner
 }

@@ -62,6 +62,27 @@ pub spec fn keeps_to_the_terms(was: Game, now: Game) -> Bool {
   }
 }
 
+// However its terms end, a buyer is left with just one of the two picks, and the original club with
+// the other. Nothing is then left to settle again. `Game` claims what this requires.
+pub proof fn a_protected_pick_is_paid_once(was: Game, now: Game, pick: Pick, backup: Pick) {
+  require keeps_to_the_terms(was, now) and was.league.picks.protection(pick) is not none
+  require backup.origin == pick.origin and backup.year == pick.year + 1
+
+  spec buyer = was.league.picks.owner(pick)
+  spec book = now.league.picks
+  claim if buyer != pick.origin and book.protection(pick) is none {
+    (book.owner(pick) == buyer and book.owner(backup) == pick.origin)
+      or (book.owner(pick) == pick.origin and book.owner(backup) == buyer)
+  }
+
+  // Until then the backup is there to be paid, and that can't be put off past the pick's draft.
+  claim if book.protection(pick) is not none {
+    book.owner(backup) == pick.origin
+      and book.is_pledged(backup)
+      and every selection in now.selections { selection.turn.pick != pick }
+  }
+}
+
 // A deal leaves both of its clubs within the limit, whichever method made it. Nor does anything
 // else take a club over it, except the manager's while there's a window in which to get back under.
 pub spec fn keeps_the_wage_limit(was: Game, now: Game) -> Bool {

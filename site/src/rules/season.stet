@@ -23,6 +23,8 @@ pub fn fixtures(round: Int) -> List<(Club, Club)> {
 
 pub fn Season.is_complete(self) -> Bool { @rounds.size >= round_count }
 
+pub spec fn Season.has_rounds_left(self) -> Bool { @rounds.size < 14 and @final is none }
+
 pub fn Season.contests_of(self, club: Club) -> List<Contest> {
   @rounds.flat_map(round => round.filter(contest => contest.involves(club)))
 }

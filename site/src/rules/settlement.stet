@@ -3,6 +3,7 @@ import json { Json }
 import ./club { Club }
 import ./league { League }
 import ./picks { Pick, PickBook, Protection }
+import ./season { Season }
 
 // A protection has `lapsed` if the original club held the pick as a window closed.
 pub type Outcome = stayed | went_back | lapsed
@@ -24,7 +25,7 @@ pub Settlement is Json
 // club can hold the pick itself only while a window is open.
 pub spec fn can_all_be_paid(league: League, is_window_open: Bool) -> Bool {
   every pick, _ in league.picks.protections {
-    (pick.year == league.year + 1 or (pick.year == league.year and league.season.rounds.size < 14))
+    (pick.year == league.year + 1 or (pick.year == league.year and league.season.has_rounds_left()))
       and league.picks.owner(pick.backup()) == pick.origin
       and league.picks.protection(pick.backup()) is none
       and (is_window_open or league.picks.owner(pick) != pick.origin)
@@ -33,8 +34,21 @@ pub spec fn can_all_be_paid(league: League, is_window_open: Bool) -> Bool {
 
 // Ends the protection of each pick that's back with its original club.
 pub fn lapse(edit book: PickBook, after_deal: Int) -> List<Settlement> {
+  claim every pick: Pick {
+    is_home = (old book).owner(pick) == pick.origin
+    book.owner(pick) == (old book).owner(pick)
+      and book.protection(pick) == if is_home { none } else { (old book).protection(pick) }
+  }
+
   var ended = List<Settlement>()
-  for pick, protection in copy book.protections {
+  protections = copy book.protections
+  for pick, protection in protections {
+    invariant every it: Pick {
+      is_done = (old book).owner(it) == it.origin and not _rest.has(it)
+      book.owner(it) == (old book).owner(it)
+        and book.protection(it) == if is_done { none } else { (old book).protection(it) }
+    }
+
     if book.owner(pick) != pick.origin { continue }
     book.unprotect(pick)
     ended.push(Settlement { pick, protection, holder: pick.origin, outcome: :lapsed, after_deal })
@@ -43,17 +57,50 @@ pub fn lapse(edit book: PickBook, after_deal: Int) -> List<Settlement> {
   ended
 }
 
-// Settles this year's protected picks by the table.
-pub fn settle(edit league: League, after_deal: Int) -> List<Settlement> {
+// Who owns a pick of any year, and on what terms, once that year's have been settled.
+spec fn is_after_settling(
+  pick: Pick,
+  was: PickBook,
+  now: PickBook,
+  year: Int,
+  season: Season,
+) -> Bool {
+  due = Pick { year, origin: pick.origin }
+  goes_back = was.protection(due) is some(terms) and season.draft_position(due.origin) <= terms.top
+  owner = if goes_back and pick.year == year {
+    pick.origin
+  } else if goes_back and pick.year == year + 1 {
+    was.owner(due)
+  } else {
+    was.owner(pick)
+  }
+
+  now.owner(pick) == owner
+    and now.protection(pick) == if pick.year == year { none } else { was.protection(pick) }
+}
+
+// Settles the year's protected picks by its table.
+pub fn settle(edit book: PickBook, year: Int, season: Season, after_deal: Int) -> List<Settlement> {
+  claim every pick: Pick { is_after_settling(pick, old book, book, year, season) }
+
   var ended = List<Settlement>()
-  for pick, protection in copy league.picks.protections {
-    if pick.year != league.year { continue }
-    holder = league.picks.owner(pick)
-    goes_back = league.season.draft_position(pick.origin) <= protection.top
-    league.picks.unprotect(pick)
+  for done, origin in Club.all {
+    invariant every it: Pick {
+      if Int(it.origin) < done {
+        is_after_settling(it, old book, book, year, season)
+      } else {
+        book.owner(it) == (old book).owner(it) and book.protection(it) == (old book).protection(it)
+      }
+    }
+
+    pick = Pick { year, origin }
+    protection = book.protection(pick) else continue
+    holder = book.owner(pick)
+    goes_back = season.draft_position(origin) <= protection.top
+    book.unprotect(pick)
     if goes_back {
-      league.picks.hand_over(pick, pick.origin)
-      league.picks.hand_over(pick.backup(), holder)
+      book.hand_over(pick, origin)
+      book.hand_over(pick.backup(), holder)
     }
 
     outcome: Outcome = if goes_back { :went_back } else { :stayed }

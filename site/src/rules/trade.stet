@@ -72,15 +72,35 @@ fn hand_over_picks(edit book: PickBook, assets: [Asset], owner: Club) {
     book.owner(pick) == if assets.has(:pick(pick)) { owner } else { (old book).owner(pick) }
   }
 
+  claim identical(book.protections, old book.protections)
+
   for asset in assets {
     if asset is :pick(pick) { book.hand_over(pick, owner) }
+  }
+}
+
+fn protect_picks(edit book: PickBook, terms: Map<Pick, Protection>) {
+  claim every pick: Pick {
+    book.owner(pick) == (old book).owner(pick)
+      and book.protection(pick)
+        == if terms.has(pick) { terms.get(pick) } else { (old book).protection(pick) }
+  }
+
+  for pick, protection in terms {
+    invariant every it: Pick {
+      is_done = terms.has(it) and not _rest.has(it)
+      book.owner(it) == (old book).owner(it)
+        and book.protection(it) == if is_done { terms.get(it) } else { (old book).protection(it) }
+    }
+
+    book.protect(pick, protection)
   }
 }
 
 fn Trade.exchange(self, edit league: League) {
   hand_over_picks(edit league.picks, @gives, @partner)
   hand_over_picks(edit league.picks, @gets, @proposer)
-  for pick, protection in @terms { league.picks.protect(pick, protection) }
+  protect_picks(edit league.picks, @terms)
   league.players = league.players.map(player => Player { ..player, club: @club_after(player) })
 }
 
@@ -105,6 +125,18 @@ fn Trade.objection(self, before: League, after: League) -> Refusal? {
   none
 }
 
+fn Trade.protection_refusal(self, league: League) -> Refusal? {
+  claim if @proposer != @partner
+      and are_own_assets(league, @proposer, @gives)
+      and are_own_assets(league, @partner, @gets) {
+    (result is none) == @respects_protection(league)
+  }
+
+  if league.picks.protections.any((pick, _) => @has_pick(pick.backup())) { return :pledged }
+  if @terms.any((pick, _) => @obstacle(league, pick) is not none) { return :cannot_protect }
+  none
+}
+
 // Returns none if the trade would go through.
 pub fn Trade.refusal(self, league: League) -> Refusal? {
   if @proposer == @partner or @gives.is_empty() or @gets.is_empty() { return :one_sided }
@@ -112,11 +144,7 @@ pub fn Trade.refusal(self, league: League) -> Refusal? {
     return :not_owned
   }
 
-  if @gives.any(it => league.is_pledged(it)) or @gets.any(it => league.is_pledged(it)) {
-    return :pledged
-  }
-
-  if @terms.any((pick, _) => @obstacle(league, pick) is not none) { return :cannot_protect }
+  if @protection_refusal(league) is some(refusal) { return refusal }
   after = @preview(league)
   if after.payroll(@proposer) > wage_limit { return :over_limit(@proposer) }
   if after.payroll(@partner) > wage_limit { return :over_limit(@partner) }

@@ -46,6 +46,15 @@ pub fn pick_worth(league: League, pick: Pick) -> Int {
   ordinary_worth(league, pick)
 }
 
+pub proof fn protection_keeps_the_total(league: League, pick: Pick) {
+  require league.picks.protection(pick) is not none
+    and league.picks.protection(pick.backup()) is none
+  claim if pick_worth(league, pick) returns share
+      and pick_worth(league, pick.backup()) returns rest {
+    share + rest == ordinary_worth(league, pick) + ordinary_worth(league, pick.backup())
+  }
+}
+
 fn ordinary_worth(league: League, pick: Pick) -> Int {
   expected_worth(league, pick).round().to_int_clamped(0, 999)
 }
