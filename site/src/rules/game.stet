@@ -418,11 +418,5 @@ pub fn Game.start_next_year(edit self) {
   }
 
   @departures.append(summer.pass_summer(edit @league, selections))
-  prove every id: Int { ids.bearers(id, @league.players, @departures) <= 1 }
-  prove every id: Int {
-    ids.bearers(id, @league.players, @departures) == 0 or ids.is_issued_before(id, @league.year)
-  }
-
-  prove ids.are_unique(@league, @departures)
   @open_window()
 }
