@@ -1,7 +1,9 @@
 // Whatever a mouse can find out or reach, a keyboard can too.
 import test_tabs { css, open_tab, role, wait }
 import ./opening { choose, open_game }
+import ./rules/club { rivals }
 import ./rules/game { Game }
+import ./rules/picks { Pick }
 import ./rules/samples { rate, star_league, twice_traded }
 import ./screens { Screen }
 
@@ -77,4 +79,22 @@ test "the keyboard can protect a pick and make the trade" {
   expect tab.has_text(css(".terms"), "If it lands in the top 2")
   for key in ["tab", "enter"] { tab.press(key) }
   expect tab.texts(css(".holdings .protection")) == ["Pledged", "Top 2 protected"]
+}
+
+test "the focus stays on screen when the terms make the desk's answer taller than the window" {
+  set_time_limit(2m)
+  var league = star_league()
+  for origin in rivals() {
+    for year in 1..=2 { league.picks.hand_over(Pick { year, origin }, :puddleby) }
+  }
+
+  tab = open_game(Game(league))
+  tab.resize(1280, 600)
+  for town in ["Mizzle", "Squall", "Sopping", "Puddleby"] { choose(tab, "{town}’s Year 1 pick") }
+  tab.focus(css("[aria-label='You get'] button:last-child"))
+  for _ in 0..3 {
+    tab.press("tab")
+    box = tab.bounding_box(css("#verdict :focus"))
+    expect box.y + box.height <= 600.0 and not box.overlaps(tab.bounding_box(css(".bar")))
+  }
 }

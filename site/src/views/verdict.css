@@ -22,3 +22,8 @@ h4 { color: var(--muted-foreground); font-size: 0.72rem; letter-spacing: 0.08em;
 
 .shift { display: flex; align-items: center; gap: 0.4rem; padding: 0.3rem 0.7rem; border-radius: 10px; background: var(--ticket) }
 .shift span { display: grid; flex: 1; line-height: 1.25 }
+
+/* The terms of several picks can make it taller than the window, which it sticks to. */
+@media (width >= 62rem) {
+  section { max-height: calc(100dvh - 7rem); overflow-y: auto }
+}
