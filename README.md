@@ -51,13 +51,17 @@ These are proved, for calls that return without a panic. The files are in site/s
 
 | Rule | What’s proved | Where |
 |-|-|-|
-| Every future pick has exactly one owner | Each pick of this year and the next two is in one club’s holdings, once, and in no other’s. No method of `Game` moves a pick without recording a deal that names it, and then it goes from its owner to the other club. | picks, trade, promises |
+| Every future pick has exactly one owner | Each pick of this year and the next two is in one club’s holdings, once, and in no other’s. A method of `Game` moves a pick only by settling a protected one, or by recording a deal that names it, and then it goes from its owner to the other club. | picks, trade, promises |
+| A protected pick is paid exactly once | It’s settled as round 14 of its year ends, before anyone can use it. If it’s within its terms, its original club gets it back and its last owner gets the backup, and otherwise neither moves. Neither is then protected, so neither is settled again. | promises, settlement |
+| Terms stand until they’re settled | Until then the backup stays with its club, unprotected, and no trade has it. The terms never change, and end early exactly when the original club holds the pick as a window closes. | promises, settlement, trade |
+| Only the manager adds protection | A trade protects just the picks that it names, and only as “The terms” allow. No offer, and no trade that the game makes between rivals, adds any. Haggling returns the terms that it was given. | trade, game, market |
+| Protection only moves worth | A protected pick and its backup are together worth what they would be without it. How they divide that is only tested. | worth |
 | Each pick is used once, by its owner | The year can’t end until all eight are used, and none is used twice. A rival can’t use the manager’s. The newcomer joins the owner’s club, though a rival may release or trade them that same summer. | game, promises, summer |
 | A pick’s position comes from its original club’s finish | The table goes by matches won, then by baskets scored less those conceded, and then by town. The final isn’t counted, and no result is changed within its year. Picks are used in the reverse of their original clubs’ order. | contest, season, promises |
 | Rivals accept only trades that improve their stated plan | After a trade, each rival in it scores strictly higher by its plan, which changes only in the summer. That covers trades between two rivals. A strength is that of the best lineup that the club could field, now or after two summers without luck. | trade, game, plan, lineup |
 | No completed trade leaves either club over the wage limit | After any method of `Game` makes a deal, both payrolls are at most £110k. No club that began under that ever plays while over it. A payroll is the sum of the club’s wages. A wage is £5k up to the age of 22, and then from £2k to £60k, by a formula of the rating. | trade, game, promises, league, player |
 | A trade does what it says | The named players change clubs, and nobody else does. The deal that’s recorded has the trade’s clubs, date and assets, and is never rewritten. A refused trade changes nothing. | trade, game, history |
-| Fair trades are accepted | In an open window, a trade goes through exactly when it meets those rules and the ones under “What was decided”. The game never trades on the manager’s behalf. | trade, game |
+| Fair trades are accepted | In an open window, a trade goes through exactly when it meets those rules and the ones under “Protected picks” and “What was decided”. The game never trades on the manager’s behalf. | trade, game |
 | No two players share an id | That includes those who have left, and those who have just been chosen. | ids, game |
 | Nobody is released by mistake | The manager’s release removes the very player who was named, or fails and changes nothing. Once a rival has made its summer cuts, it has no room for anyone whom it released. | game, summer |
 | Haggling does no harm | It never returns a trade that would be refused for its terms. If the trade was already agreed, the worth that the manager gets, less what they give, doesn’t fall. | market |
@@ -76,6 +80,9 @@ These are only tested:
 - What players and picks are worth, and the prices that a rival puts on them. So a hoarder’s gain, a
   fair price, a card’s totals and haggling’s gain are proved only in terms of those figures.
 - A pick’s likely position, and its chances until it’s settled, including that they add up to 100%.
+- The record of a deal’s terms and of each settlement, which the wall and the draft print, and which
+  reason the desk gives for a pick that can’t be protected.
+- That a career with no protection plays as it did before. A test replays one that earlier code saved.
 - That a card and the desk print the figures that the rules work out, and that the cards are the
   first three offers. Page tests take offers, and compare each card with the desk afterward.
 - The fixtures, each side’s chance of winning, the order of a year’s phases, who is recorded as
@@ -93,8 +100,9 @@ These are only tested:
 These are checked as the page runs:
 
 - A saved game is treated as unreadable if two players share an id, a turn of the draft is missing,
-  or a pick was used by a club that didn’t own it. No pick being used twice, or out of its position,
-  is proved for a game that was played from the start, and isn’t checked in a save edited by hand.
+  a pick was used by a club that didn’t own it, a window is open after round 14, or a protected pick
+  couldn’t be paid. No pick being used twice, or out of its position, is proved for a game that was
+  played from the start, and isn’t checked in a save edited by hand.
 - That the game accepts the trade which two rivals make as a window opens. If it didn’t, that step
   would panic.
 
@@ -166,10 +174,11 @@ The brief left these open.
 ## The code
 
 - site/src/rules has the game, with no vars or views. Start with game.stet and trade.stet.
-  promises.stet and ids.stet spell out what the claims on `Game` mean.
+  settlement.stet ends a pick’s protection. promises.stet and ids.stet spell out what the claims on
+  `Game` mean.
 - site/src has the page’s state: the saved career, the trade on the table, and the match on screen.
 - site/src/views has the screens, with their style sheets beside them.
-- site/src/old_saves has a career that earlier code saved, which a test opens.
+- site/src/old_saves has careers that earlier code saved, which tests open.
 
 The page uses Stet’s look, data_table, tabs, dialog, toasts and tooltips. It leaves out three parts
 that might have fit. tree_view is for selecting from rows, and the wall’s notes are cards to read,
