@@ -19,7 +19,7 @@ The gold button moves the year on. The game is saved in your browser as you go.
 - **Trades.** Open an offer, whose card says what each side would be worth after it, or choose
   players and picks from each side. You see the rival’s answer, and what the trade would do to your
   picks. “Haggle for me” adds up to three assets, going by what they’d be worth after the trade.
-- **Squad.** See where each career and wage is heading, and release players.
+- **Squad.** See where each career and wage is heading, and release players or take them back.
 - **Season.** Watch or skip 14 rounds and a final, with a trade deadline halfway.
 - **Picks.** See who owns every pick, and draft newcomers after the final.
 - **History.** Follow each trade to the players, wins and further trades that it became.
@@ -44,6 +44,18 @@ Everyone’s first league is the same. “New league” draws a random one.
   in a pick that’s already protected. Taking a pick off the table drops the terms that you’d set.
 - **On the wall,** the last owner of a pick that went back carries on with the backup, and isn’t
   credited with the newcomer whom the original club took.
+
+### Taking back a release
+
+- **You have until the window closes.** “Released this window”, under your squad, lists those whom
+  you’ve released in it, earliest first. Take them back in any order, and it’s as though they had
+  never gone. Closing the window makes its releases final, and a reload closes nothing.
+- **A trade that you’ve made stands,** so a take-back mustn’t get round the rules that it had to meet.
+  It’s refused, and the page says why, in two cases:
+  - You’ve traded in this window, and it would take you over the wage limit. Make room, and try again.
+  - You’ve made a trade since the release that wouldn’t have improved the rival’s plan with the player
+    in your squad. That can happen with a hoarder, since a release changes what picks are worth.
+- **Releases in an old save are final,** since it doesn’t say in which window they were made.
 
 ## The rules that it keeps
 
@@ -140,7 +152,8 @@ The brief left these open.
   its picks. It also wants a fair price, and deals with you once in each window.
 - Both sides of a trade have to give something.
 - Summer raises can take a club over the wage limit. It has to get back under before it plays, and
-  any trade that it makes has to take it all the way. Released players leave the league.
+  any trade that it makes has to take it all the way. Released players leave the league, unless
+  you take them back.
 - Each summer a rival also cuts its squad to six. The manager’s can be of any size.
 - Ties in the table go by the margin of baskets, and then by the town’s name. The final decides the
   title, and doesn’t change the draft order.
