@@ -14,6 +14,7 @@ import ./promises {
   drafts_by_the_table, keeps_its_records, keeps_the_wage_limit, keeps_to_the_terms,
   only_a_deal_or_settling_moves_picks,
 }
+import ./releases { Release }
 import ./scouting { Prospect, dice }
 import ./season { deadline_round, fixtures }
 import ./settlement { Settlement, can_all_be_paid }
@@ -24,6 +25,8 @@ pub type Phase = preseason | first_half | deadline | second_half | final | draft
 
 pub type Closed = window_shut | already_dealt
 
+pub type TakeBackRefusal = not_listed
+
 pub type Game {
   pub readonly league: League,
   pub readonly is_window_open: Bool = true,
@@ -32,6 +35,8 @@ pub type Game {
   pub readonly departures: List<Departure> = [],
   pub readonly seasons: List<SeasonRecord> = [],
   pub readonly settlements: List<Settlement> = [],
+  // The manager's releases in the open window, earliest first.
+  pub readonly releases: List<Release> = [],
 }
   // allow(slow-guard): a career adds only eight players a year.
   claim ids.are_unique(@league, @departures) and ids.are_chosen_once(@selections)
@@ -43,6 +48,8 @@ pub type Game {
   // Nothing is traded once the year's picks have been settled.
   claim if @is_window_open { @league.season.has_rounds_left() }
   claim can_all_be_paid(@league, @is_window_open)
+  claim releases.are_latest(@releases, @departures, @league.year)
+  claim @is_window_open or @releases.is_empty()
   claim every method { keeps_its_records(old self, self) }
   claim every method { only_a_deal_or_settling_moves_picks(old self, self) }
   claim every method { keeps_to_the_terms(old self, self) }
@@ -214,8 +221,17 @@ pub fn Game.release(edit self, player: Player) {
   }
 
   if not @is_window_open { fail Closed.window_shut }
-  if player.club != home_club or not @league.players.has(player) { fail Refusal.not_owned }
+  if player.club != home_club { fail Refusal.not_owned }
+  place = @league.players.find(player) else fail Refusal.not_owned
   @departures.push(summer.release(edit @league, player))
+  @releases.push(Release { player, place })
+}
+
+pub fn Game.take_back(edit self, player: Player) {
+  if not @is_window_open { fail Closed.window_shut }
+  index = @releases.find_where(it => it.player == player) else fail TakeBackRefusal.not_listed
+  _ = @departures.remove(@departures.size - @releases.size + index)
+  @league.players.insert(releases.withdraw(edit @releases, index), player)
 }
 
 // The season can't go on while the manager's club is over the wage limit.
@@ -225,6 +241,7 @@ pub fn Game.close_window(edit self) {
 
   if @league.payroll(home_club) > wage_limit { return }
   @settlements.append(settlement.lapse(edit @league.picks, @deals.size))
+  @releases.clear()
   @is_window_open = false
 }
 

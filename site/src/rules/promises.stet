@@ -5,14 +5,20 @@ import ./forecast { odds }
 import ./game { Game }
 import ./market
 import ./picks { Pick }
+import ./summer { Departure }
 import ./trade { Trade }
 import ./worth { worth }
 
-// What has been written down is never changed or lost.
+// The departures that can't be taken back.
+spec fn final_departures(game: Game) -> [Departure] {
+  game.departures[..game.departures.size - game.releases.size]
+}
+
+// What has been written down is never changed or lost, except for a release that isn't yet final.
 pub spec fn keeps_its_records(was: Game, now: Game) -> Bool {
   was.deals.is_prefix_of(now.deals)
     and was.selections.is_prefix_of(now.selections)
-    and was.departures.is_prefix_of(now.departures)
+    and final_departures(was).is_prefix_of(final_departures(now))
     and was.seasons.is_prefix_of(now.seasons)
     and was.settlements.is_prefix_of(now.settlements)
     and was.league.seed == now.league.seed

@@ -110,9 +110,11 @@ pub fn haggling_career() -> Game {
   game
 }
 
-pub fn named(league: League, name: Str) -> Asset {
-  :player(league.players.first_where(it => it.name == name)?.id else panic("no such player"))
+pub fn player_named(league: League, name: Str) -> Player {
+  league.players.first_where(it => it.name == name) else panic("no such player")
 }
+
+pub fn named(league: League, name: Str) -> Asset { :player(player_named(league, name).id) }
 
 pub fn protecting(trade: Trade, pick: Pick, protection: Protection?) -> Trade {
   Trade { ..trade, terms: Map.of_pairs([(pick, protection else return trade)]) }
@@ -144,6 +146,12 @@ pub fn uma_and_ned_for_mizzle_1(protection: Protection?) -> Trade {
 pub fn first_league_after(trades: [Trade]) -> Game {
   var game = Game(League(3))
   for trade in trades { game.make_trade(trade) }
+  game
+}
+
+pub fn first_league_without(names: [Text]) -> Game {
+  var game = Game(League(3))
+  for name in names { game.release(player_named(game.league, name)) }
   game
 }
 
