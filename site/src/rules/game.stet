@@ -14,7 +14,7 @@ import ./promises {
   drafts_by_the_table, keeps_its_records, keeps_the_wage_limit, keeps_to_the_terms,
   only_a_deal_or_settling_moves_picks,
 }
-import ./releases { Release }
+import ./releases { Bargain, Release }
 import ./scouting { Prospect, dice }
 import ./season { deadline_round, fixtures }
 import ./settlement { Settlement, can_all_be_paid }
@@ -25,7 +25,7 @@ pub type Phase = preseason | first_half | deadline | second_half | final | draft
 
 pub type Closed = window_shut | already_dealt
 
-pub type TakeBackRefusal = not_listed
+pub type TakeBackRefusal = not_listed | over_limit(excess: Int) | against_plan(Club)
 
 pub type Game {
   pub readonly league: League,
@@ -37,6 +37,8 @@ pub type Game {
   pub readonly settlements: List<Settlement> = [],
   // The manager's releases in the open window, earliest first.
   pub readonly releases: List<Release> = [],
+  // The trades that were made in it while there was someone to take back.
+  pub readonly bargains: List<Bargain> = [],
 }
   // allow(slow-guard): a career adds only eight players a year.
   claim ids.are_unique(@league, @departures) and ids.are_chosen_once(@selections)
@@ -194,8 +196,10 @@ pub fn Game.make_trade(edit self, trade: Trade) {
   rival = if trade.proposer == home_club { trade.partner } else { trade.proposer }
   if trade.involves(home_club) and @has_dealt_with(rival) { fail Closed.already_dealt }
   deal = Deal(@deals.size + 1, @league, trade)
+  bargain = Bargain { trade, before: @league }
   trade.complete(edit @league)
   @deals.push(deal)
+  if not @releases.is_empty() { @bargains.push(bargain) }
   prove every player in old @league.players {
     @league.players.has(player) or was_just_traded(player, old self, self)
   } by {
@@ -224,12 +228,25 @@ pub fn Game.release(edit self, player: Player) {
   if player.club != home_club { fail Refusal.not_owned }
   place = @league.players.find(player) else fail Refusal.not_owned
   @departures.push(summer.release(edit @league, player))
-  @releases.push(Release { player, place })
+  @releases.push(Release { player, place, earlier_bargains: @bargains.size })
 }
 
+// A trade stands, so taking a player back mustn't get round the rules that it had to meet.
 pub fn Game.take_back(edit self, player: Player) {
   if not @is_window_open { fail Closed.window_shut }
   index = @releases.find_where(it => it.player == player) else fail TakeBackRefusal.not_listed
+  excess = @league.payroll(home_club) + player.wage() - wage_limit
+  if excess > 0 and @deals_this_window().any(deal => deal.involves(home_club)) {
+    fail TakeBackRefusal.over_limit(excess)
+  }
+
+  bargains = releases.as_if_kept(@bargains, @releases[index])
+  if bargains[@releases[index].earlier_bargains..].filter_map(it => it.loser()).first()
+      is some(rival) {
+    fail TakeBackRefusal.against_plan(rival)
+  }
+
+  @bargains = bargains
   _ = @departures.remove(@departures.size - @releases.size + index)
   @league.players.insert(releases.withdraw(edit @releases, index), player)
 }
@@ -242,6 +259,7 @@ pub fn Game.close_window(edit self) {
   if @league.payroll(home_club) > wage_limit { return }
   @settlements.append(settlement.lapse(edit @league.picks, @deals.size))
   @releases.clear()
+  @bargains.clear()
   @is_window_open = false
 }
 

@@ -51,6 +51,15 @@ fn use_the_window(edit game: Game, edit rng: Rng) {
   }
 }
 
+// The rules may refuse a take-back, and the wall has to be right either way.
+fn dither(edit game: Game, edit rng: Rng) {
+  if rng.below(2) == 0 {
+    return game.release(rng.choice(game.league.squad(home_club)) else return)
+  }
+
+  _ = game.take_back(rng.choice(game.releases)?.player else return) catch _ {}
+}
+
 // Offers seldom resell a pick or take one home, so this swaps one for whatever will be accepted.
 fn move_a_sold_pick(edit game: Game, edit rng: Rng) {
   league = copy game.league
@@ -91,6 +100,8 @@ fn starts(player: Player, league: League) -> Bool {
 }
 
 fn Story.watch(edit self, club: Club, was: Game, now: Game) {
+  is_back = now.league.players.any(it => it.id == @player)
+  if @ending is :left(:released, _) and is_back { @ending = :kept }
   if @ending == :kept and @player is some(id) { @watch_player(id, club, was, now) }
   pick = @pick else return
   @watch_terms(pick, was, now)
@@ -177,11 +188,16 @@ fn on_the_wall(game: Game, haul: Haul) -> List<Story> {
   })
 }
 
-fn watch_career(seed: u32, years: Int) -> List<Story> {
+fn watch_career(seed: u32, years: Int, dithers: Bool = false) -> List<Story> {
   var game = Game(League(seed)), rng = random.new(seed), hauls = List<Haul>()
   while game.league.year <= years {
     was = copy game
-    take_a_step(edit game, edit rng)
+    if dithers and game.is_window_open and rng.below(2) == 0 {
+      dither(edit game, edit rng)
+    } else {
+      take_a_step(edit game, edit rng)
+    }
+
     for edit haul in hauls {
       for edit story in haul.stories { story.watch(haul.club, was, game) }
     }
@@ -236,4 +252,9 @@ test "they agree over one in which protected picks stay, go back and are sold on
   expect stories.any(it => it.went_back and it.backup is none)
   expect stories.any(it => it.backup is not none and it.player is not none)
   expect stories.any(it => it.backup is not none and it.ending is :traded(_))
+}
+
+test "they agree when the manager keeps releasing players and taking them back" {
+  set_time_limit(2m)
+  _ = watch_career(each<u32>(1, 2, 3, 4), 6, dithers: true)
 }

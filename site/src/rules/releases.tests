@@ -1,7 +1,12 @@
-import random
+import random { Rng }
+import ./club { rivals }
 import ./game { Closed, Game, TakeBackRefusal }
 import ./league { League }
-import ./samples { finish_year, first_league_without, play_to_round, player_named }
+import ./player { Rating }
+import ./samples {
+  rate, finish_year, first_league_without, own_pick_for_squalls, own_pick_for_vic, play_to_round,
+  player_named,
+}
 
 fn founder(name: Str) -> Player { player_named(League(3), name) }
 
@@ -83,6 +88,135 @@ test "a window that the wages keep open keeps its releases, and a retirement is 
 
   game.take_back(cheapest)
   expect game == before
+}
+
+test "a release can't lend a trade room under the wage limit" {
+  var game = first_league_without(["Lulu Misty"])
+  game.make_trade(own_pick_for_vic())
+  before = copy game
+  expect game.take_back(founder("Lulu Misty")) fails TakeBackRefusal.over_limit(7)
+  expect game == before
+
+  // Someone else can go in her place, but then they can't come back either.
+  game.release(founder("Enzo Silva"))
+  game.take_back(founder("Lulu Misty"))
+  expect game.league.payroll(home_club) == 109
+  expect game.take_back(founder("Enzo Silva")) fails TakeBackRefusal.over_limit(7)
+}
+
+test "after a trade, a take-back may go right up to the limit" {
+  (rating, payroll) = each<(Rating, Int)>((66, 110), (67, 111))
+  var league = League(3)
+  rate(edit league, founder("Uma Park").id, rating)
+  var game = Game(league)
+  game.release(founder("Lulu Misty"))
+  game.make_trade(own_pick_for_vic())
+  expect game.league.payroll(home_club) + founder("Lulu Misty").wage() == payroll
+  _ = game.take_back(founder("Lulu Misty")) catch _ {}
+  expect game.league.players.has(founder("Lulu Misty")) == (payroll == 110)
+}
+
+test "a release can't make a trade seem to improve a hoarder's plan" {
+  swap = own_pick_for_squalls()
+  expect swap.refusal(League(3)) == :against_plan(:squall)
+  var game = first_league_without(["Lulu Misty"])
+  game.make_trade(each(swap, swap.reversed()))
+  game = json.decode<Game>(json.encode(game))
+  before = copy game
+  expect game.take_back(founder("Lulu Misty")) fails TakeBackRefusal.against_plan(:squall)
+  expect game == before
+
+  // The trade has no hold on someone who's released after it.
+  game.release(founder("Dev Gamp"))
+  game.take_back(founder("Dev Gamp"))
+  expect game == before
+}
+
+test "where either of two releases would have done for a hoarder, just one can be taken back" {
+  (first, second) = each(("Dev Gamp", "Lulu Misty"), ("Lulu Misty", "Dev Gamp"))
+  var game = first_league_without(["Dev Gamp", "Lulu Misty"])
+  game.make_trade(own_pick_for_squalls())
+  game.take_back(founder(first))
+  expect game.take_back(founder(second)) fails TakeBackRefusal.against_plan(:squall)
+}
+
+test "no card in the first league stands in the way of a take-back, except by its wages" {
+  player = each(League(3).squad(home_club))
+  start = first_league_without([player.name])
+  for offer in start.offers() {
+    var game = copy start
+    game.make_trade(offer)
+    excess = game.league.payroll(home_club) + player.wage() - 110
+    if excess > 0 {
+      expect game.take_back(player) fails TakeBackRefusal.over_limit(_)
+    } else {
+      game.take_back(player)
+      expect game.league == offer.preview(League(3))
+    }
+  }
+}
+
+type Move = release(Player) | trade(Trade)
+
+// A slow model, which knows nothing of taking back. It plays a window's moves from its start, and
+// returns none if a trade among them doesn't improve the rival's plan.
+fn replay(start: League, moves: [Move]) -> League? {
+  var league = copy start
+  for move in moves {
+    match move {
+      :release(player) => league.players.retain(it => it.id != player.id)
+      :trade(trade) => {
+        (plan, after) = (league.plan(trade.partner), trade.preview(league))
+        if plan.score(after, trade.partner) <= plan.score(league, trade.partner) { return none }
+        league = after
+      }
+    }
+  }
+
+  league
+}
+
+fn random_swap(game: Game, edit rng: Rng) -> Trade? {
+  partner = try rng.choice(rivals().filter(club => not game.has_dealt_with(club)))
+  gives = [try rng.choice(game.league.assets(home_club))]
+  swaps = game.league.assets(partner)
+    .map(asset => Trade { proposer: home_club, partner, gives, gets: [asset] })
+  rng.choice(swaps.filter(it => it.refusal(game.league) is none))
+}
+
+test "among trades, a take-back is the same as playing the window without that release" (
+  seed: u32,
+) {
+  set_time_limit(2m)
+  start = League(seed)
+  var game = Game(start), rng = random.new(seed), moves = List<Move>()
+  for _ in 0..30 {
+    match rng.below(3) {
+      0 => {
+        player = rng.choice(game.league.squad(home_club)) else continue
+        game.release(player)
+        moves.push(:release(player))
+      }
+      1 => {
+        swap = random_swap(game, edit rng) else continue
+        game.make_trade(swap)
+        moves.push(:trade(swap))
+      }
+      else => {
+        player = rng.choice(game.releases)?.player else continue
+        rest = moves.filter(it => it != :release(player))
+        before = copy game
+        if replay(start, rest) is some(league) and league.payroll(home_club) <= 110 {
+          game.take_back(player)
+          expect game.league == league and game.deals == before.deals
+          moves = rest
+        } else {
+          expect game.take_back(player) fails _
+          expect game == before
+        }
+      }
+    }
+  }
 }
 
 // This was saved before a release could be taken back.

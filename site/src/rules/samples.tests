@@ -155,6 +155,15 @@ pub fn first_league_without(names: [Text]) -> Game {
   game
 }
 
+fn own_pick_for(asset: Asset) -> Trade {
+  Trade { proposer: :puddleby, partner: :squall, gives: [:pick(puddleby_1)], gets: [asset] }
+}
+
+// Squall, which hoards picks, takes either of these two once Lulu Misty has been released.
+pub fn own_pick_for_vic() -> Trade { own_pick_for(named(League(3), "Vic Weir")) }
+
+pub fn own_pick_for_squalls() -> Trade { own_pick_for(:pick(Pick { year: 1, origin: :squall })) }
+
 // Mizzle's Year 1 pick was bought top 3 protected, and has just been sold back at the deadline.
 pub fn sold_back_to_mizzle() -> Game {
   var game = first_league_after([uma_and_ned_for_mizzle_1(:top_3)])
