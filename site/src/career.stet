@@ -18,6 +18,8 @@ pub live offers = @game.offers()
 
 pub fn release(player: Player) { @saved.change(it => it.release(player)) }
 
+pub fn take_back(player: Player) { @saved.change(it => it.take_back(player)) }
+
 pub fn make_trade(trade: Trade) { @saved.change(it => it.make_trade(trade)) }
 
 pub fn close_window() { @saved.change(it => it.close_window()) }

@@ -15,6 +15,10 @@ pub fn choose(tab: BrowserTab, name: Str) { tab.click(css(".holdings strong", te
 
 pub fn protect(tab: BrowserTab, pick: Str, terms: Str) { tab.type("Protection for {pick}", terms) }
 
+pub fn release(tab: BrowserTab, name: Str) {
+  for label in ["Squad", "Release {name}", "Let them go"] { tab.click(label) }
+}
+
 // Goes from the preseason to the end of the final.
 pub fn skip_season(tab: BrowserTab) {
   for label in ["Start the season", "Skip to the deadline"] { tab.click(label) }

@@ -140,19 +140,14 @@ test "where either of two releases would have done for a hoarder, just one can b
   expect game.take_back(founder(second)) fails TakeBackRefusal.against_plan(:squall)
 }
 
-test "no card in the first league stands in the way of a take-back, except by its wages" {
+test "no card in the first league stands in the way of a take-back" {
   player = each(League(3).squad(home_club))
   start = first_league_without([player.name])
   for offer in start.offers() {
     var game = copy start
     game.make_trade(offer)
-    excess = game.league.payroll(home_club) + player.wage() - 110
-    if excess > 0 {
-      expect game.take_back(player) fails TakeBackRefusal.over_limit(_)
-    } else {
-      game.take_back(player)
-      expect game.league == offer.preview(League(3))
-    }
+    game.take_back(player)
+    expect game.league == offer.preview(League(3))
   }
 }
 

@@ -9,6 +9,7 @@ import ../rules/league { wage_limit }
 import ../rules/lineup { is_starter, volunteer_rating }
 import ../rules/player { Player, last_age, last_rookie_age, newcomer_age, rookie_wage }
 import ./art { Portrait }
+import ./released { Released }
 import ./words { money, signed, tenths }
 
 pub data SquadRow {
@@ -60,7 +61,7 @@ pub view Squad() {
   <div class="screen">
     <section class="panel part">
       <div class="heading">
-        <h2>"Your squad"</h2>
+        <h2 id="squad" tabindex="-1">"Your squad"</h2>
         <p>"Players improve until 24, peak until 26, fade, and retire after {last_age}."</p>
       </div>
       <data_table.Table
@@ -74,6 +75,7 @@ pub view Squad() {
         }
       </data_table.Table>
     </section>
+    if not career.game.releases.is_empty() { <Released/> }
     <div class="columns">
       <section class="panel part">
         <h3>"Strength, if nobody comes or goes"</h3>
