@@ -21,7 +21,7 @@ h3 { font-size: 1.2rem }
 [role=tabpanel] { margin: 0; padding: 0 }
 
 /* The focus stays clear of the toolbar, and of the button at the foot of a narrow desk. */
-main :is(button, input, select, [data-tip]) { scroll-margin-block: 11rem 4rem }
+main :is(button, input, select, [data-tip], h2[tabindex]) { scroll-margin-block: 11rem 4rem }
 
 .page-width { width: min(100% - 2rem, 76rem); margin-inline: auto }
 .screen { display: grid; grid-template-columns: minmax(0, 1fr); gap: 1.5rem; padding-block: 1.25rem 3rem }

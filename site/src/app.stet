@@ -21,7 +21,7 @@ claim never uses Deal.new except [Game.make_trade]
 // Starting over is the one thing that erases the records, so it's always confirmed first.
 claim before career.start_over(_) { dialog.confirm returned true }
 
-// Nor can a release be undone.
+// So is a release, which can't be undone once its window has closed.
 claim before career.release(_) { dialog.confirm returned true }
 
 view Page() {

@@ -2,8 +2,8 @@ import json
 import test_tabs { css, open_blank_tab, open_tab, wait }
 import ./opening { choose, open_game, protect }
 import ./rules/samples {
-  finish_season, finish_year, first_league_after, haggling_career, own_pick_for_fitz,
-  uma_for_mizzle_2, twice_traded,
+  finish_season, finish_year, first_league_after, first_league_without, haggling_career,
+  own_pick_for_fitz, uma_for_mizzle_2, twice_traded,
 }
 
 with test_tabs
@@ -14,6 +14,7 @@ test "a new manager is welcomed, and can read the rules" {
   tab.click("How to play")
   expect tab.has_text(css("dialog"), "within £110k")
   expect tab.has_text(css("dialog"), "top 1, 2 or 3 protected")
+  expect tab.has_text(css("dialog"), "whom you’ve released until that window closes")
   tab.click("Got it")
   for label in ["Start the season", "Trades"] { tab.click(label) }
   expect tab.count(css(".welcome")) == 0
@@ -124,6 +125,21 @@ test "so does each that shows protection" {
     tab.click(screen)
     expect not tab.overflows_horizontally(css("html"))
   }
+}
+
+test "so does the list of releases, which takes a tap" {
+  set_time_limit(2m)
+  tab = open_blank_tab()
+  tab.add_touch_screen()
+  tab.resize(375, 800)
+  tab.store(:local, "career", json.encode(first_league_without(["Lulu Misty"])))
+  tab.visit("/")
+  tab.tap("Squad")
+  expect not tab.overflows_horizontally(css("html"))
+  tab.resize(320, 800)
+  expect tab.bounding_boxes(css("#released, #released button")).all(it => it.x + it.width <= 320.0)
+  tab.tap("Take back Lulu Misty")
+  expect tab.texts(css("#wages")) == ["£90k of £110k"]
 }
 
 test "random clicking breaks nothing" {

@@ -4,7 +4,7 @@ import ./opening { choose, open_game }
 import ./rules/club { rivals }
 import ./rules/game { Game }
 import ./rules/picks { Pick }
-import ./rules/samples { rate, star_league, twice_traded }
+import ./rules/samples { first_league_without, rate, star_league, twice_traded }
 import ./screens { Screen }
 
 with test_tabs
@@ -97,4 +97,26 @@ test "the focus stays on screen when the terms make the desk's answer taller tha
     box = tab.bounding_box(css("#verdict :focus"))
     expect box.y + box.height <= 600.0 and not box.overlaps(tab.bounding_box(css(".bar")))
   }
+}
+
+test "the keyboard can take players back, and keeps its place in view as the list shrinks" {
+  set_time_limit(2m)
+  tab = open_game(first_league_without(["Uma Park", "Enzo Silva"]))
+  tab.resize(each(375, 1280), 500)
+  tab.click("Squad")
+  tab.focus("Release Ned Pluvia")
+  for (name, key, heading) in [
+    ("Uma Park", "enter", "#released-title"),
+    ("Enzo Silva", "space", "#squad-title"),
+  ] {
+    // The table itself is the first stop.
+    for _ in 0..2 { tab.press("tab") }
+    expect tab.is_focused("Take back {name}")
+    tab.press(key)
+    expect tab.is_focused(css(heading))
+    (box, bar) = (tab.bounding_box(css(":focus")), tab.bounding_box(css(".bar")))
+    expect bar.y + bar.height <= box.y and box.y + box.height <= 500.0
+  }
+
+  expect tab.texts(css("#wages")) == ["£90k of £110k"]
 }

@@ -67,6 +67,12 @@ view Rules() {
     "The terms go with the pick, and end early only if its own club holds it as a window closes."
   </p>
   <p>
+    <b>"Releases. "</b>
+    "You can take back a player whom you’ve released until that window closes, from the list under "
+    "your squad. But once you’ve traded in the window, that can’t put you over the wage limit, "
+    "or spoil what the trade did for a rival’s plan."
+  </p>
+  <p>
     <b>"Plans. "</b>
     "“Worth” is the scouts’ price. A club that means to win now pays extra for today’s stars, "
     "one that’s growing for tomorrow’s, and a hoarder for picks. Plans can change each summer."

@@ -28,9 +28,9 @@ pub view Released() {
   ]
   live table = data_table.table(@players.map(row_for), row => "{row.id}", @columns, is_paged: false)
 
-  <section class="panel part" id="released" tabindex="-1" aria-label="Released this window">
+  <section class="panel part" id="released">
     <div class="heading">
-      <h2>"Released this window"</h2>
+      <h2 id="released-title" tabindex="-1">"Released this window"</h2>
       <p>"You can change your mind until the window closes."</p>
     </div>
     <data_table.Table table={@table} label="Released this window" class="ledger">
@@ -72,5 +72,5 @@ fn take_back(player: Player) {
   }
 
   // The button has gone, and so has the list if that was its last row.
-  Window.focus(if career.game.releases.is_empty() { "squad" } else { "released" })
+  Window.focus(if career.game.releases.is_empty() { "squad-title" } else { "released-title" })
 }

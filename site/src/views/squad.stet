@@ -61,7 +61,7 @@ pub view Squad() {
   <div class="screen">
     <section class="panel part">
       <div class="heading">
-        <h2 id="squad" tabindex="-1">"Your squad"</h2>
+        <h2 id="squad-title" tabindex="-1">"Your squad"</h2>
         <p>"Players improve until 24, peak until 26, fade, and retire after {last_age}."</p>
       </div>
       <data_table.Table
@@ -147,7 +147,9 @@ view Cell(player: Player, field: Str) {
 action ask_to_release(player: Player) {
   skip if running
 
-  detail = "They leave the league for good, and you get nothing back."
+  detail =
+    "You can take them back until this window closes, unless a trade has relied on their going. "
+      + "After that they leave the league for good, and you get nothing back."
   if await dialog.confirm(
     "Release {player.name}?",
     detail: detail,

@@ -25,6 +25,7 @@ test "a release is confirmed first, and outlasts a reload" {
   tab = open_game(Game(star_league()))
   tab.click("Squad")
   tab.click("Release Player 2")
+  expect tab.has_text(css("dialog"), "You can take them back until this window closes")
   tab.click("Cancel")
   expect tab.texts(css("#wages")) == ["£77k of £110k"]
   tab.click("Release Player 2")
