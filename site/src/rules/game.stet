@@ -11,8 +11,8 @@ import ./market
 import ./picks { Pick }
 import ./player { Player }
 import ./promises {
-  drafts_by_the_table, keeps_its_records, keeps_the_wage_limit, keeps_to_the_terms,
-  only_a_deal_or_settling_moves_picks,
+  drafts_by_the_table, keeps_faith_with_trades, keeps_its_records, keeps_the_wage_limit,
+  keeps_to_the_terms, only_a_deal_or_settling_moves_picks,
 }
 import ./releases { Bargain, Release }
 import ./scouting { Prospect, dice }
@@ -50,8 +50,13 @@ pub type Game {
   // Nothing is traded once the year's picks have been settled.
   claim if @is_window_open { @league.season.has_rounds_left() }
   claim can_all_be_paid(@league, @is_window_open)
+  // Only the manager's own releases can be taken back, and none outlasts its window.
   claim releases.are_latest(@releases, @departures, @league.year)
   claim @is_window_open or @releases.is_empty()
+  claim every method except [release, take_back, close_window] { @releases == old @releases }
+  claim every method except [make_trade, take_back, close_window] {
+    @releases.is_empty() or identical(@bargains, old @bargains)
+  }
   claim every method { keeps_its_records(old self, self) }
   claim every method { only_a_deal_or_settling_moves_picks(old self, self) }
   claim every method { keeps_to_the_terms(old self, self) }
@@ -76,7 +81,10 @@ pub type Game {
   claim every method except [start_next_year] {
     (old @league.season.rounds).is_prefix_of(@league.season.rounds)
   }
-  // A new game starts out so. Unlike the first claims, this isn't tested as a save is read.
+  // A new game starts out so. Unlike the first claims, these aren't tested as a save is read.
+  claim every method {
+    if keeps_faith_with_trades(old self) { keeps_faith_with_trades(self) }
+  }
   claim every method {
     if drafts_by_the_table(old self) { drafts_by_the_table(self) }
   }
@@ -88,6 +96,7 @@ pub fn Game.new(take league: League) -> Game {
   proved require ids.are_unique(league, [])
   proved require league.season.has_rounds_left() and can_all_be_paid(league, true)
   claim identical(result.league, league) and drafts_by_the_table(result)
+  claim keeps_faith_with_trades(result) and result.releases.is_empty()
 
   Game { league }
 }
@@ -109,6 +118,10 @@ pub fn Game.deals_this_window(self) -> List<Deal> {
 // A rival makes at most one trade with the manager in each window.
 pub fn Game.has_dealt_with(self, rival: Club) -> Bool {
   @deals_this_window().any(deal => deal.involves(rival) and deal.involves(home_club))
+}
+
+fn Game.has_traded_this_year(self) -> Bool {
+  @deals.any(deal => deal.year == @league.year and deal.involves(home_club))
 }
 
 // The offers that would leave the manager best off come first, and ties go by town.
@@ -157,6 +170,13 @@ pub fn Game.make_trade(edit self, trade: Trade) {
     identical(@league, trade.preview(old @league))
       and deal.is_record_of(trade, old @league)
       and deal.number == @deals.size
+  }
+
+  // It's kept for any take-back that might bear on it.
+  claim if succeeds and not @releases.is_empty() {
+    identical(@bargains, old @bargains + [Bargain { trade, before: old @league }])
+  } else {
+    identical(@bargains, old @bargains)
   }
 
   // The only protection that's added is what the trade names.
@@ -220,41 +240,120 @@ pub fn Game.release(edit self, player: Player) {
     @league.players == (old @league.players).filter(other => other != player)
       and @departures
         == old @departures + [Departure { player, year: @league.year, exit: :released }]
+      and @releases.map(it => it.player) == (old @releases).map(it => it.player) + [player]
   } else {
     identical(self, old self)
   }
+
+  // It keeps what's needed to put them back, and nothing else changes.
+  claim if succeeds {
+    (old @league.players).find(player) is some(place)
+      and @league.players == (old @league.players).without(place)
+      and @league.payroll(home_club) == (old @league).payroll(home_club) - player.wage()
+      and @releases == old @releases + [Release { player, place, earlier_bargains: @bargains.size }]
+  }
+
+  claim differs_only_in_who_has_left(old self, self) and identical(@bargains, old @bargains)
 
   if not @is_window_open { fail Closed.window_shut }
   if player.club != home_club { fail Refusal.not_owned }
   place = @league.players.find(player) else fail Refusal.not_owned
   @departures.push(summer.release(edit @league, player))
   @releases.push(Release { player, place, earlier_bargains: @bargains.size })
+  proof releases.losing_an_id_removes_its_place(old @league.players, place)
+}
+
+spec fn differs_only_in_who_has_left(was: Game, now: Game) -> Bool {
+  identical(now.league, League { ..was.league, players: now.league.players })
+    and now.is_window_open == was.is_window_open
+    and identical(now.deals, was.deals)
+    and now.selections == was.selections
+    and now.seasons == was.seasons
+    and now.settlements == was.settlements
 }
 
 // A trade stands, so taking a player back mustn't get round the rules that it had to meet.
 pub fn Game.take_back(edit self, player: Player) {
-  if not @is_window_open { fail Closed.window_shut }
-  index = @releases.find_where(it => it.player == player) else fail TakeBackRefusal.not_listed
-  excess = @league.payroll(home_club) + player.wage() - wage_limit
-  if excess > 0 and @deals_this_window().any(deal => deal.involves(home_club)) {
-    fail TakeBackRefusal.over_limit(excess)
+  claim if fails { identical(self, old self) }
+  claim if succeeds {
+    old @is_window_open and any it in old @releases { it.player == player }
   }
 
+  // They're in the squad once, just as they were, and nothing says that they ever left.
+  claim if succeeds {
+    player.club == home_club
+      and @league.players.has(player)
+      and @league.players.count(it => it.id == player.id) == 1
+      and (every it in @departures { it.player.id != player.id })
+      and (every it in @releases { it.player.id != player.id })
+  }
+
+  // Nobody else comes, goes or leaves the list, and no trade is undone.
+  claim if succeeds {
+    @league.players.filter(it => it.id != player.id) == old @league.players
+  }
+
+  claim every was in old @releases {
+    was.player == player or any it in @releases { it.player == was.player }
+  }
+
+  claim every it in @releases {
+    any was in old @releases { it.player == was.player }
+  }
+
+  claim differs_only_in_who_has_left(old self, self)
+
+  // The latest release is undone to the letter.
+  claim if succeeds and (old @releases).last() is some(latest) and latest.player == player {
+    players = old @league.players
+    @league.players == players[..latest.place] + [player] + players[latest.place..]
+      and old @releases == @releases + [latest]
+      and (old @departures)[..old @departures.size - 1] == @departures
+      and (latest.earlier_bargains != @bargains.size or identical(@bargains, old @bargains))
+  }
+
+  // Each trade since the release is now judged with them in the squad.
+  claim every it in old @releases {
+    if succeeds and it.player == player { releases.are_as_if_kept(old @bargains, @bargains, it) }
+  }
+
+  // Only a trade can stand in the way.
+  claim every it in old @releases {
+    if it.player == player {
+      is_affordable = (old @league).payroll(home_club) + player.wage() <= 110
+      as_if = releases.as_if_kept(old @bargains, it)
+      succeeds
+        == ((is_affordable or not old @has_traded_this_year())
+          and every bargain in as_if[it.earlier_bargains..] { bargain.improves_plans() })
+    }
+  }
+
+  if not @is_window_open { fail Closed.window_shut }
+  index = @releases.find_where(it => it.player == player) else fail TakeBackRefusal.not_listed
+
+  // Nobody is listed twice.
+  prove every other, it in @releases { other == index or it.player.id != player.id }
+
+  // Wages rise only in the summer, so a trade in an earlier window never comes into this.
+  excess = @league.payroll(home_club) + player.wage() - wage_limit
+  if excess > 0 and @has_traded_this_year() { fail TakeBackRefusal.over_limit(excess) }
   bargains = releases.as_if_kept(@bargains, @releases[index])
-  if bargains[@releases[index].earlier_bargains..].filter_map(it => it.loser()).first()
-      is some(rival) {
-    fail TakeBackRefusal.against_plan(rival)
+  for bargain in bargains[@releases[index].earlier_bargains..] {
+    if bargain.loser() is some(rival) { fail TakeBackRefusal.against_plan(rival) }
   }
 
   @bargains = bargains
   _ = @departures.remove(@departures.size - @releases.size + index)
-  @league.players.insert(releases.withdraw(edit @releases, index), player)
+  place = releases.withdraw(edit @releases, index)
+  @league.players.insert(place, player)
+  proof releases.one_more_player(old @league, @league, player, place)
 }
 
 // The season can't go on while the manager's club is over the wage limit.
 pub fn Game.close_window(edit self) {
   claim identical(@league, League { ..old @league, picks: @league.picks })
   claim @is_window_open == (old @is_window_open and @league.payroll(home_club) > 110)
+  claim if @is_window_open { identical(self, old self) }
 
   if @league.payroll(home_club) > wage_limit { return }
   @settlements.append(settlement.lapse(edit @league.picks, @deals.size))
@@ -271,7 +370,7 @@ spec fn was_just_traded(player: Player, was: Game, now: Game) -> Bool {
 
 // As a window opens, one rival that wants to win goes shopping at one that's hoarding.
 fn Game.open_window(edit self) {
-  proved require @league.season.has_rounds_left()
+  proved require @league.season.has_rounds_left() and @releases.is_empty()
   claim @is_window_open and @departures == old @departures
   claim @league.season == old @league.season
   claim every pick: Pick {

@@ -5,6 +5,7 @@ import ./forecast { odds }
 import ./game { Game }
 import ./market
 import ./picks { Pick }
+import ./player { Player }
 import ./summer { Departure }
 import ./trade { Trade }
 import ./worth { worth }
@@ -101,6 +102,28 @@ pub spec fn keeps_the_wage_limit(was: Game, now: Game) -> Bool {
 
 spec fn can_carry_on(club: Club, game: Game) -> Bool {
   game.league.payroll(club) <= 110 or (club == :puddleby and game.is_window_open)
+}
+
+// Whoever has been taken back, a manager who has traded this year is within the wage limit, and
+// the trades that a take-back bears on still improve the rivals' plans.
+pub spec fn keeps_faith_with_trades(game: Game) -> Bool {
+  (every it in game.bargains { it.improves_plans() }) and every deal in game.deals {
+    deal.year <= game.league.year
+      and if deal.year == game.league.year and deal.involves(:puddleby) {
+        game.league.payroll(:puddleby) <= 110
+      }
+  }
+}
+
+// Releasing a player and taking them straight back is never refused, and leaves the game just as it
+// was, so nothing that happens afterward can differ. This is here only to be proved.
+pub fn release_and_take_back(edit game: Game, player: Player) {
+  proved require keeps_faith_with_trades(game)
+  require game.is_window_open and player.club == :puddleby and game.league.players.has(player)
+  claim succeeds and identical(game, old game)
+
+  game.release(player)
+  game.take_back(player)
 }
 
 // No pick has been used twice, and this year's went at the positions that their original clubs

@@ -16,8 +16,19 @@ pub Release is Json
 pub data Bargain { trade: Trade, before: League }
 pub Bargain is Json
 
+pub spec fn Bargain.improves_plans(self) -> Bool {
+  every club: Club {
+    if @trade.involves(club) and club.is_rival() {
+      plan = @before.plan(club)
+      plan.score(@trade.preview(@before), club) > plan.score(@before, club)
+    }
+  }
+}
+
 // A rival in the trade whose plan it doesn't improve.
 pub fn Bargain.loser(self) -> Club? {
+  claim (result is none) == @improves_plans()
+
   after = @trade.preview(@before)
   [@trade.proposer, @trade.partner].first_where(club => {
     plan = @before.plan(club)
@@ -25,8 +36,18 @@ pub fn Bargain.loser(self) -> Club? {
   })
 }
 
-// The same trades, with the player in the squad for those that came after their release.
+// They're the same trades, with the player in the squad for those that came after their release.
+pub spec fn are_as_if_kept(was: [Bargain], now: [Bargain], release: Release) -> Bool {
+  now.size == was.size and every i, bargain in was {
+    (had, has) = (bargain.before.players, now[i].before.players)
+    identical(now[i], Bargain { ..bargain, before: League { ..bargain.before, players: has } })
+      and has == if i < release.earlier_bargains { had } else { had + [release.player] }
+  }
+}
+
 pub fn as_if_kept(take bargains: List<Bargain>, release: Release) -> List<Bargain> {
+  claim are_as_if_kept(old bargains, result, release)
+
   for later in release.earlier_bargains..bargains.size {
     bargains[later].before.players.push(release.player)
   }
@@ -45,10 +66,52 @@ pub spec fn are_latest(releases: [Release], departures: [Departure], year: Int) 
 
 // Leaves the list as if that release had never been made, and returns where its player now belongs.
 pub fn withdraw(edit releases: List<Release>, index: Int) -> Int {
+  claim releases.size == old releases.size - 1 and every i, it in releases {
+    it.player == (old releases)[if i < index { i } else { i + 1 }].player
+  }
+
+  claim if index == releases.size {
+    releases == (old releases)[..index] and result == (old releases)[index].place
+  }
+
   var place = releases.remove(index).place
   for later in index..releases.size {
     if releases[later].place < place { place -= 1 } else { releases[later].place += 1 }
   }
 
   place
+}
+
+// Two leagues that differ by one player differ by just that player's wage.
+pub proof fn one_more_player(fewer: League, more: League, player: Player, place: Int) {
+  require 0 <= place <= fewer.players.size
+  require more.players == fewer.players[..place] + [player] + fewer.players[place..]
+  claim more.payroll(player.club) == fewer.payroll(player.club) + player.wage()
+  claim if every it in fewer.players { it.id != player.id } {
+    more.players.filter(it => it.id != player.id) == fewer.players
+  }
+
+  (ahead, behind) = (fewer.players[..place], fewer.players[place..])
+  prove fewer.players == ahead + behind
+  filter_join(ahead, behind, it => it.club == player.club)
+  filter_join(ahead, [player], it => it.club == player.club)
+  filter_join(ahead + [player], behind, it => it.club == player.club)
+  filter_join(ahead, [player], it => it.id != player.id)
+  filter_join(ahead + [player], behind, it => it.id != player.id)
+  if every it in fewer.players { it.id != player.id } {
+    filter_all(ahead, it => it.id != player.id)
+    filter_all(behind, it => it.id != player.id)
+  }
+}
+
+pub proof fn losing_an_id_removes_its_place(players: [Player], place: Int) {
+  require 0 <= place < players.size and players.count(it => it.id == players[place].id) == 1
+  claim players.filter(it => it.id != players[place].id) == players.without(place)
+
+  (ahead, player, behind) = (players[..place], players[place], players[place + 1..])
+  prove players == ahead + [player] + behind
+  filter_join(ahead, [player], it => it.id != player.id)
+  filter_join(ahead + [player], behind, it => it.id != player.id)
+  filter_all(ahead, it => it.id != player.id)
+  filter_all(behind, it => it.id != player.id)
 }

@@ -6,7 +6,7 @@ import ./ids { bearers }
 import ./league { League, wage_limit }
 import ./lineup
 import ./plan { next_plan }
-import ./player { Player, is_a_year_older }
+import ./player { Player, is_a_year_older, wage_owed }
 import ./scouting { dice, roll_luck }
 import ./season { Season }
 import ./worth { player_worth }
@@ -232,8 +232,10 @@ pub fn release(edit league: League, player: Player) -> Departure {
   claim result == Departure { player, year: league.year, exit: :released }
   claim league.players == (old league).players.filter(other => other.id != player.id)
   claim every other in (old league).players { other == player or league.players.has(other) }
+  claim league.payroll(player.club) == (old league).payroll(player.club) - player.wage()
 
   league.players.retain(other => other.id != player.id)
+  proof a_wage_leaves_with_its_player(old league.players, player)
   prove every club: Club {
     club == player.club or league.squad(club) == (old league).squad(club)
   } by {
@@ -252,5 +254,18 @@ proof fn losing_an_outsider_keeps_a_squad(players: [Player], id: Int, club: Club
 
   if players.size > 0 {
     losing_an_outsider_keeps_a_squad(players[..players.size - 1], id, club)
+  }
+}
+
+proof fn a_wage_leaves_with_its_player(players: [Player], player: Player) {
+  require every it in players { it.id != player.id or it == player }
+
+  spec squad = players.filter(it => it.club == player.club)
+  spec rest = players.filter(it => it.id != player.id).filter(it => it.club == player.club)
+  claim squad.sum(it => wage_owed(it))
+    == rest.sum(it => wage_owed(it)) + players.count(it => it.id == player.id) * wage_owed(player)
+
+  if players.size > 0 {
+    a_wage_leaves_with_its_player(players[..players.size - 1], player)
   }
 }
