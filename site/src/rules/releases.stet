@@ -92,11 +92,6 @@ pub proof fn one_more_player(fewer: League, more: League, player: Player, place:
   }
 
   (ahead, behind) = (fewer.players[..place], fewer.players[place..])
-  prove fewer.players == ahead + behind
-  filter_join(ahead, behind, it => it.club == player.club)
-  filter_join(ahead, [player], it => it.club == player.club)
-  filter_join(ahead + [player], behind, it => it.club == player.club)
-  filter_join(ahead, [player], it => it.id != player.id)
   filter_join(ahead + [player], behind, it => it.id != player.id)
   if every it in fewer.players { it.id != player.id } {
     filter_all(ahead, it => it.id != player.id)
@@ -109,9 +104,5 @@ pub proof fn losing_an_id_removes_its_place(players: [Player], place: Int) {
   claim players.filter(it => it.id != players[place].id) == players.without(place)
 
   (ahead, player, behind) = (players[..place], players[place], players[place + 1..])
-  prove players == ahead + [player] + behind
-  filter_join(ahead, [player], it => it.id != player.id)
-  filter_join(ahead + [player], behind, it => it.id != player.id)
-  filter_all(ahead, it => it.id != player.id)
   filter_all(behind, it => it.id != player.id)
 }
