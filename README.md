@@ -76,6 +76,9 @@ These are proved, for calls that return without a panic. The files are in site/s
 | Fair trades are accepted | In an open window, a trade goes through exactly when it meets those rules and the ones under “Protected picks” and “What was decided”. The game never trades on the manager’s behalf. | trade, game |
 | No two players share an id | That includes those who have left, and those who have just been chosen. | ids, game |
 | Nobody is released by mistake | The manager’s release removes the very player who was named, or fails and changes nothing. Once a rival has made its summer cuts, it has no room for anyone whom it released. | game, summer |
+| Only this window’s releases can be taken back | A player is listed only by the manager’s release, and stays listed until they’re taken back or the window closes. Only someone who’s listed can be taken back. They’re then in the squad once, unchanged, with no record of having left, and nobody else moves. A refusal changes nothing. Every other departure is final. | game, releases, promises |
+| Going straight back changes nothing | Releasing a player and taking them straight back is never refused, and leaves the whole game exactly as it was. That’s proved for a game that was played from the start. | promises |
+| A take-back can’t get round a trade’s rules | A manager who has traded is never over the wage limit again that year. Each trade made since a release still improves the rival’s plan with those who were taken back in the squad. Nothing else stops a listed player from coming back. | game, releases, promises |
 | Haggling does no harm | It never returns a trade that would be refused for its terms. If the trade was already agreed, the worth that the manager gets, less what they give, doesn’t fall. | market |
 | An offer’s card comes true | The positions and totals that are worked out for after a trade are those of the league once it’s made. The offers are in order of worth got less given, and then by town, and none is left out of that order while its rival is free to deal. | promises, game |
 | A finished season leaves no doubt | A pick has eight chances. It’s settled exactly when its year’s 14 rounds are played, and then its true position has 100% and the others have none. | forecast |
@@ -95,6 +98,8 @@ These are only tested:
 - The record of a deal’s terms and of each settlement, which the wall and the draft print, and which
   reason the desk gives for a pick that can’t be protected.
 - That a career with no protection plays as it did before. A test replays one that earlier code saved.
+- That a player who’s taken back after other moves regains their place in the league’s order, which
+  deals out the summer’s luck. Random windows are compared with a replay that leaves out the release.
 - That a card and the desk print the figures that the rules work out, and that the cards are the
   first three offers. Page tests take offers, and compare each card with the desk afterward.
 - The fixtures, each side’s chance of winning, the order of a year’s phases, who is recorded as
@@ -112,9 +117,10 @@ These are only tested:
 These are checked as the page runs:
 
 - A saved game is treated as unreadable if two players share an id, a turn of the draft is missing,
-  a pick was used by a club that didn’t own it, a window is open after round 14, or a protected pick
-  couldn’t be paid. No pick being used twice, or out of its position, is proved for a game that was
-  played from the start, and isn’t checked in a save edited by hand.
+  a pick was used by a club that didn’t own it, a window is open after round 14, a protected pick
+  couldn’t be paid, or someone is listed who isn’t among the manager’s latest releases in an open
+  window. No pick being used twice, or out of its position, is proved for a game that was played
+  from the start, and isn’t checked in a save edited by hand.
 - That the game accepts the trade which two rivals make as a window opens. If it didn’t, that step
   would panic.
 
@@ -180,6 +186,9 @@ The brief left these open.
 
 - A rival prices players whom it may not be able to keep. Its plan and its prices ignore next
   summer’s wages and its squad’s size, so it may release a newcomer whose pick it paid for.
+- A take-back doesn’t reopen a trade’s price. You can release a star, sell your own pick while it’s
+  worth more, and take the star back, so long as the rival’s plan still gains. Refusing that would
+  also block take-backs after many ordinary offers, which rivals price to the edge.
 - A save that was edited by hand isn’t always refused. One in which a pick was used twice loads and
   plays on.
 - If the browser is killed, the last minute of play can be lost.
@@ -187,8 +196,8 @@ The brief left these open.
 ## The code
 
 - site/src/rules has the game, with no vars or views. Start with game.stet and trade.stet.
-  settlement.stet ends a pick’s protection. promises.stet and ids.stet spell out what the claims on
-  `Game` mean.
+  settlement.stet ends a pick’s protection, and releases.stet has what a take-back needs.
+  promises.stet and ids.stet spell out what the claims on `Game` mean.
 - site/src has the page’s state: the saved career, the trade on the table, and the match on screen.
 - site/src/views has the screens, with their style sheets beside them.
 - site/src/old_saves has careers that earlier code saved, which tests open.

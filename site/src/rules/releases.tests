@@ -140,6 +140,15 @@ test "where either of two releases would have done for a hoarder, just one can b
   expect game.take_back(founder(second)) fails TakeBackRefusal.against_plan(:squall)
 }
 
+test "a trade's price isn't reopened, so long as the rival's plan still gains" {
+  sale = Trade { ..own_pick_for_vic(), gets: [:player(founder("Milo Nimbus").id)] }
+  expect sale.refusal(League(3)) == :too_cheap(:squall)
+  var game = first_league_without(["Lulu Misty"])
+  game.make_trade(sale)
+  game.take_back(founder("Lulu Misty"))
+  expect game.league == sale.preview(League(3))
+}
+
 test "no card in the first league stands in the way of a take-back" {
   player = each(League(3).squad(home_club))
   start = first_league_without([player.name])
