@@ -59,11 +59,12 @@ Everyone’s first league is the same. “New league” draws a random one.
 
 ## The rules that it keeps
 
-These are proved, for calls that return without a panic. The files are in site/src/rules.
+These are proved for a game that was played from the start, and for steps that end without a panic.
+The files are in site/src/rules.
 
 | Rule | What’s proved | Where |
 |-|-|-|
-| Every future pick has exactly one owner | Each pick of this year and the next two is in one club’s holdings, once, and in no other’s. A method of `Game` moves a pick only by settling a protected one, or by recording a deal that names it, and then it goes from its owner to the other club. | picks, trade, promises |
+| Every future pick has exactly one owner | Each pick of this year and the next two is in one club’s holdings, once, and in no other’s. A pick changes hands only when a protected pick is settled, or in a recorded trade that names it. A trade takes it from its owner to the other club. | picks, trade, promises |
 | A protected pick is paid exactly once | It’s settled as round 14 of its year ends, before anyone can use it. If it’s within its terms, its original club gets it back and its last owner gets the backup, and otherwise neither moves. Neither is then protected, so neither is settled again. | promises, settlement |
 | Terms stand until they’re settled | Until then the backup stays with its club, unprotected, and no trade has it. The terms never change, and end early exactly when the original club holds the pick as a window closes. | promises, settlement, trade |
 | Only the manager adds protection | A trade protects just the picks that it names, and only as “The terms” allow. No offer, and no trade that the game makes between rivals, adds any. Haggling returns the terms that it was given. | trade, game, market |
@@ -71,18 +72,18 @@ These are proved, for calls that return without a panic. The files are in site/s
 | Each pick is used once, by its owner | The year can’t end until all eight are used, and none is used twice. A rival can’t use the manager’s. The newcomer joins the owner’s club, though a rival may release or trade them that same summer. | game, promises, summer |
 | A pick’s position comes from its original club’s finish | The table goes by matches won, then by baskets scored less those conceded, and then by town. The final isn’t counted, and no result is changed within its year. Picks are used in the reverse of their original clubs’ order. | contest, season, promises |
 | Rivals accept only trades that improve their stated plan | After a trade, each rival in it scores strictly higher by its plan, which changes only in the summer. That covers trades between two rivals. A strength is that of the best lineup that the club could field, now or after two summers without luck. | trade, game, plan, lineup |
-| No completed trade leaves either club over the wage limit | After any method of `Game` makes a deal, both payrolls are at most £110k. No club that began under that ever plays while over it. A payroll is the sum of the club’s wages. A wage is £5k up to the age of 22, and then from £2k to £60k, by a formula of the rating. | trade, game, promises, league, player |
+| No completed trade leaves either club over the wage limit | After any trade, both payrolls are at most £110k. No club that began within the limit ever plays while over it. A payroll is the sum of the club’s wages. A wage is £5k up to the age of 22, and then from £2k to £60k, by a formula of the rating. | trade, game, promises, league, player |
 | A trade does what it says | The named players change clubs, and nobody else does. The deal that’s recorded has the trade’s clubs, date and assets, and is never rewritten. A refused trade changes nothing. | trade, game, history |
 | Fair trades are accepted | In an open window, a trade goes through exactly when it meets those rules and the ones under “Protected picks” and “What was decided”. The game never trades on the manager’s behalf. | trade, game |
 | No two players share an id | That includes those who have left, and those who have just been chosen. | ids, game |
 | Nobody is released by mistake | The manager’s release removes the very player who was named, or fails and changes nothing. Once a rival has made its summer cuts, it has no room for anyone whom it released. | game, summer |
 | Only this window’s releases can be taken back | A player is listed only by the manager’s release, and stays listed until they’re taken back or the window closes. Only someone who’s listed can be taken back. They’re then in the squad once, unchanged, with no record of having left, and nobody else moves. A refusal changes nothing. Every other departure is final. | game, releases, promises |
-| Going straight back changes nothing | Releasing a player and taking them straight back is never refused, and leaves the whole game exactly as it was. That’s proved for a game that was played from the start. | promises |
-| A take-back can’t get round a trade’s rules | A manager who has traded is never over the wage limit again that year. Each trade made since a release still improves the rival’s plan with those who were taken back in the squad. Nothing else stops a listed player from coming back. | game, releases, promises |
-| Haggling does no harm | It never returns a trade that would be refused for its terms. If the trade was already agreed, the worth that the manager gets, less what they give, doesn’t fall. | market |
-| An offer’s card comes true | The positions and totals that are worked out for after a trade are those of the league once it’s made. The offers are in order of worth got less given, and then by town, and none is left out of that order while its rival is free to deal. | promises, game |
-| A finished season leaves no doubt | A pick has eight chances. It’s settled exactly when its year’s 14 rounds are played, and then its true position has 100% and the others have none. | forecast |
-| A hoarder’s trade for no pick is explained | The rule for showing the desk’s sentence holds for every such trade that a hoarder accepts from the manager. Whenever it holds, they gain no pick, and the picks that they keep are worth more in total. | trade |
+| Going straight back changes nothing | Releasing a player and taking them straight back is never refused, and leaves the whole game exactly as it was. | promises |
+| A take-back can’t get round the wage limit or a rival’s plan | A manager who has traded is never over the wage limit again that year. A player comes back only if each trade since their release would still have improved the rival’s plan with them in the squad. That’s judged with anyone else who’s listed still out, so the order can matter. Nothing else stops a take-back, not even a price that’s no longer fair. | game, releases, promises |
+| Haggling never spoils a trade | It only suggests a trade that the rival would accept, and that both clubs can afford. If the trade was already agreed, the manager’s gain doesn’t fall. That’s the worth got less the worth given, and ignores any effect on their strength or their other picks. | market |
+| An offer’s card comes true | The positions and totals that are worked out for after a trade are those of the league once it’s made. The offers are ranked by the manager’s gain, and then by town. No offer is left out of the ranking while its rival is free to deal. | promises, game |
+| A finished season leaves no doubt | A pick’s position is called certain exactly when its year’s 14 rounds have been played. Its true position then has a chance of 100%, and the other seven have none. | forecast |
+| A hoarder’s trade for no pick is explained | Whenever a hoarder accepts a trade of the manager’s that brings it no pick, the desk has an explanation to show. That explanation is always true: the hoarder gains no pick, and those that it keeps are worth more in total. | trade |
 | Players improve, peak and fade | Each summer ages every player. Within a scale of 30 to 99, a rating rises until the age of 24, moves by at most 2 a summer until 26, and then falls. Players retire after 30. | player, summer |
 
 Three claims in site/src/app.stet cover the whole page: only `Game.make_trade` calls `Deal.new`, and
@@ -94,12 +95,15 @@ These are only tested:
 
 - What players and picks are worth, and the prices that a rival puts on them. So a hoarder’s gain, a
   fair price, a card’s totals and haggling’s gain are proved only in terms of those figures.
-- A pick’s likely position, and its chances until it’s settled, including that they add up to 100%.
+- That the manager’s gain from a trade is worked out correctly from its two totals. The proofs about
+  haggling and the order of offers take that on trust.
+- A pick’s likely position, and its chances before round 14 ends, including that they add up to 100%.
 - The record of a deal’s terms and of each settlement, which the wall and the draft print, and which
   reason the desk gives for a pick that can’t be protected.
 - That a career with no protection plays as it did before. A test replays one that earlier code saved.
-- That a player who’s taken back after other moves regains their place in the league’s order, which
-  deals out the summer’s luck. Random windows are compared with a replay that leaves out the release.
+- Two things about a take-back that follows other moves: that the player regains their place in the
+  league’s order, which deals out the summer’s luck, and that the game still knows which trades came
+  after each listed release. Random windows are compared with a replay that leaves out the release.
 - That a card and the desk print the figures that the rules work out, and that the cards are the
   first three offers. Page tests take offers, and compare each card with the desk afterward.
 - The fixtures, each side’s chance of winning, the order of a year’s phases, who is recorded as
@@ -107,8 +111,8 @@ These are only tested:
 - Which plan a rival takes up, and which players it chooses to release.
 - That a new league’s clubs begin under the wage limit, and that playing a round moves no player
   except by a deal.
-- That offers are found at all, and that haggling does as well as adding one asset by hand. It’s
-  proved that no offer is refused for its terms.
+- That offers are found at all. It’s proved that a rival would accept any offer that it makes.
+- That haggling keeps what’s on the table, and does as well as adding one asset by hand.
 - How the history wall follows a deal onward, with the wins and titles that it credits. It’s
   compared after every step of random careers with an onlooker who follows each asset as it goes.
 - Saving, a game that’s open in two tabs, the keyboard, what the page draws, and that a button passes
@@ -119,8 +123,7 @@ These are checked as the page runs:
 - A saved game is treated as unreadable if two players share an id, a turn of the draft is missing,
   a pick was used by a club that didn’t own it, a window is open after round 14, a protected pick
   couldn’t be paid, or someone is listed who isn’t among the manager’s latest releases in an open
-  window. No pick being used twice, or out of its position, is proved for a game that was played
-  from the start, and isn’t checked in a save edited by hand.
+  window. A save isn’t checked for a pick that was used twice, or out of its position.
 - That the game accepts the trade which two rivals make as a window opens. If it didn’t, that step
   would panic.
 
