@@ -4,8 +4,8 @@ import ./game { Closed, Game, TakeBackRefusal }
 import ./league { League }
 import ./player { Rating }
 import ./samples {
-  rate, finish_year, first_league_without, own_pick_for_squalls, own_pick_for_vic, play_to_round,
-  player_named,
+  rate, finish_year, first_league_without, own_pick_for_milo, own_pick_for_squalls,
+  own_pick_for_vic, play_to_round, player_named,
 }
 
 fn founder(name: Str) -> Player { player_named(League(3), name) }
@@ -140,13 +140,18 @@ test "where either of two releases would have done for a hoarder, just one can b
   expect game.take_back(founder(second)) fails TakeBackRefusal.against_plan(:squall)
 }
 
-test "a trade's price isn't reopened, so long as the rival's plan still gains" {
-  sale = Trade { ..own_pick_for_vic(), gets: [:player(founder("Milo Nimbus").id)] }
+test "a release can't make a trade seem to meet a rival's price" {
+  sale = own_pick_for_milo()
   expect sale.refusal(League(3)) == :too_cheap(:squall)
-  var game = first_league_without(["Lulu Misty"])
-  game.make_trade(sale)
-  game.take_back(founder("Lulu Misty"))
-  expect game.league == sale.preview(League(3))
+  var game = first_league_without(["Lulu Misty", "Enzo Silva"])
+  game.make_trade(each(sale, sale.reversed()))
+  before = copy game
+  expect game.take_back(founder("Lulu Misty")) fails _
+  expect game == before
+
+  // The price didn't depend on Enzo's going.
+  game.take_back(founder("Enzo Silva"))
+  expect game.take_back(founder("Lulu Misty")) fails _
 }
 
 test "no card in the first league stands in the way of a take-back" {

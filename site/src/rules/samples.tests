@@ -3,7 +3,7 @@ import ./club { Club }
 import ./game { Game }
 import ./league { Asset, League, wage_limit }
 import ./market
-import ./picks { Pick, Protection }
+import ./picks { Pick, Protection, picks_on_offer }
 import ./plan { Plan }
 import ./player { Age, Player, Rating, Role }
 import ./trade { Trade }
@@ -114,7 +114,21 @@ pub fn player_named(league: League, name: Str) -> Player {
   league.players.first_where(it => it.name == name) else panic("no such player")
 }
 
-pub fn named(league: League, name: Str) -> Asset { :player(player_named(league, name).id) }
+// A player, or a pick by its title.
+pub fn named(league: League, name: Str) -> Asset {
+  if picks_on_offer(league.year).first_where(it => it.title() == name) is some(pick) {
+    return :pick(pick)
+  }
+
+  :player(player_named(league, name).id)
+}
+
+// The manager's trade with whichever rival has the first thing that's asked for.
+pub fn swap_of(league: League, gives: [Text], gets: [Text]) -> Trade {
+  wanted = gets.map(name => named(league, name))
+  partner = Club.all.first_where(club => league.owns(club, wanted[0])) else panic("no owner")
+  Trade { proposer: :puddleby, partner, gives: gives.map(name => named(league, name)), gets: wanted }
+}
 
 pub fn protecting(trade: Trade, pick: Pick, protection: Protection?) -> Trade {
   Trade { ..trade, terms: Map.of_pairs([(pick, protection else return trade)]) }
@@ -159,7 +173,9 @@ fn own_pick_for(asset: Asset) -> Trade {
   Trade { proposer: :puddleby, partner: :squall, gives: [:pick(puddleby_1)], gets: [asset] }
 }
 
-// Squall, which hoards picks, takes either of these two once Lulu Misty has been released.
+// Squall, which hoards picks, takes any of these three once Lulu Misty has been released.
+pub fn own_pick_for_milo() -> Trade { own_pick_for(named(League(3), "Milo Nimbus")) }
+
 pub fn own_pick_for_vic() -> Trade { own_pick_for(named(League(3), "Vic Weir")) }
 
 pub fn own_pick_for_squalls() -> Trade { own_pick_for(:pick(Pick { year: 1, origin: :squall })) }
