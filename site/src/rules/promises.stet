@@ -105,9 +105,9 @@ spec fn can_carry_on(club: Club, game: Game) -> Bool {
 }
 
 // Whoever has been taken back, a manager who has traded this year is within the wage limit, and
-// the trades that a take-back bears on still improve the rivals' plans.
+// the trades that a take-back bears on still meet the rivals' plans and prices.
 pub spec fn keeps_faith_with_trades(game: Game) -> Bool {
-  (every it in game.bargains { it.improves_plans() }) and every deal in game.deals {
+  (every it in game.bargains { it.trade.satisfies_rivals(it.before) }) and every deal in game.deals {
     deal.year <= game.league.year
       and if deal.year == game.league.year and deal.involves(:puddleby) {
         game.league.payroll(:puddleby) <= 110

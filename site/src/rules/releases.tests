@@ -168,7 +168,7 @@ test "no card in the first league stands in the way of a take-back" {
 type Move = release(Player) | trade(Trade)
 
 // A slow model, which knows nothing of taking back. It plays a window's moves from its start, and
-// returns none if a trade among them doesn't improve the rival's plan.
+// returns none if a trade among them doesn't meet the rival's plan and price.
 fn replay(start: League, moves: [Move]) -> League? {
   var league = copy start
   for move in moves {
@@ -177,6 +177,7 @@ fn replay(start: League, moves: [Move]) -> League? {
       :trade(trade) => {
         (plan, after) = (league.plan(trade.partner), trade.preview(league))
         if plan.score(after, trade.partner) <= plan.score(league, trade.partner) { return none }
+        if plan.price(after, trade.gives) < plan.price(after, trade.gets) { return none }
         league = after
       }
     }

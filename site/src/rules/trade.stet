@@ -194,13 +194,22 @@ pub spec fn are_own_assets(league: League, club: Club, assets: [Asset]) -> Bool 
   }
 }
 
-// The partner can give and afford its side, and if it's a rival, it gains and isn't shortchanged.
-spec fn suits_partner(trade: Trade, before: League, after: League) -> Bool {
+// If the partner is a rival, it gains by its plan and isn't shortchanged.
+spec fn satisfies_partner(trade: Trade, before: League, after: League) -> Bool {
   (club, plan) = (trade.partner, before.plan(trade.partner))
-  if not are_own_assets(before, club, trade.gets) or after.payroll(club) > 110 { return false }
   club == :puddleby
     or (plan.score(after, club) > plan.score(before, club)
       and plan.price(after, trade.gives) >= plan.price(after, trade.gets))
+}
+
+pub spec fn Trade.satisfies_rivals(self, league: League) -> Bool {
+  satisfies_partner(self, league, @preview(league))
+    and satisfies_partner(@reversed(), league, @preview(league))
+}
+
+// The partner can give its side, and afford the other.
+spec fn is_open_to_partner(trade: Trade, before: League, after: League) -> Bool {
+  are_own_assets(before, trade.partner, trade.gets) and after.payroll(trade.partner) <= 110
 }
 
 // No backup is in the trade. Each pick that it protects is this year's or next year's, has no terms
@@ -222,8 +231,9 @@ pub spec fn Trade.respects_protection(self, league: League) -> Bool {
 pub spec fn Trade.suits_both(self, league: League) -> Bool {
   @proposer != @partner
     and @respects_protection(league)
-    and suits_partner(self, league, @preview(league))
-    and suits_partner(@reversed(), league, @preview(league))
+    and is_open_to_partner(self, league, @preview(league))
+    and is_open_to_partner(@reversed(), league, @preview(league))
+    and @satisfies_rivals(league)
 }
 
 pub fn Trade.complete(self, edit league: League) {
