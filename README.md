@@ -52,9 +52,11 @@ Everyone’s first league is the same. “New league” draws a random one.
   never gone. Closing the window makes its releases final, and a reload closes nothing.
 - **A trade that you’ve made stands,** so a take-back mustn’t get round the rules that it had to meet.
   It’s refused, and the page says why, in two cases:
+  - You’ve made a trade since the release that wouldn’t have met the rival’s plan or its price with
+    the player in your squad. Ordinary offers can do that, since a release changes what picks are
+    worth. The page names the rival in the earliest such trade.
   - You’ve traded in this window, and it would take you over the wage limit. Make room, and try again.
-  - You’ve made a trade since the release that wouldn’t have improved the rival’s plan with the player
-    in your squad. That can happen with a hoarder, since a release changes what picks are worth.
+    That’s given as the reason only if it’s all that stands in the way.
 - **Releases in an old save are final,** since it doesn’t say in which window they were made.
 
 ## The rules that it keeps
@@ -79,7 +81,7 @@ The files are in site/src/rules.
 | Nobody is released by mistake | The manager’s release removes the very player who was named, or fails and changes nothing. Once a rival has made its summer cuts, it has no room for anyone whom it released. | game, summer |
 | Only this window’s releases can be taken back | A player is listed only by the manager’s release, and stays listed until they’re taken back or the window closes. Only someone who’s listed can be taken back. They’re then in the squad once, unchanged, with no record of having left, and nobody else moves. A refusal changes nothing. Every other departure is final. | game, releases, promises |
 | Going straight back changes nothing | Releasing a player and taking them straight back is never refused, and leaves the whole game exactly as it was. | promises |
-| A take-back can’t get round the wage limit or a rival’s plan | A manager who has traded is never over the wage limit again that year. A player comes back only if each trade since their release would still have improved the rival’s plan with them in the squad. That’s judged with anyone else who’s listed still out, so the order can matter. Nothing else stops a take-back, not even a price that’s no longer fair. | game, releases, promises |
+| A take-back can’t get round the wage limit, or a rival’s plan or price | A manager who has traded is never over the wage limit again that year. A player comes back only if each trade since their release would still have met the rival’s plan and price with them in the squad. That’s judged with anyone else who’s listed still out, so the order can matter. Nothing else stops a take-back. | game, releases, promises |
 | Haggling never spoils a trade | It only suggests a trade that the rival would accept, and that both clubs can afford. If the trade was already agreed, the manager’s gain doesn’t fall. That’s the worth got less the worth given, and ignores any effect on their strength or their other picks. | market |
 | An offer’s card comes true | The positions and totals that are worked out for after a trade are those of the league once it’s made. The offers are ranked by the manager’s gain, and then by town. No offer is left out of the ranking while its rival is free to deal. | promises, game |
 | A finished season leaves no doubt | A pick’s position is called certain exactly when its year’s 14 rounds have been played. Its true position then has a chance of 100%, and the other seven have none. | forecast |
@@ -189,9 +191,6 @@ The brief left these open.
 
 - A rival prices players whom it may not be able to keep. Its plan and its prices ignore next
   summer’s wages and its squad’s size, so it may release a newcomer whose pick it paid for.
-- A take-back doesn’t reopen a trade’s price. You can release a star, sell your own pick while it’s
-  worth more, and take the star back, so long as the rival’s plan still gains. Refusing that would
-  also block take-backs after many ordinary offers, which rivals price to the edge.
 - A save that was edited by hand isn’t always refused. One in which a pick was used twice loads and
   plays on.
 - If the browser is killed, the last minute of play can be lost.

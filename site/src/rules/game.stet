@@ -19,13 +19,13 @@ import ./scouting { Prospect, dice }
 import ./season { deadline_round, fixtures }
 import ./settlement { Settlement, can_all_be_paid }
 import ./summer { Departure }
-import ./trade { Refusal, Trade }
+import ./trade { Objection, Refusal, Trade }
 
 pub type Phase = preseason | first_half | deadline | second_half | final | draft
 
 pub type Closed = window_shut | already_dealt
 
-pub type TakeBackRefusal = not_listed | over_limit(excess: Int) | against_plan(Club)
+pub type TakeBackRefusal = not_listed | by_rival(Objection) | over_limit(excess: Int)
 
 pub type Game {
   pub readonly league: League,
@@ -324,7 +324,7 @@ pub fn Game.take_back(edit self, player: Player) {
       as_if = releases.as_if_kept(old @bargains, it)
       succeeds
         == ((is_affordable or not old @has_traded_this_year())
-          and every bargain in as_if[it.earlier_bargains..] { bargain.improves_plans() })
+          and releases.all_satisfy_rivals(as_if[it.earlier_bargains..]))
     }
   }
 
@@ -334,14 +334,15 @@ pub fn Game.take_back(edit self, player: Player) {
   // Nobody is listed twice.
   prove every other, it in @releases { other == index or it.player.id != player.id }
 
+  // This comes before the wages, since making room wouldn't help.
+  bargains = releases.as_if_kept(@bargains, @releases[index])
+  if releases.first_objection(bargains[@releases[index].earlier_bargains..]) is some(objection) {
+    fail TakeBackRefusal.by_rival(objection)
+  }
+
   // Wages rise only in the summer, so a trade in an earlier window never comes into this.
   excess = @league.payroll(home_club) + player.wage() - wage_limit
   if excess > 0 and @has_traded_this_year() { fail TakeBackRefusal.over_limit(excess) }
-  bargains = releases.as_if_kept(@bargains, @releases[index])
-  for bargain in bargains[@releases[index].earlier_bargains..] {
-    if bargain.loser() is some(rival) { fail TakeBackRefusal.against_plan(rival) }
-  }
-
   @bargains = bargains
   _ = @departures.remove(@departures.size - @releases.size + index)
   place = releases.withdraw(edit @releases, index)

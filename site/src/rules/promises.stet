@@ -6,6 +6,7 @@ import ./game { Game }
 import ./market
 import ./picks { Pick }
 import ./player { Player }
+import ./releases
 import ./summer { Departure }
 import ./trade { Trade }
 import ./worth { worth }
@@ -107,7 +108,7 @@ spec fn can_carry_on(club: Club, game: Game) -> Bool {
 // Whoever has been taken back, a manager who has traded this year is within the wage limit, and
 // the trades that a take-back bears on still meet the rivals' plans and prices.
 pub spec fn keeps_faith_with_trades(game: Game) -> Bool {
-  (every it in game.bargains { it.trade.satisfies_rivals(it.before) }) and every deal in game.deals {
+  releases.all_satisfy_rivals(game.bargains) and every deal in game.deals {
     deal.year <= game.league.year
       and if deal.year == game.league.year and deal.involves(:puddleby) {
         game.league.payroll(:puddleby) <= 110

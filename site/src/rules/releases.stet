@@ -1,10 +1,10 @@
 // What's kept until a window closes, so that the manager can take back a release.
 import json { Json }
-import ./club { Club, home_club }
+import ./club { home_club }
 import ./league { League }
 import ./player { Player }
 import ./summer { Departure }
-import ./trade { Trade }
+import ./trade { Objection, Trade }
 
 // `place` is where the player stood among the league's players. They have to go back there, since
 // that order deals out each summer's luck, and decides which of two equals starts.
@@ -16,24 +16,19 @@ pub Release is Json
 pub data Bargain { trade: Trade, before: League }
 pub Bargain is Json
 
-pub spec fn Bargain.improves_plans(self) -> Bool {
-  every club: Club {
-    if @trade.involves(club) and club.is_rival() {
-      plan = @before.plan(club)
-      plan.score(@trade.preview(@before), club) > plan.score(@before, club)
-    }
-  }
+pub spec fn all_satisfy_rivals(bargains: [Bargain]) -> Bool {
+  every it in bargains { it.trade.satisfies_rivals(it.before) }
 }
 
-// A rival in the trade whose plan it doesn't improve.
-pub fn Bargain.loser(self) -> Club? {
-  claim (result is none) == @improves_plans()
+// What a rival would say against the first of these trades that it would turn down.
+pub fn first_objection(bargains: [Bargain]) -> Objection? {
+  claim (result is none) == all_satisfy_rivals(bargains)
 
-  after = @trade.preview(@before)
-  [@trade.proposer, @trade.partner].first_where(club => {
-    plan = @before.plan(club)
-    club.is_rival() and plan.score(after, club) <= plan.score(@before, club)
-  })
+  for it in bargains {
+    if it.trade.objection(it.before, it.trade.preview(it.before)) is some(found) { return found }
+  }
+
+  none
 }
 
 // They're the same trades, with the player in the squad for those that came after their release.

@@ -4,8 +4,8 @@ import ./game { Closed, Game, TakeBackRefusal }
 import ./league { League }
 import ./player { Rating }
 import ./samples {
-  rate, finish_year, first_league_without, own_pick_for_milo, own_pick_for_squalls,
-  own_pick_for_vic, play_to_round, player_named,
+  rate, finish_year, first_league_without, ned_for_xan_and_hugo, own_pick_for_milo,
+  own_pick_for_squalls, own_pick_for_vic, play_to_round, player_named,
 }
 
 fn founder(name: Str) -> Player { player_named(League(3), name) }
@@ -91,29 +91,38 @@ test "a window that the wages keep open keeps its releases, and a retirement is 
 }
 
 test "a release can't lend a trade room under the wage limit" {
-  var game = first_league_without(["Lulu Misty"])
-  game.make_trade(own_pick_for_vic())
+  var game = first_league_without(["Enzo Silva"])
+  game.make_trade(ned_for_xan_and_hugo())
   before = copy game
-  expect game.take_back(founder("Lulu Misty")) fails TakeBackRefusal.over_limit(7)
+  expect game.take_back(founder("Enzo Silva")) fails TakeBackRefusal.over_limit(1)
   expect game == before
 
-  // Someone else can go in her place, but then they can't come back either.
-  game.release(founder("Enzo Silva"))
-  game.take_back(founder("Lulu Misty"))
-  expect game.league.payroll(home_club) == 109
-  expect game.take_back(founder("Enzo Silva")) fails TakeBackRefusal.over_limit(7)
+  // Someone else can go in his place, but then they can't come back either.
+  hugo = player_named(game.league, "Hugo Torrent")
+  game.release(hugo)
+  game.take_back(founder("Enzo Silva"))
+  expect game.league.payroll(home_club) == 104
+  expect game.take_back(hugo) fails TakeBackRefusal.over_limit(1)
 }
 
 test "after a trade, a take-back may go right up to the limit" {
-  (rating, payroll) = each<(Rating, Int)>((66, 110), (67, 111))
+  (rating, payroll) = each<(Rating, Int)>((72, 110), (73, 111))
   var league = League(3)
   rate(edit league, founder("Uma Park").id, rating)
   var game = Game(league)
-  game.release(founder("Lulu Misty"))
+  game.release(founder("Enzo Silva"))
+  game.make_trade(ned_for_xan_and_hugo())
+  expect game.league.payroll(home_club) + founder("Enzo Silva").wage() == payroll
+  _ = game.take_back(founder("Enzo Silva")) catch _ {}
+  expect game.league.players.has(founder("Enzo Silva")) == (payroll == 110)
+}
+
+test "where the wages are in the way too, the reason is the one that making room wouldn't mend" {
+  var game = first_league_without(["Lulu Misty"])
   game.make_trade(own_pick_for_vic())
-  expect game.league.payroll(home_club) + founder("Lulu Misty").wage() == payroll
-  _ = game.take_back(founder("Lulu Misty")) catch _ {}
-  expect game.league.players.has(founder("Lulu Misty")) == (payroll == 110)
+  lulu = founder("Lulu Misty")
+  expect game.league.payroll(home_club) + lulu.wage() == 117
+  expect game.take_back(lulu) fails TakeBackRefusal.by_rival(:too_cheap(:squall))
 }
 
 test "a release can't make a trade seem to improve a hoarder's plan" {
@@ -123,7 +132,9 @@ test "a release can't make a trade seem to improve a hoarder's plan" {
   game.make_trade(each(swap, swap.reversed()))
   game = json.decode<Game>(json.encode(game))
   before = copy game
-  expect game.take_back(founder("Lulu Misty")) fails TakeBackRefusal.against_plan(:squall)
+  expect game.take_back(founder("Lulu Misty")) fails TakeBackRefusal.by_rival(
+    :against_plan(:squall)
+  )
   expect game == before
 
   // The trade has no hold on someone who's released after it.
@@ -137,7 +148,7 @@ test "where either of two releases would have done for a hoarder, just one can b
   var game = first_league_without(["Dev Gamp", "Lulu Misty"])
   game.make_trade(own_pick_for_squalls())
   game.take_back(founder(first))
-  expect game.take_back(founder(second)) fails TakeBackRefusal.against_plan(:squall)
+  expect game.take_back(founder(second)) fails TakeBackRefusal.by_rival(:against_plan(:squall))
 }
 
 test "a release can't make a trade seem to meet a rival's price" {
@@ -146,22 +157,26 @@ test "a release can't make a trade seem to meet a rival's price" {
   var game = first_league_without(["Lulu Misty", "Enzo Silva"])
   game.make_trade(each(sale, sale.reversed()))
   before = copy game
-  expect game.take_back(founder("Lulu Misty")) fails _
+  expect game.take_back(founder("Lulu Misty")) fails TakeBackRefusal.by_rival(:too_cheap(:squall))
   expect game == before
 
   // The price didn't depend on Enzo's going.
   game.take_back(founder("Enzo Silva"))
-  expect game.take_back(founder("Lulu Misty")) fails _
+  expect game.take_back(founder("Lulu Misty")) fails TakeBackRefusal.by_rival(:too_cheap(:squall))
 }
 
-test "no card in the first league stands in the way of a take-back" {
+test "a card stands in the way of a take-back just if it needed the release" {
   player = each(League(3).squad(home_club))
   start = first_league_without([player.name])
   for offer in start.offers() {
     var game = copy start
     game.make_trade(offer)
-    game.take_back(player)
-    expect game.league == offer.preview(League(3))
+    if offer.refusal(League(3)) is none {
+      game.take_back(player)
+      expect game.league == offer.preview(League(3))
+    } else {
+      expect game.take_back(player) fails TakeBackRefusal.by_rival(:too_cheap(offer.partner))
+    }
   }
 }
 

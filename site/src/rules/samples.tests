@@ -180,6 +180,11 @@ pub fn own_pick_for_vic() -> Trade { own_pick_for(named(League(3), "Vic Weir")) 
 
 pub fn own_pick_for_squalls() -> Trade { own_pick_for(:pick(Pick { year: 1, origin: :squall })) }
 
+// The manager can afford this once Enzo Silva has been released.
+pub fn ned_for_xan_and_hugo() -> Trade {
+  swap_of(League(3), ["Ned Pluvia"], ["Xan Oilskin", "Hugo Torrent"])
+}
+
 // Mizzle's Year 1 pick was bought top 3 protected, and has just been sold back at the deadline.
 pub fn sold_back_to_mizzle() -> Game {
   var game = first_league_after([uma_and_ned_for_mizzle_1(:top_3)])

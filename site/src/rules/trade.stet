@@ -27,6 +27,9 @@ pub type Refusal =
   | against_plan(Club)
   | too_cheap(Club)
 
+// Why a rival turns down a trade that's otherwise allowed.
+pub type Objection = against_plan(Club) | too_cheap(Club)
+
 // Why a trade can't protect a pick.
 pub type Obstacle =
   | not_in_trade
@@ -117,12 +120,16 @@ fn can_give(league: League, club: Club, assets: [Asset]) -> Bool {
 
 // Why the partner says no, if it does. It prices picks as they'd be after the trade, so it knows
 // what a new star would do to its own. The manager's club has no stated plan, and never objects.
-fn Trade.objection(self, before: League, after: League) -> Refusal? {
+fn Trade.partners_objection(self, before: League, after: League) -> Objection? {
   if not @partner.is_rival() { return none }
   plan = before.plan(@partner)
   if plan.score(after, @partner) <= plan.score(before, @partner) { return :against_plan(@partner) }
   if plan.price(after, @gives) < plan.price(after, @gets) { return :too_cheap(@partner) }
   none
+}
+
+pub fn Trade.objection(self, before: League, after: League) -> Objection? {
+  @partners_objection(before, after) else @reversed().partners_objection(before, after)
 }
 
 fn Trade.protection_refusal(self, league: League) -> Refusal? {
@@ -148,7 +155,10 @@ pub fn Trade.refusal(self, league: League) -> Refusal? {
   after = @preview(league)
   if after.payroll(@proposer) > wage_limit { return :over_limit(@proposer) }
   if after.payroll(@partner) > wage_limit { return :over_limit(@partner) }
-  @objection(league, after) else @reversed().objection(league, after)
+  match try @objection(league, after) {
+    :against_plan(rival) => :against_plan(rival)
+    :too_cheap(rival) => :too_cheap(rival)
+  }
 }
 
 // Whether the partner is a hoarder whose plan is met, though the trade brings it no pick.

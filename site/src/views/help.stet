@@ -70,7 +70,7 @@ view Rules() {
     <b>"Releases. "</b>
     "You can take back a player whom you’ve released until that window closes, from the list under "
     "your squad. But once you’ve traded in the window, that can’t put you over the wage limit, "
-    "or spoil what the trade did for a rival’s plan."
+    "or get round a rival’s plan or its price."
   </p>
   <p>
     <b>"Plans. "</b>

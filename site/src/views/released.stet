@@ -63,8 +63,10 @@ fn take_back(player: Player) {
       TakeBackRefusal(:not_listed) => "The game has moved on."
       TakeBackRefusal(:over_limit(excess)) =>
         "You’ve traded in this window, and it would put you {money(excess)} over the wage limit."
-      TakeBackRefusal(:against_plan(rival)) =>
+      TakeBackRefusal(:by_rival(:against_plan(rival))) =>
         "Your trade with {rival.town} wouldn’t have improved its plan if they had stayed."
+      TakeBackRefusal(:by_rival(:too_cheap(rival))) =>
+        "Your trade with {rival.town} wouldn’t have met its price if they had stayed."
     }
 
     toasts.show("{player.name} can’t be taken back. {reason}", kind: :warning, duration: 10s)

@@ -4,8 +4,10 @@ import ../opening { choose, open_game, release }
 import ../rules/game { Game }
 import ../rules/league { League }
 import ../rules/samples {
-  finish_year, first_league_without, own_pick_for_squalls, own_pick_for_vic, play_to_round,
+  finish_year, first_league_without, ned_for_xan_and_hugo, own_pick_for_squalls, own_pick_for_vic,
+  play_to_round,
 }
+import ../rules/trade { Trade }
 
 with test_tabs
 
@@ -151,25 +153,50 @@ test "a double click takes back just one player" {
   expect listed(tab) == ["Uma Park", "Ned Pluvia"]
 }
 
+const too_cheap = "Your trade with Squall wouldn’t have met its price if they had stayed."
+
 test "the page says why a trade stands in the way, and nothing changes" {
   set_time_limit(2m)
-  (trade, reason) = each(
+  (name, trade, reason) = each<(Text, Trade, Text)>(
     (
-      own_pick_for_vic(),
-      "You’ve traded in this window, and it would put you £7k over the wage limit.",
+      "Enzo Silva",
+      ned_for_xan_and_hugo(),
+      "You’ve traded in this window, and it would put you £1k over the wage limit.",
     ),
     (
+      "Lulu Misty",
       own_pick_for_squalls(),
       "Your trade with Squall wouldn’t have improved its plan if they had stayed.",
     ),
+    ("Lulu Misty", own_pick_for_vic(), too_cheap),
   )
-  var game = first_league_without(["Lulu Misty"])
+  var game = first_league_without([name])
   game.make_trade(trade)
   tab = open_game(game)
   saved = tab.stored(:local, "career")
+  for label in ["Squad", "Take back {name}"] { tab.click(label) }
+  expect tab.is_visible("{name} can’t be taken back. {reason}")
+  expect listed(tab) == [name] and tab.stored(:local, "career") == saved
+}
+
+// This was saved while a take-back ignored the price. Lulu Misty and Enzo Silva have been released,
+// and the Year 1 pick traded for Milo Nimbus.
+const save_before_prices: [u8] = embed "../old_saves/after_milos_trade.json"
+
+test "those who are listed in an old save are held to the rival's price" {
+  set_time_limit(2m)
+  tab = open_blank_tab()
+  tab.store(:local, "career", save_before_prices.utf8_lossy())
+  tab.visit("/")
   for label in ["Squad", "Take back Lulu Misty"] { tab.click(label) }
-  expect tab.is_visible("Lulu Misty can’t be taken back. {reason}")
-  expect listed(tab) == ["Lulu Misty"] and tab.stored(:local, "career") == saved
+  expect tab.is_visible("Lulu Misty can’t be taken back. {too_cheap}")
+  expect figures(tab) == ["60.9", "£45k"]
+  tab.click("Take back Enzo Silva")
+  expect listed(tab) == ["Lulu Misty"] and figures(tab)[1] == "£53k"
+  tab.reload()
+  for label in ["Squad", "Take back Lulu Misty"] { tab.click(label) }
+  expect tab.is_visible("Lulu Misty can’t be taken back. {too_cheap}")
+  expect listed(tab) == ["Lulu Misty"] and figures(tab)[1] == "£53k"
 }
 
 const old_save: [u8] = embed "../old_saves/after_enzos_release.json"
