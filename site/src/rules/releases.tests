@@ -5,7 +5,7 @@ import ./league { League }
 import ./player { Rating }
 import ./samples {
   rate, finish_year, first_league_without, ned_for_xan_and_hugo, own_pick_for_milo,
-  own_pick_for_squalls, own_pick_for_vic, play_to_round, player_named,
+  own_pick_for_squalls, own_pick_for_vic, play_to_round, player_named, swap_of,
 }
 
 fn founder(name: Str) -> Player { player_named(League(3), name) }
@@ -163,6 +163,20 @@ test "a release can't make a trade seem to meet a rival's price" {
   // The price didn't depend on Enzo's going.
   game.take_back(founder("Enzo Silva"))
   expect game.take_back(founder("Lulu Misty")) fails TakeBackRefusal.by_rival(:too_cheap(:squall))
+}
+
+test "two players whose going a trade didn't need both come back, in either order" {
+  pair = each(["Ned Pluvia", "Enzo Silva"], ["Lulu Misty", "Uma Park"])
+  var start = Game(League(3))
+  play_to_round(edit start, 7)
+  players = pair.map(name => player_named(start.league, name))
+  swap = swap_of(start.league, ["Dev Gamp"], ["Hana Spout"])
+  var game = copy start
+  for player in players { game.release(player) }
+  game.make_trade(swap)
+  for player in each(players, players.reversed()) { game.take_back(player) }
+  start.make_trade(swap)
+  expect game.league == start.league and game.league.payroll(home_club) == 82
 }
 
 test "a card stands in the way of a take-back just if it needed the release" {
