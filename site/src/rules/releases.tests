@@ -1,5 +1,5 @@
 import random { Rng }
-import ./club { rivals }
+import ./club { Club, rivals }
 import ./game { Closed, Game, TakeBackRefusal }
 import ./league { League }
 import ./player { Rating }
@@ -191,6 +191,44 @@ test "a card stands in the way of a take-back just if it needed the release" {
     } else {
       expect game.take_back(player) fails TakeBackRefusal.by_rival(:too_cheap(offer.partner))
     }
+  }
+}
+
+fn swaps_with(league: League, partner: Club) -> List<Trade> {
+  league.assets(home_club).flat_map(sold => {
+    league.assets(partner)
+      .map(it => Trade { proposer: home_club, partner, gives: [sold], gets: [it] })
+  })
+}
+
+test "if the trades would all have gone through with nobody released, everyone can come back" (
+  seed: u32,
+) {
+  set_time_limit(2m)
+
+  // `plain` makes the same trades, and releases nobody.
+  var plain = Game(League(seed)), rng = random.new(seed)
+  play_to_round(edit plain, 7 * rng.below(2))
+  var game = copy plain
+  for partner in rivals() {
+    if rng.choice(game.league.squad(home_club)) is some(player) and game.releases.size < 3 {
+      game.release(player)
+    }
+
+    // It's rare for one of these to be close, so each is tried before the window goes on with one.
+    swaps = swaps_with(game.league, partner)
+      .filter(it => it.refusal(game.league) is none and it.refusal(plain.league) is none)
+    for swap in swaps {
+      var tried = copy game, listed = game.releases.map(it => it.player)
+      tried.make_trade(swap)
+      rng.shuffle(edit listed)
+      for player in listed { tried.take_back(player) }
+      expect tried.league == swap.preview(plain.league)
+    }
+
+    swap = rng.choice(swaps) else continue
+    game.make_trade(swap)
+    plain.make_trade(swap)
   }
 }
 
