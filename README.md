@@ -54,10 +54,12 @@ Everyone’s first league is the same. “New league” draws a random one.
   It’s refused, and the page says why, in two cases:
   - You’ve made a trade since the release that wouldn’t have met the rival’s plan or its price with
     the player in your squad. Ordinary offers can do that, since a release changes what picks are
-    worth. The page names the rival in the earliest such trade.
+    worth. The page names the rival in the earliest such trade. But no rival stands in anyone’s way if
+    every trade in this window would have met plan and price with all the listed players back.
   - You’ve traded in this window, and it would take you over the wage limit. Make room, and try again.
     That’s given as the reason only if it’s all that stands in the way.
-- **Releases in an old save are final,** since it doesn’t say in which window they were made.
+- **In an old save,** those who are listed follow these rules. If it’s from before there was a list,
+  its releases are final, since it doesn’t say in which window they were made.
 
 ## The rules that it keeps
 

@@ -324,7 +324,8 @@ pub fn Game.take_back(edit self, player: Player) {
       as_if = releases.as_if_kept(old @bargains, it)
       succeeds
         == ((is_affordable or not old @has_traded_this_year())
-          and releases.all_satisfy_rivals(as_if[it.earlier_bargains..]))
+          and (releases.all_satisfy_rivals(as_if[it.earlier_bargains..])
+            or releases.all_satisfy_rivals(releases.as_if_all_kept(old @bargains, old @releases))))
     }
   }
 
@@ -337,7 +338,9 @@ pub fn Game.take_back(edit self, player: Player) {
   // This comes before the wages, since making room wouldn't help.
   bargains = releases.as_if_kept(@bargains, @releases[index])
   if releases.first_objection(bargains[@releases[index].earlier_bargains..]) is some(objection) {
-    fail TakeBackRefusal.by_rival(objection)
+    // Players come back one at a time, and a trade may suit a rival with all of them but not some.
+    all_back = releases.as_if_all_kept(@bargains, @releases)
+    if releases.first_objection(all_back) is not none { fail TakeBackRefusal.by_rival(objection) }
   }
 
   // Wages rise only in the summer, so a trade in an earlier window never comes into this.

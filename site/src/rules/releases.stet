@@ -50,6 +50,12 @@ pub fn as_if_kept(take bargains: List<Bargain>, release: Release) -> List<Bargai
   bargains
 }
 
+// The same trades, as they would have stood if none of these releases had been made.
+pub fn as_if_all_kept(take bargains: List<Bargain>, releases: [Release]) -> List<Bargain> {
+  for release in releases { bargains = as_if_kept(bargains, release) }
+  bargains
+}
+
 // These are the manager's releases of this year, and nobody has left since.
 pub spec fn are_latest(releases: [Release], departures: [Departure], year: Int) -> Bool {
   releases.size <= departures.size and every i, release in releases {

@@ -179,6 +179,16 @@ test "two players whose going a trade didn't need both come back, in either orde
   expect game.league == start.league and game.league.payroll(home_club) == 82
 }
 
+// This was saved while each take-back was judged alone, just after that trade for Ned and Enzo.
+const save_with_two_lost: [u8] = embed "../old_saves/after_hanas_trade.json"
+
+test "so do two who are listed in an old save" {
+  var game = json.decode<Game>(save_with_two_lost)
+  listed = game.releases.map(it => it.player)
+  for player in each(listed, listed.reversed()) { game.take_back(player) }
+  expect (game.league.strength(home_club), game.league.payroll(home_club)) == (665, 82)
+}
+
 test "a card stands in the way of a take-back just if it needed the release" {
   player = each(League(3).squad(home_club))
   start = first_league_without([player.name])
@@ -234,23 +244,43 @@ test "if the trades would all have gone through with nobody released, everyone c
 
 type Move = release(Player) | trade(Trade)
 
-// A slow model, which knows nothing of taking back. It plays a window's moves from its start, and
-// returns none if a trade among them doesn't meet the rival's plan and price.
-fn replay(start: League, moves: [Move]) -> League? {
+// A slow model, which knows nothing of taking back. It plays a window's moves from its start.
+fn replay(start: League, moves: [Move]) -> League {
   var league = copy start
   for move in moves {
     match move {
       :release(player) => league.players.retain(it => it.id != player.id)
-      :trade(trade) => {
-        (plan, after) = (league.plan(trade.partner), trade.preview(league))
-        if plan.score(after, trade.partner) <= plan.score(league, trade.partner) { return none }
-        if plan.price(after, trade.gives) < plan.price(after, trade.gets) { return none }
-        league = after
-      }
+      :trade(trade) => league = trade.preview(league)
     }
   }
 
   league
+}
+
+// What a rival says against the earliest trade that it would refuse, from the move at `from` on.
+fn objection_in_replay(start: League, moves: [Move], from: Int) -> Objection? {
+  for at in from..moves.size {
+    :trade(trade) = moves[at] else continue
+    (rival, before, after) =
+      (trade.partner, replay(start, moves[..at]), replay(start, moves[..at + 1]))
+    plan = before.plan(rival)
+    if plan.score(after, rival) <= plan.score(before, rival) { return :against_plan(rival) }
+    if plan.price(after, trade.gives) < plan.price(after, trade.gets) { return :too_cheap(rival) }
+  }
+
+  none
+}
+
+fn refusal_in_replay(start: League, moves: [Move], player: Player) -> TakeBackRefusal? {
+  at = moves.find(:release(player)) else return :not_listed
+  (rest, trades) = (moves[..at] + moves[at + 1..], moves.filter(it => it is :trade(_)))
+  if objection_in_replay(start, rest, at) is some(objection)
+      and objection_in_replay(start, trades, 0) is not none {
+    return :by_rival(objection)
+  }
+
+  excess = replay(start, rest).payroll(home_club) - 110
+  if excess > 0 and not trades.is_empty() { :over_limit(excess) } else { none }
 }
 
 fn random_swap(game: Game, edit rng: Rng) -> Trade? {
@@ -281,16 +311,17 @@ test "among trades, a take-back is the same as playing the window without that r
       }
       else => {
         player = rng.choice(game.releases)?.player else continue
-        rest = moves.filter(it => it != :release(player))
         before = copy game
-        if replay(start, rest) is some(league) and league.payroll(home_club) <= 110 {
-          game.take_back(player)
-          expect game.league == league and game.deals == before.deals
-          moves = rest
+        var refusal: TakeBackRefusal? = none
+        _ = game.take_back(player) catch TakeBackRefusal(reason) { refusal = reason }
+        expect refusal == refusal_in_replay(start, moves, player)
+        if refusal is none {
+          moves.retain(it => it != :release(player))
         } else {
-          expect game.take_back(player) fails _
           expect game == before
         }
+
+        expect game.league == replay(start, moves) and game.deals == before.deals
       }
     }
   }
