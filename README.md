@@ -58,6 +58,9 @@ Everyone’s first league is the same. “New league” draws a random one.
     every trade in this window would have met plan and price with all the listed players back.
   - You’ve traded in this window, and it would take you over the wage limit. Make room, and try again.
     That’s given as the reason only if it’s all that stands in the way.
+- **The desk warns you** while the trade on it is agreed. It names each listed player who can come back
+  now but couldn’t after that trade, and says why. You can still make it. Someone who can’t come back
+  now isn’t named, even if only the wages are in their way and the trade would make that final.
 - **In an old save,** those who are listed follow these rules. If it’s from before there was a list,
   its releases are final, since it doesn’t say in which window they were made.
 

@@ -27,6 +27,8 @@ pub type Closed = window_shut | already_dealt
 
 pub type TakeBackRefusal = not_listed | by_rival(Objection) | over_limit(excess: Int)
 
+pub data LostTakeBack { player: Player, reason: TakeBackRefusal }
+
 pub type Game {
   pub readonly league: League,
   pub readonly is_window_open: Bool = true,
@@ -272,7 +274,51 @@ spec fn differs_only_in_who_has_left(was: Game, now: Game) -> Bool {
     and now.settlements == was.settlements
 }
 
-// A trade stands, so taking a player back mustn't get round the rules that it had to meet.
+// A trade stands, so taking a player back mustn't get round the rules that it had to meet. Returns
+// none if they can come back.
+pub fn Game.take_back_refusal(self, player: Player) -> TakeBackRefusal? {
+  claim (result == :not_listed) == every it in @releases { it.player != player }
+
+  // Only a trade can stand in the way, and the wages are the reason only if no rival objects.
+  claim every it in @releases {
+    if it.player == player {
+      as_if = releases.as_if_kept(@bargains, it)
+      suits_rivals = releases.all_satisfy_rivals(as_if[it.earlier_bargains..])
+        or releases.all_satisfy_rivals(releases.as_if_all_kept(@bargains, @releases))
+      over = @league.payroll(home_club) + player.wage() - 110
+      if not suits_rivals {
+        result is some(:by_rival(_))
+      } else if over > 0 and @has_traded_this_year() {
+        result is some(:over_limit(excess)) and excess == over
+      } else {
+        result is none
+      }
+    }
+  }
+
+  release = @releases.first_where(it => it.player == player) else return :not_listed
+  bargains = releases.as_if_kept(@bargains, release)
+  if releases.first_objection(bargains[release.earlier_bargains..]) is some(objection) {
+    // Players come back one at a time, and a trade may suit a rival with all of them but not some.
+    all_back = releases.as_if_all_kept(@bargains, @releases)
+    if releases.first_objection(all_back) is not none { return :by_rival(objection) }
+  }
+
+  // Wages rise only in the summer, so a trade in an earlier window never comes into this.
+  excess = @league.payroll(home_club) + player.wage() - wage_limit
+  if excess > 0 and @has_traded_this_year() { :over_limit(excess) } else { none }
+}
+
+// Those who can be taken back now, but couldn't be after the trade. One that would be refused loses
+// nobody.
+pub fn Game.take_backs_lost_by(self, trade: Trade) -> List<LostTakeBack> {
+  free = @releases.map(it => it.player).filter(player => @take_back_refusal(player) is none)
+  if free.is_empty() { return [] }
+  var after = copy self
+  after.make_trade(trade) catch _ { return [] }
+  free.filter_map(player => LostTakeBack { player, reason: try after.take_back_refusal(player) })
+}
+
 pub fn Game.take_back(edit self, player: Player) {
   claim if fails { identical(self, old self) }
   claim if succeeds {
@@ -317,36 +363,15 @@ pub fn Game.take_back(edit self, player: Player) {
     if succeeds and it.player == player { releases.are_as_if_kept(old @bargains, @bargains, it) }
   }
 
-  // Only a trade can stand in the way.
-  claim every it in old @releases {
-    if it.player == player {
-      is_affordable = (old @league).payroll(home_club) + player.wage() <= 110
-      as_if = releases.as_if_kept(old @bargains, it)
-      succeeds
-        == ((is_affordable or not old @has_traded_this_year())
-          and (releases.all_satisfy_rivals(as_if[it.earlier_bargains..])
-            or releases.all_satisfy_rivals(releases.as_if_all_kept(old @bargains, old @releases))))
-    }
-  }
+  claim succeeds == (old @take_back_refusal(player) is none)
 
   if not @is_window_open { fail Closed.window_shut }
-  index = @releases.find_where(it => it.player == player) else fail TakeBackRefusal.not_listed
+  if @take_back_refusal(player) is some(refusal) { fail refusal }
+  index = @releases.find_where(it => it.player == player) else panic("they're listed")
 
   // Nobody is listed twice.
   prove every other, it in @releases { other == index or it.player.id != player.id }
-
-  // This comes before the wages, since making room wouldn't help.
-  bargains = releases.as_if_kept(@bargains, @releases[index])
-  if releases.first_objection(bargains[@releases[index].earlier_bargains..]) is some(objection) {
-    // Players come back one at a time, and a trade may suit a rival with all of them but not some.
-    all_back = releases.as_if_all_kept(@bargains, @releases)
-    if releases.first_objection(all_back) is not none { fail TakeBackRefusal.by_rival(objection) }
-  }
-
-  // Wages rise only in the summer, so a trade in an earlier window never comes into this.
-  excess = @league.payroll(home_club) + player.wage() - wage_limit
-  if excess > 0 and @has_traded_this_year() { fail TakeBackRefusal.over_limit(excess) }
-  @bargains = bargains
+  @bargains = releases.as_if_kept(@bargains, @releases[index])
   _ = @departures.remove(@departures.size - @releases.size + index)
   place = releases.withdraw(edit @releases, index)
   @league.players.insert(place, player)

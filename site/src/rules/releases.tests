@@ -1,6 +1,6 @@
 import random { Rng }
 import ./club { Club, rivals }
-import ./game { Closed, Game, TakeBackRefusal }
+import ./game { Closed, Game, LostTakeBack, TakeBackRefusal }
 import ./league { League }
 import ./player { Rating }
 import ./samples {
@@ -291,7 +291,7 @@ fn random_swap(game: Game, edit rng: Rng) -> Trade? {
   rng.choice(swaps.filter(it => it.refusal(game.league) is none))
 }
 
-test "among trades, a take-back is the same as playing the window without that release" (
+test "among trades, a take-back and a warning go by playing the window without that release" (
   seed: u32,
 ) {
   set_time_limit(2m)
@@ -306,6 +306,14 @@ test "among trades, a take-back is the same as playing the window without that r
       }
       1 => {
         swap = random_swap(game, edit rng) else continue
+        lost = game.releases
+          .filter(it => refusal_in_replay(start, moves, it.player) is none)
+          .filter_map(it => {
+            reason = try refusal_in_replay(start, moves + [:trade(swap)], it.player)
+            LostTakeBack { player: it.player, reason }
+          })
+
+        expect game.take_backs_lost_by(swap) == lost
         game.make_trade(swap)
         moves.push(:trade(swap))
       }

@@ -127,7 +127,12 @@ pub fn named(league: League, name: Str) -> Asset {
 pub fn swap_of(league: League, gives: [Text], gets: [Text]) -> Trade {
   wanted = gets.map(name => named(league, name))
   partner = Club.all.first_where(club => league.owns(club, wanted[0])) else panic("no owner")
-  Trade { proposer: :puddleby, partner, gives: gives.map(name => named(league, name)), gets: wanted }
+  Trade {
+    proposer: :puddleby,
+    partner,
+    gives: gives.map(name => named(league, name)),
+    gets: wanted,
+  }
 }
 
 pub fn protecting(trade: Trade, pick: Pick, protection: Protection?) -> Trade {

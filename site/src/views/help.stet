@@ -71,7 +71,8 @@ view Rules() {
     "You can take back a player whom you’ve released until that window closes, from the list under "
     "your squad. But once you’ve traded in the window, that can’t put you over the wage limit, "
     "or get round a rival’s plan or its price. "
-    "If your trades would all have gone through with nobody released, everyone can come back."
+    "If your trades would all have gone through with nobody released, everyone can come back. "
+    "The desk warns you before a trade that would stop someone from coming back."
   </p>
   <p>
     <b>"Plans. "</b>

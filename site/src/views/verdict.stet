@@ -10,6 +10,7 @@ import ../rules/worth { pick_worth }
 import ../talks
 import ./art { Crest }
 import ./cards { OddsChart }
+import ./released { LostTakeBacks }
 import ./terms { Terms }
 import ./words { money, ordinal, tenths }
 
@@ -58,6 +59,7 @@ pub view Verdict() {
       } else {
         <Conditions trade={@trade} after={@after}/>
         <Terms trade={@trade} after={@after}/>
+        <LostTakeBacks trade={@trade}/>
         <Buttons is_agreed={@refusal is none}/>
         <Consequences trade={@trade} after={@after}/>
       }
