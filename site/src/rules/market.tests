@@ -1,7 +1,8 @@
 import random
 import ./club { rivals }
 import ./samples {
-  first_league_after, level_league, own_pick_for_fitz, play_to_round, puddleby_1, rate, star_league,
+  first_league_after, level_league, named, own_pick_for_fitz, play_to_round, puddleby_1, rate,
+  star_league, swap_of,
 }
 
 test "a star who is put up for sale brings back a starter too, so that the pick isn't spoiled" {
@@ -50,6 +51,19 @@ test "haggling doesn't swap a pick that the trade improves for two that it spoil
   expect opening.refusal(league) is none
   found = haggle(league, opening) else panic("no trade")
   expect balance_on_the_cards(league, found) >= balance_on_the_cards(league, opening)
+}
+
+test "haggling adds a player whom the rival would give for nothing, and nobody else" {
+  league = League(3)
+  expect haggle(league, swap_of(league, ["Ned Pluvia"], ["Edie Amari"]))
+    == swap_of(league, ["Ned Pluvia"], ["Edie Amari", "Cass Brolly"])
+}
+
+test "haggling closes a trade that takes three more of the manager's assets" {
+  league = League(3)
+  opening = swap_of(league, ["Puddleby’s Year 2 pick"], ["Gita Drizzle"])
+  added = ["Uma Park", "Dev Gamp", "Puddleby’s Year 3 pick"].map(name => named(league, name))
+  expect haggle(league, opening) == Trade { ..opening, gives: opening.gives + added }
 }
 
 test "haggling does as well as adding any one asset by hand" (seed: u32) {
