@@ -1,8 +1,9 @@
-import random
+import random { Rng }
 import ./club { rivals }
+import ./game { Game }
 import ./samples {
-  first_league_after, level_league, named, own_pick_for_fitz, play_to_round, puddleby_1, rate,
-  star_league, swap_of,
+  first_league_after, level_league, named, own_pick_for_fitz, play_to_round, protecting, puddleby_1,
+  rate, star_league, swap_of,
 }
 
 test "a star who is put up for sale brings back a starter too, so that the pick isn't spoiled" {
@@ -74,12 +75,72 @@ test "haggling does as well as adding any one asset by hand" (seed: u32) {
   for sold in ours {
     opening = Trade { proposer: :puddleby, partner: rival, gives: [sold] }
     found = haggle(league, opening)
-    for by_hand in theirs.map(asset => Trade { ..opening, gets: [asset] }) {
-      if by_hand.refusal(league) is not none { continue }
+    for one_more in theirs.map(asset => Trade { ..opening, gets: [asset] }) {
+      if one_more.refusal(league) is not none { continue }
       expect found is some(haggled)
         and haggled.gives.has(sold)
-        and balance_on_the_cards(league, haggled) >= balance_on_the_cards(league, by_hand)
+        and balance_on_the_cards(league, haggled) >= balance_on_the_cards(league, one_more)
     }
+  }
+}
+
+// A slow model of what the manager could do by hand: the trade, with every choice of up to three
+// more assets. It leaves backups alone, as haggling must.
+fn by_hand(league: League, opening: Trade) -> List<Trade> {
+  var trades: List<Trade> = [opening]
+  for asset in league.assets(opening.proposer) + league.assets(opening.partner) {
+    if (opening.gives + opening.gets).has(asset) or league.is_pledged(asset) { continue }
+    larger = trades.filter(it => size_of(it) < size_of(opening) + 3).map(it => {
+      if league.owns(opening.proposer, asset) {
+        Trade { ..it, gives: it.gives + [asset] }
+      } else {
+        Trade { ..it, gets: it.gets + [asset] }
+      }
+    })
+
+    trades.append(larger)
+  }
+
+  trades
+}
+
+fn size_of(trade: Trade) -> Int { (trade.gives + trade.gets).size }
+
+// Up to two assets from each side, in either window, and at times with a protected pick.
+fn random_opening(edit game: Game, edit rng: Rng) -> Trade {
+  play_to_round(edit game, 7 * rng.below(2))
+  partner = rivals()[rng.below(7)]
+  var ours = game.league.assets(:puddleby), theirs = game.league.assets(partner)
+  rng.shuffle(edit ours)
+  rng.shuffle(edit theirs)
+  (gives, gets) = (ours[..rng.below(3)], theirs[..rng.between(1, 2)])
+  opening = Trade { proposer: :puddleby, partner, gives, gets }
+  pick = Pick { year: rng.between(1, 2), origin: if rng.chance(0.5) { :puddleby } else { partner } }
+  if opening.obstacle(game.league, pick) is none {
+    protecting(opening, pick, :top_2)
+  } else {
+    opening
+  }
+}
+
+test "haggling misses no single asset, pads nothing, and stops only if three more wouldn't help" (
+  seed: u32,
+) {
+  set_time_limit(2m)
+  var game = Game(League(seed)), rng = random.new(seed)
+  opening = random_opening(edit game, edit rng)
+  league = game.league
+  agreed = by_hand(league, opening).filter(it => it.refusal(league) is none)
+  found = haggle(league, opening)
+  expect (found is none) == agreed.is_empty()
+  haggled = found else return
+  expect haggled.gives.starts_with(opening.gives) and haggled.gets.starts_with(opening.gets)
+  expect size_of(haggled) <= size_of(opening) + 3
+  gain = balance_on_the_cards(league, haggled)
+  for other in agreed {
+    lead = gain - balance_on_the_cards(league, other)
+    if size_of(other) <= size_of(opening) + 1 or haggled == opening { expect lead >= 0 }
+    if size_of(other) < size_of(haggled) { expect lead > 0 }
   }
 }
 
