@@ -26,6 +26,17 @@ The gold button moves the year on. The game is saved in your browser as you go.
 
 Everyone’s first league is the same. “New league” draws a random one.
 
+### Haggling
+
+- **Your gain** is the worth that you get less the worth that you give, after the trade.
+- **It does at least as well as adding any one asset by hand.** Of two additions that gain the same,
+  it takes the one with fewer assets.
+- **It gives up, or finds nothing better,** only if no addition of up to three assets, from one side
+  or both, would close the trade or gain you more. It leaves backups alone, even where adding one by
+  hand would help by dropping your terms.
+- **It doesn’t pad a trade.** Among the additions that help, each asset has to earn 8 of worth, and
+  three from one side are a last resort. So haggling again may find more.
+
 ### Protected picks
 
 - **The terms.** When a pick on the desk is being given by its original club, yours or the rival, you
@@ -204,6 +215,7 @@ The brief left these open.
 
 - site/src/rules has the game, with no vars or views. Start with game.stet and trade.stet.
   settlement.stet ends a pick’s protection, and releases.stet has what a take-back needs.
+  market.stet looks for offers and haggles, and appraiser.stet keeps haggling quick.
   promises.stet and ids.stet spell out what the claims on `Game` mean.
 - site/src has the page’s state: the saved career, the trade on the table, and the match on screen.
 - site/src/views has the screens, with their style sheets beside them.

@@ -1,10 +1,12 @@
 import json
 import test_tabs { css, open_blank_tab, open_tab, wait }
 import ./opening { choose, open_game, protect }
+import ./rules/league { League }
 import ./rules/samples {
-  finish_season, finish_year, first_league_after, first_league_without, haggling_career,
-  own_pick_for_fitz, uma_for_mizzle_2, twice_traded,
+  finish_season, finish_year, first_league_after, first_league_without, own_pick_for_fitz,
+  play_to_round, uma_for_mizzle_2, twice_traded,
 }
+import ./rules/trade { Trade }
 
 with test_tabs
 
@@ -61,11 +63,23 @@ test "an old save keeps its squads, its owners and how each pick looked" {
   ]
 }
 
-// This is `haggling_career`, as it was played and saved before picks could be protected.
+// The first league at its third deadline, as it was played and saved before picks could be
+// protected. In each window the manager haggled over the best card.
 const save_before_protection: [u8] = embed "old_saves/third_deadline.json"
 
 test "a career with no protection plays just as it did, and its save reads back" {
-  expect json.decode<Game>(save_before_protection) == haggling_career()
+  saved = json.decode<Game>(save_before_protection)
+  var game = Game(League(3))
+  for deal in saved.deals.filter(it => it.involves(:puddleby)) {
+    if deal.year > game.league.year { finish_year(edit game) }
+    play_to_round(edit game, deal.round)
+    card = game.offers()[0]
+    (gives, gets) = (deal.gave.map(it => it.asset()), deal.got.map(it => it.asset()))
+    expect gives.starts_with(card.gives) and gets.starts_with(card.gets)
+    game.make_trade(Trade { ..card, gives, gets })
+  }
+
+  expect game == saved
 }
 
 test "that save opens with its squads, owners and wall, and nothing protected or pledged" {

@@ -1,4 +1,5 @@
 // Searches for trades. It only proposes, and `Trade.refusal` decides.
+import ./appraiser { Appraiser }
 import ./club { Club }
 import ./forecast { odds }
 import ./league { Asset, League, wage_limit }
@@ -6,25 +7,25 @@ import ./picks { Pick }
 import ./trade { Trade }
 import ./worth { worth }
 
-// Each asset costs a little, so that a trade isn't padded out for a trifling gain.
+// Each asset costs a little, so that an addition isn't padded out for a trifling gain.
 const cost_of_an_asset = 8
 
 // Some assets to add to one side of a trade, with their worth and wages.
 type Bundle { assets: List<Asset> = [], worth: Int = 0, wages: Int = 0 }
 
-// A way to round out a trade. `appeal` is what it seems to add for the proposer, at today's worths.
+// A way to round out a trade. `appeal` is how good it seems for the proposer.
 type Amendment { trade: Trade, appeal: Int }
 
 fn for_sale(league: League, club: Club) -> List<Asset> {
   league.assets(club).filter(asset => not league.is_pledged(asset))
 }
 
-// Every choice of up to two of a club's assets, apart from those that are already in the trade.
-fn bundles(league: League, club: Club, taken: [Asset]) -> List<Bundle> {
+// Every choice of up to `most` of a club's assets, apart from those that are already in the trade.
+fn bundles(league: League, club: Club, taken: [Asset], most: Int) -> List<Bundle> {
   var found: List<Bundle> = [Bundle {}]
   for asset in for_sale(league, club).filter(asset => not taken.has(asset)) {
     (value, wage) = (worth(league, asset).total(), league.wage(asset))
-    larger = found.filter(bundle => bundle.assets.size < 2).map(bundle => {
+    larger = found.filter(bundle => bundle.assets.size < most).map(bundle => {
       Bundle {
         assets: bundle.assets + [asset],
         worth: bundle.worth + value,
@@ -41,7 +42,7 @@ fn bundles(league: League, club: Club, taken: [Asset]) -> List<Bundle> {
 fn asset_count(trade: Trade) -> Int { trade.gives.size + trade.gets.size }
 
 // The ways to add up to three assets that leave both clubs within the wage limit.
-fn amendments(league: League, trade: Trade) -> List<Amendment> {
+fn amendments(league: League, trade: Trade, most_per_side: Int = 2) -> List<Amendment> {
   claim every it in result {
     it.trade.proposer == trade.proposer
       and it.trade.partner == trade.partner
@@ -53,8 +54,8 @@ fn amendments(league: League, trade: Trade) -> List<Amendment> {
   own_room = wage_limit - after.payroll(trade.proposer)
   their_room = wage_limit - after.payroll(trade.partner)
   var found = List<Amendment>()
-  theirs = bundles(league, trade.partner, trade.gets)
-  for give in bundles(league, trade.proposer, trade.gives) {
+  theirs = bundles(league, trade.partner, trade.gets, most_per_side)
+  for give in bundles(league, trade.proposer, trade.gives, most_per_side) {
     for get in theirs {
       added = give.assets.size + get.assets.size
       if added > 3 or not (-their_room <= get.wages - give.wages <= own_room) { continue }
@@ -89,7 +90,34 @@ pub fn balance(league: League, trade: Trade) -> Int {
   totals.got - totals.given
 }
 
-// Adds to a trade until it would go through, on the best terms that it finds for the proposer.
+// The best addition that closes the trade, or that gains anything at all if it's already agreed.
+fn best_amendment(league: League, trade: Trade, most_per_side: Int) -> Trade? {
+  claim if result is some(found) {
+    found.proposer == trade.proposer
+      and found.partner == trade.partner
+      and found.terms == trade.terms
+  }
+
+  to_beat: Int? = if trade.refusal(league) is none { balance(league, trade) } else { none }
+  var appraiser = Appraiser(league, trade.partner), helpful = List<Amendment>()
+  for option in amendments(league, trade, most_per_side: most_per_side) {
+    gain = appraiser.gain(option.trade) else continue
+    if to_beat is some(least) and gain <= least { continue }
+    helpful.push(Amendment {
+      ..option,
+      appeal: gain - cost_of_an_asset * asset_count(option.trade),
+    })
+  }
+
+  first_to_go_through(league, helpful)
+}
+
+fn first_to_go_through(league: League, options: [Amendment]) -> Trade? {
+  options.sorted_by(it => -it.appeal).first_where(it => it.trade.refusal(league) is none)?.trade
+}
+
+// Adds to a trade with a rival until it would go through, on the best terms that it finds for the
+// proposer.
 pub fn haggle(league: League, trade: Trade) -> Trade? {
   claim if result is some(found) { found.refusal(league) is none }
   claim if result is some(found) {
@@ -103,10 +131,29 @@ pub fn haggle(league: League, trade: Trade) -> Trade? {
     result is some(found) and balance(league, found) >= balance(league, trade)
   }
 
-  options = [trade] + amendments(league, trade).map(it => it.trade)
-  options
-    .filter(it => it.refusal(league) is none)
-    .max_by(it => balance(league, it) - cost_of_an_asset * asset_count(it))
+  // It does at least as well as adding any one asset by hand, on either side.
+  claim every asset in for_sale(league, trade.proposer) {
+    does_as_well(league, result, Trade { ..trade, gives: trade.gives + [asset] })
+  }
+
+  claim every asset in for_sale(league, trade.partner) {
+    does_as_well(league, result, Trade { ..trade, gets: trade.gets + [asset] })
+  }
+
+  // Three assets from one side are a last resort.
+  proposal = best_amendment(league, trade, 2) else best_amendment(league, trade, 3) else trade
+
+  // The appraiser's shortcuts aren't proved, so the real figures have the last word. A tie goes to
+  // the earlier option.
+  options = [trade, proposal]
+    + for_sale(league, trade.proposer).map(it => Trade { ..trade, gives: trade.gives + [it] })
+    + for_sale(league, trade.partner).map(it => Trade { ..trade, gets: trade.gets + [it] })
+  options.filter(it => it.refusal(league) is none).max_by(it => balance(league, it))
+}
+
+spec fn does_as_well(league: League, haggled: Trade?, other: Trade) -> Bool {
+  other.refusal(league) is not none
+    or (haggled is some(found) and balance(league, found) >= balance(league, other))
 }
 
 // A rival's offer for whichever of a club's assets does the most for its plan. It's the one that
@@ -119,8 +166,7 @@ pub fn offer(league: League, rival: Club, to: Club) -> Trade? {
   plan = league.plan(rival)
   wishes = for_sale(league, to).map(asset => Trade { proposer: to, partner: rival, gives: [asset] })
   wish = try wishes.max_by(trade => plan.score(trade.preview(league), rival))
-  options = amendments(league, Trade { ..wish, gets: [try bait(league, rival)] })
-  options.sorted_by(it => -it.appeal).first_where(it => it.trade.refusal(league) is none)?.trade
+  first_to_go_through(league, amendments(league, Trade { ..wish, gets: [try bait(league, rival)] }))
 }
 
 // A hoarder puts up its best player, and any other club its best pick.

@@ -2,8 +2,8 @@ import random { Rng }
 import ./club { rivals }
 import ./game { Game }
 import ./samples {
-  first_league_after, level_league, named, own_pick_for_fitz, play_to_round, protecting, puddleby_1,
-  rate, star_league, swap_of,
+  crowded_league, first_league_after, level_league, named, own_pick_for_fitz, play_to_round,
+  protecting, puddleby_1, rate, star_league, swap_of,
 }
 
 test "a star who is put up for sale brings back a starter too, so that the pick isn't spoiled" {
@@ -142,6 +142,15 @@ test "haggling misses no single asset, pads nothing, and stops only if three mor
     if size_of(other) <= size_of(opening) + 1 or haggled == opening { expect lead >= 0 }
     if size_of(other) < size_of(haggled) { expect lead > 0 }
   }
+}
+
+test "with the largest squad that the wages allow, haggling ends at a trade that it can't better" {
+  set_time_limit(2m)
+  league = crowded_league(41)
+  expect league.payroll(:puddleby) == 109
+  var trade = swap_of(league, [], ["Milo Nimbus"])
+  while haggle(league, trade) is some(better) and better != trade { trade = better }
+  expect trade.refusal(league) is none and haggle(league, trade) == trade
 }
 
 // Makes the trade, and then adds up the worths that the desk would show for what changed hands.

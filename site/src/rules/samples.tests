@@ -2,7 +2,6 @@
 import ./club { Club }
 import ./game { Game }
 import ./league { Asset, League, wage_limit }
-import ./market
 import ./picks { Pick, Protection, picks_on_offer }
 import ./plan { Plan }
 import ./player { Age, Player, Rating, Role }
@@ -36,6 +35,23 @@ pub fn star_league() -> League {
   var league = level_league()
   rate(edit league, 2, 90)
   rate(edit league, 12, 45)
+  league
+}
+
+// The first league, where the manager has this many players, and every pick but Squall's.
+// They're all cheap, and every fifth is a rookie who may be good.
+pub fn crowded_league(players: Int) -> League {
+  var league = League(3)
+  league.players.retain(it => it.club != :puddleby)
+  for i in 0..players {
+    (age, rating) = if i % 5 == 0 { (21, 50 + i * 7 % 31) } else { (23 + i % 8, 40 + i % 7) }
+    league.players.push(athlete(-1 - i, Role.all[i % 3], age, rating))
+  }
+
+  for pick in picks_on_offer(1) {
+    if pick.origin != :squall { league.picks.hand_over(pick, :puddleby) }
+  }
+
   league
 }
 
@@ -90,22 +106,6 @@ pub fn twice_traded() -> Game {
     gives: [:player(22)],
     gets: [:pick(pick)],
   })
-
-  game
-}
-
-// The first league at its third deadline. In each window the manager haggled over the best card.
-pub fn haggling_career() -> Game {
-  var game = Game(League(3))
-  for year in 1..=3 {
-    for round in [0, 7] {
-      play_to_round(edit game, round)
-      best = game.offers().first() else panic("nobody called")
-      game.make_trade(market.haggle(game.league, best) else panic("an agreed trade was lost"))
-    }
-
-    if year < 3 { finish_year(edit game) }
-  }
 
   game
 }

@@ -57,7 +57,8 @@ view Rules() {
     <b>"Trades. "</b>
     "Each rival will deal with you once before the season, and once at the halfway deadline. "
     "The trade has to improve its plan, be fair at its prices, and leave both clubs’ wages "
-    "within {money(wage_limit)}."
+    "within {money(wage_limit)}. “Haggle for me” adds up to three assets, from one side or both, "
+    "to close a trade or get you more worth."
   </p>
   <p>
     <b>"Protection. "</b>

@@ -38,6 +38,39 @@ test "haggling says so when it finds nothing, until the trade is changed" {
   expect not tab.has_text(css("#verdict"), "No small addition")
 }
 
+fn chosen(tab: BrowserTab) -> List<Text> { tab.texts(css(".holdings [aria-pressed=true] strong")) }
+
+test "haggling adds one asset for a small gain, or three from one side to close a trade" {
+  tab = open_tab("/")
+  tab.click(css("#call-dewhurst"))
+  for name in ["Ned Pluvia", "Edie Amari"] { choose(tab, name) }
+  tab.click("Haggle for me")
+  expect chosen(tab) == ["Ned Pluvia", "Edie Amari", "Cass Brolly"]
+  expect tab.texts(css(".conditions b"))[3] == "£98k of £110k"
+  expect tab.texts(css(".strengths dd"))[2].ends_with("→ 71.8")
+
+  for target in ["Clear", css("#call-sopping")] { tab.click(target) }
+  for name in ["Puddleby’s Year 2 pick", "Gita Drizzle"] { choose(tab, name) }
+  tab.click("Haggle for me")
+  expect chosen(tab)
+    == ["Uma Park", "Dev Gamp", "Puddleby’s Year 2 pick", "Puddleby’s Year 3 pick", "Gita Drizzle"]
+  tab.click("Make the trade")
+  expect tab.texts(css("#strength"))[0].starts_with("68.0 ")
+  expect tab.texts(css("#wages")) == ["£60k of £110k"]
+}
+
+test "haggling finds nothing better only once the rival has no more to give" {
+  tab = open_game(Game(star_league()))
+  choose(tab, "Player 2")
+  for assets in [3, 5] {
+    tab.click("Haggle for me")
+    expect chosen(tab).size == assets and not tab.is_visible("Haggling found nothing better.")
+  }
+
+  tab.click("Haggle for me")
+  expect tab.is_visible("Haggling found nothing better.") and tab.is_enabled("Make the trade")
+}
+
 test "the weakest club offers its pick for the star" {
   tab = open_game(Game(star_league()))
   lines = tab.texts(css(".offer:first-child .lines > :first-child"))

@@ -1,0 +1,58 @@
+// Sizes up the thousands of trades that haggling looks through, without forecasting each afresh.
+import ./club { Club }
+import ./league { Asset, League }
+import ./lineup
+import ./picks { years_on_offer }
+import ./plan { Plan }
+import ./trade { Trade }
+import ./worth { worth }
+
+// An asset's worth, and the price that the rival puts on it.
+type Figures { worth: Int, price: Int }
+
+// A trade changes a pick's worth only by its terms, and by how strong it leaves the two clubs in
+// each of the years on offer. Many leave them equally strong, and those share their figures. So use
+// an appraiser only for trades that have the same clubs and the same terms.
+pub type Appraiser {
+  league: League,
+  score_before: Int,
+  known: Map<List<Int>, Map<Asset, Figures>> = Map(),
+}
+
+pub fn Appraiser.new(take league: League, rival: Club) -> Appraiser {
+  Appraiser { score_before: league.plan(rival).score(league, rival), league }
+}
+
+// The proposer's gain, or none if the trade doesn't meet the rival's plan and its price.
+pub fn Appraiser.gain(edit self, trade: Trade) -> Int? {
+  (rival, after) = (trade.partner, trade.preview(@league))
+  plan = after.plan(rival)
+  if plan != :hoard and plan.score(after, rival) <= @score_before { return none }
+
+  strengths = [trade.proposer, rival].flat_map(club => {
+    squad = after.squad(club)
+    List.filled_by(years_on_offer, ahead => lineup.strength(squad, seasons_ahead: ahead))
+  })
+
+  edit known = @known.get_or_insert(strengths, Map())
+  if plan == :hoard {
+    held = after.picks.held_by(rival, after.year).map(pick => Asset.pick(pick))
+    if add_up(edit known, after, plan, held).worth <= @score_before { return none }
+  }
+
+  given = add_up(edit known, after, plan, trade.gives)
+  got = add_up(edit known, after, plan, trade.gets)
+  if given.price >= got.price { got.worth - given.worth } else { none }
+}
+
+fn add_up(edit known: Map<Asset, Figures>, after: League, plan: Plan, assets: [Asset]) -> Figures {
+  var total = Figures { worth: 0, price: 0 }
+  for asset in assets {
+    figures = known.get(asset)
+      else Figures { worth: worth(after, asset).total(), price: plan.price(after, [asset]) }
+    total = Figures { worth: total.worth + figures.worth, price: total.price + figures.price }
+    known[asset] = figures
+  }
+
+  total
+}
