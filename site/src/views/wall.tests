@@ -4,7 +4,8 @@ import ../rules/game { Game }
 import ../rules/league { League }
 import ../rules/samples {
   bought_back_and_pledged, finish_draft, finish_season, finish_year, first_league_after,
-  own_pick_for_fitz, sold_back_to_mizzle, twice_traded, uma_and_ned_for_mizzle_1, uma_for_mizzle_2,
+  own_pick_for_fitz, play_to_round, sold_back_to_mizzle, swap_of, twice_traded,
+  uma_and_ned_for_mizzle_1, uma_for_mizzle_2,
 }
 import ./words { ordinal }
 
@@ -111,4 +112,43 @@ test "a note says when its pick was lost as a backup" {
   var game = bought_back_and_pledged()
   finish_season(edit game)
   expect notes(open_wall(game), 1, 2)[1].ends_with("not yet used Went to Puddleby as a backup")
+}
+
+fn open_every_link(tab: BrowserTab) {
+  shut = "#trade-1 button[aria-expanded=false]"
+  while tab.texts(css(shut)).first() is some(label) { tab.click(css(shut, text: label)) }
+}
+
+fn expect_readable_notes(tab: BrowserTab) {
+  for width in [1280, 375, 320] {
+    tab.resize(width, 800)
+    notes = tab.bounding_boxes(css("#trade-1 .note"))
+    expect notes.filter(note => note.width < 180.0) == []
+    for i, words in tab.bounding_boxes(css("#trade-1 .note > div")) {
+      expect words.x + words.width <= notes[i].x + notes[i].width
+    }
+
+    expect not tab.overflows_horizontally(css(".wall"))
+  }
+}
+
+const onward_from_lulu: List<Text> = [
+  "Lulu Misty", "Otto Okafor", "Fogmouth’s Year 2 pick", "Milo Nimbus", "Jai Novak", "Dot Ribbs",
+  "Bram Dampier", "Xan Oilskin", "Sopping’s Year 2 pick", "Kofi Quill", "Cass Brolly", "Wren Weiss",
+  "Tam Trickle", "Isla Sleet",
+]
+
+test "the last of 13 trades in a chain can be read" {
+  set_time_limit(2m)
+  var game = Game(League(3))
+  for link in 0..13 {
+    if link == 6 { play_to_round(edit game, 7) }
+    game.make_trade(swap_of(game.league, [onward_from_lulu[link]], [onward_from_lulu[link + 1]]))
+  }
+
+  tab = open_game(game)
+  tab.click("History")
+  open_every_link(tab)
+  expect tab.texts(css("#trade-1 > div:first-of-type strong")) == onward_from_lulu[1..]
+  expect_readable_notes(tab)
 }
