@@ -1,12 +1,16 @@
+import random
 import test_tabs { BrowserTab, css, open_tab }
 import ../opening { open_game }
+import ../rules/club { rivals }
 import ../rules/game { Game }
-import ../rules/league { League }
+import ../rules/league { Asset, League }
+import ../rules/market
 import ../rules/samples {
   bought_back_and_pledged, finish_draft, finish_season, finish_year, first_league_after,
   own_pick_for_fitz, play_to_round, sold_back_to_mizzle, swap_of, twice_traded,
   uma_and_ned_for_mizzle_1, uma_for_mizzle_2,
 }
+import ../rules/trade { Trade }
 import ./words { ordinal }
 
 with test_tabs
@@ -151,4 +155,42 @@ test "the last of 13 trades in a chain can be read" {
   open_every_link(tab)
   expect tab.texts(css("#trade-1 > div:first-of-type strong")) == onward_from_lulu[1..]
   expect_readable_notes(tab)
+}
+
+// For three years, the manager trades on the latest of what trade 1 has led to, one asset at a
+// time. A trade that brings two forks the chain.
+fn tangled_career(seed: u32) -> Game {
+  var game = Game(League(3))
+  var rng = random.new(seed)
+  var latest: List<Asset> = [game.league.assets(:puddleby)[0]]
+  for window in 0..6 {
+    if window % 2 == 1 { play_to_round(edit game, 7) } else if window > 0 { finish_year(edit game) }
+    for partner in rivals() {
+      theirs = game.league.assets(partner)
+      for sold in latest.reversed() {
+        agreed = theirs.chunks(rng.between(1, 2))
+          .map(gets => Trade { proposer: :puddleby, partner, gives: [sold], gets })
+          .filter(it => it.refusal(game.league) is none)
+        trade = agreed.max_by(it => market.balance(game.league, it)) else continue
+        game.make_trade(trade)
+        latest = latest.filter(it => it != sold) + trade.gets
+        break
+      }
+    }
+  }
+
+  game
+}
+
+test "however deep in a chain a note is, it can be read" {
+  set_time_limit(2m)
+  tab = open_game(tangled_career(each<u32>(1, 6, 8)))
+  tab.click("History")
+  open_every_link(tab)
+  expect tab.count(css("#trade-1 .onward")) >= 9
+  expect_readable_notes(tab)
+
+  // So a longer chain would fit too.
+  deep = tab.bounding_boxes(css("#trade-1 .onward .note"))
+  expect deep.all(note => note.width == deep[0].width)
 }
