@@ -201,6 +201,8 @@ The brief left these open.
 - Putting a backup on the table drops the terms that you’d set for its pick, and the desk says why.
 - A note on the wall gives the terms that its pick was traded on, and how those ended. If they ended
   with a window, it doesn’t say what came of any later terms.
+- On the wall, only the first link of a chain of trades is indented. Each later one names the trade
+  that it follows on from, so a note is as wide at the end of a chain as near its start.
 - If a club trades to get its own pick back, and then loses it as a backup, that thread ends there.
 
 ## Limits

@@ -6,6 +6,10 @@
 .haul > li::after { height: 100% }
 .haul > .onward::before { height: 1.3rem }
 
+/* Past the first link, a chain stays on one string, so that its notes get no narrower. */
+.onward .onward > .haul { margin-left: -0.9rem }
+.source { display: block; padding: 0.2rem 0.3rem 0; line-height: 1.2rem }
+
 .onward > button { min-height: 1.5rem; padding: 0 0.3rem; color: var(--bad); font-size: 0.8rem; font-weight: 700 }
 .onward > button::after { content: " ▸" / "" }
 .onward > button[aria-expanded=true]::after { content: " ▾" / "" }

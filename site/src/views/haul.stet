@@ -19,16 +19,18 @@ pub view Haul(deal: Deal, club: Club, is_nested: Bool = false) {
       </li>
     }
     for next in career.game.deals if @onward.has(next.number) {
-      <Onward deal={next} club={club} starts_open={not is_nested}/>
+      <Onward deal={next} source={deal.number} club={club} is_first={not is_nested}/>
     }
   </ul>
 }
 
-// A chain of trades can run for decades, so only its first link starts open.
-view Onward(deal: Deal, club: Club, starts_open: Bool) {
-  var is_open = starts_open
+// A chain of trades can run for decades, so only its first link starts open, or is indented. The
+// rest say which trade they came from.
+view Onward(deal: Deal, source: Int, club: Club, is_first: Bool) {
+  var is_open = is_first
 
   <li class="onward">
+    if not is_first { <small class="source">"Following on from trade {source}"</small> }
     <button class="plain" aria-expanded={@is_open} on.click={@is_open = not @is_open}>
       "Then trade {deal.number} brought"
     </button>

@@ -182,9 +182,10 @@ fn tangled_career(seed: u32) -> Game {
   game
 }
 
-test "however deep in a chain a note is, it can be read" {
+test "however deep in a chain a note is, it can be read, and its link says where it came from" {
   set_time_limit(2m)
-  tab = open_game(tangled_career(each<u32>(1, 6, 8)))
+  game = tangled_career(each<u32>(1, 6, 8))
+  tab = open_game(game)
   tab.click("History")
   open_every_link(tab)
   expect tab.count(css("#trade-1 .onward")) >= 9
@@ -193,4 +194,16 @@ test "however deep in a chain a note is, it can be read" {
   // So a longer chain would fit too.
   deep = tab.bounding_boxes(css("#trade-1 .onward .note"))
   expect deep.all(note => note.width == deep[0].width)
+
+  // Each trade gave one asset, so its source is the last one before it that brought that.
+  links = tab.texts(css("#trade-1 .onward .onward > button"))
+  expected = links.map(link => {
+    deal = game.deals[(link.words().list()[2].to_int() else panic("no number")) - 1]
+    source = game.deals[..deal.number - 1].last_where(
+      it => it.got.any(got => got.asset() == deal.gave[0].asset())
+    )
+    "Following on from trade {source?.number else 0}"
+  })
+
+  expect tab.texts(css("#trade-1 .source")) == expected
 }
