@@ -1,5 +1,5 @@
 import json
-import test_tabs { css, open_blank_tab, open_tab, wait }
+import test_tabs { BrowserTab, css, open_blank_tab, open_tab, wait }
 import ./opening { choose, open_game, protect }
 import ./rules/league { League }
 import ./rules/samples {
@@ -7,6 +7,7 @@ import ./rules/samples {
   play_to_round, uma_for_mizzle_2, twice_traded,
 }
 import ./rules/trade { Trade }
+import ./screens { Screen }
 
 with test_tabs
 
@@ -108,6 +109,29 @@ test "that save opens with its squads, owners and wall, and nothing protected or
   expect tab.count(css(".protection")) == 0
   tab.click("History")
   expect tab.count(css("article")) == 6 and not tab.has_text(css(".wall"), "protected")
+}
+
+// Neither the page nor the row of tabs scrolls sideways, and no label in the toolbar is cut off.
+fn expect_to_fit(tab: BrowserTab, width: Int) {
+  for part in ["html", ".bar .gold", "[role=tablist]"] {
+    expect not tab.overflows_horizontally(css(part))
+  }
+
+  boxes = tab.bounding_boxes(css(".bar :is([role=tab], #date, .gold)"))
+  expect boxes.size == 7 and boxes.all(it => 0.0 <= it.x and it.x + it.width <= F64(width))
+  expect boxes.all(one => boxes.all(other => one == other or not one.overlaps(other)))
+}
+
+test "at the first deadline, the gold button and the tabs fit a narrow phone" {
+  set_time_limit(2m)
+  tab = open_tab("/")
+  tab.resize(320, 800)
+  for label in ["Start the season", "Skip to the deadline"] { tab.click(label) }
+  expect tab.is_visible("Play the second half")
+  for screen in Screen.all {
+    tab.click(screen.title)
+    expect_to_fit(tab, 320)
+  }
 }
 
 test "every screen fits a phone" {
