@@ -134,6 +134,24 @@ test "at the first deadline, the gold button and the tabs fit a narrow phone" {
   }
 }
 
+test "from 320px up, every screen fits in every phase, early in a career and late" {
+  set_time_limit(3m)
+  (year, steps) =
+    each((1, 0), (1, 3), (1, 7), (1, 10), (1, 14), (1, 15), (30, 0), (30, 7), (30, 15), (100, 7))
+  var game = twice_traded()
+  for _ in 1..year { finish_year(edit game) }
+  play_to_round(edit game, steps)
+  expect game.league.year == year and game.league.season.rounds.size == min(steps, 14)
+  tab = open_game(game)
+  for screen in Screen.all {
+    tab.click(screen.title)
+    for width in [320, 360, 768] {
+      tab.resize(width, 800)
+      expect_to_fit(tab, width)
+    }
+  }
+}
+
 test "every screen fits a phone" {
   set_time_limit(2m)
   var game = twice_traded()
