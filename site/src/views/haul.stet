@@ -30,7 +30,9 @@ view Onward(deal: Deal, source: Int, club: Club, is_first: Bool) {
   var is_open = is_first
 
   <li class="onward">
-    if not is_first { <small class="source">"Following on from trade {source}"</small> }
+    if not is_first {
+      <small class="source">"Following on from trade {source}"</small>
+    }
     <button class="plain" aria-expanded={@is_open} on.click={@is_open = not @is_open}>
       "Then trade {deal.number} brought"
     </button>

@@ -72,7 +72,9 @@ pub view Toolbar() {
       </tabs.Tabs>
       <div class="next">
         <span id="date">
-          <strong>"Year {career.league.year}"</strong>" · {phase_title(career.phase)}"
+          <strong>"Year {career.league.year}"</strong>
+          " · "
+          <span class="phase">{phase_title(career.phase)}</span>
         </span>
         <button class="gold" disabled={@is_blocked} on.click={go_on()}>{@next_step}</button>
       </div>
