@@ -145,7 +145,7 @@ test "from 320px up, every screen fits in every phase, early in a career and lat
   tab = open_game(game)
   for screen in Screen.all {
     tab.click(screen.title)
-    for width in [320, 360, 768] {
+    for width in [320, 360, 414, 480, 600, 768] {
       tab.resize(width, 800)
       expect_to_fit(tab, width)
     }
