@@ -195,6 +195,7 @@ The brief left these open.
   position before and after, and each side’s worth after, just as the desk will show them.
 - The three cards are the offers with the most worth got less given after the trade, best first, even
   if that’s below zero. Ties go by the town’s name.
+- Every screen fits a window from 320px wide. The offers and the rivals scroll in rows of their own.
 - A club that pays exactly £110k “is at the limit”.
 - On the wall, a player’s note gives their role. A pick’s keeps the position that it “looked” when it
   was traded, even if that came from an older forecast.

@@ -3,8 +3,8 @@ import test_tabs { BrowserTab, css, open_blank_tab, open_tab, wait }
 import ./opening { choose, open_game, protect }
 import ./rules/league { League }
 import ./rules/samples {
-  finish_season, finish_year, first_league_after, first_league_without, own_pick_for_fitz,
-  play_to_round, uma_for_mizzle_2, twice_traded,
+  finish_season, finish_year, first_league_after, first_league_without, get_under_the_limit,
+  own_pick_for_fitz, play_to_round, uma_for_mizzle_2, twice_traded,
 }
 import ./rules/trade { Trade }
 import ./screens { Screen }
@@ -120,6 +120,12 @@ fn expect_to_fit(tab: BrowserTab, width: Int) {
   boxes = tab.bounding_boxes(css(".bar :is([role=tab], #date, .gold)"))
   expect boxes.size == 7 and boxes.all(it => 0.0 <= it.x and it.x + it.width <= F64(width))
   expect boxes.all(one => boxes.all(other => one == other or not one.overlaps(other)))
+
+  // The offers scroll in a row of their own, but each can be seen whole.
+  if tab.count(css(".offers")) > 0 {
+    row = tab.bounding_box(css(".offers"))
+    expect tab.bounding_boxes(css(".offer")).all(it => it.width <= row.width)
+  }
 }
 
 test "at the first deadline, the gold button and the tabs fit a narrow phone" {
@@ -136,10 +142,13 @@ test "at the first deadline, the gold button and the tabs fit a narrow phone" {
 
 test "from 320px up, every screen fits in every phase, early in a career and late" {
   set_time_limit(3m)
+
+  // The 15th step of a year is its final.
   (year, steps) =
     each((1, 0), (1, 3), (1, 7), (1, 10), (1, 14), (1, 15), (30, 0), (30, 7), (30, 15), (100, 7))
   var game = twice_traded()
   for _ in 1..year { finish_year(edit game) }
+  if steps > 0 { get_under_the_limit(edit game) }
   play_to_round(edit game, steps)
   expect game.league.year == year and game.league.season.rounds.size == min(steps, 14)
   tab = open_game(game)

@@ -62,14 +62,18 @@ pub fn play_to_round(edit game: Game, round: Int) {
   }
 }
 
-// Plays to the end of the final, releasing the best paid if that's needed to get under the limit.
+// Releases the best paid, for as long as that's needed.
+pub fn get_under_the_limit(edit game: Game) {
+  while game.league.payroll(:puddleby) > wage_limit {
+    best_paid = game.league.squad(:puddleby).max_by(player => player.wage())
+    game.release(best_paid else panic("nobody is being paid"))
+  }
+}
+
+// Plays to the end of the final.
 pub fn finish_season(edit game: Game) {
   while game.phase() != :draft {
-    while game.league.payroll(:puddleby) > wage_limit {
-      best_paid = game.league.squad(:puddleby).max_by(player => player.wage())
-      game.release(best_paid else panic("nobody is being paid"))
-    }
-
+    get_under_the_limit(edit game)
     game.close_window()
     game.play_round()
   }

@@ -1,4 +1,4 @@
-.offers { display: grid; grid-template-columns: repeat(3, minmax(19.5rem, 1fr)); gap: 0.75rem; overflow-x: auto; padding: 2px }
+.offers { display: grid; grid-template-columns: repeat(3, minmax(min(19.5rem, 92%), 1fr)); gap: 0.75rem; overflow-x: auto; padding: 2px }
 
 .offer {
   display: grid;

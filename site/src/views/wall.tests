@@ -132,7 +132,7 @@ fn expect_readable_notes(tab: BrowserTab) {
       expect words.x + words.width <= notes[i].x + notes[i].width
     }
 
-    expect not tab.overflows_horizontally(css(".wall"))
+    for part in [".wall", "html"] { expect not tab.overflows_horizontally(css(part)) }
   }
 }
 
