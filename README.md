@@ -97,8 +97,10 @@ The files are in site/src/rules.
 | Nobody is released by mistake | The manager’s release removes the very player who was named, or fails and changes nothing. Once a rival has made its summer cuts, it has no room for anyone whom it released. | game, summer |
 | Only this window’s releases can be taken back | A player is listed only by the manager’s release, and stays listed until they’re taken back or the window closes. Only someone who’s listed can be taken back. They’re then in the squad once, unchanged, with no record of having left, and nobody else moves. A refusal changes nothing. Every other departure is final. | game, releases, promises |
 | Going straight back changes nothing | Releasing a player and taking them straight back is never refused, and leaves the whole game exactly as it was. | promises |
-| A take-back can’t get round the wage limit, or a rival’s plan or price | A manager who has traded is never over the wage limit again that year. A player comes back only if each trade since their release would still have met the rival’s plan and price with them in the squad. That’s judged with anyone else who’s listed still out, so the order can matter. Nothing else stops a take-back. | game, releases, promises |
-| Haggling never spoils a trade | It only suggests a trade that the rival would accept, and that both clubs can afford. If the trade was already agreed, the manager’s gain doesn’t fall. That’s the worth got less the worth given, and ignores any effect on their strength or their other picks. | market |
+| A take-back can’t get round the wage limit, or a rival’s plan or price | A manager who has traded is never over the wage limit again that year. Whoever comes back, each of the window’s trades still meets its rival’s plan and price, or would with everyone who’s still listed back too. | game, releases, promises |
+| Nothing else stops a take-back | Wages allowing, a listed player comes back exactly when each trade since their release would have met plan and price with them back, or each of the window’s trades would have with all who are listed back. The wages are given as the reason only if no rival objects. | game, releases |
+| The desk’s warning is exact | It lists a player exactly when they can come back now and couldn’t after the trade, with the reason that they would then be refused for. | game |
+| Haggling never spoils a trade, or misses one asset | It only suggests a trade that the rival would accept, and that both clubs can afford. If the trade was already agreed, the manager’s gain doesn’t fall. If adding any one asset would give an agreed trade on the same terms, it finds one that gains at least as much. The gain ignores any effect on their strength or their other picks. | market |
 | An offer’s card comes true | The positions and totals that are worked out for after a trade are those of the league once it’s made. The offers are ranked by the manager’s gain, and then by town. No offer is left out of the ranking while its rival is free to deal. | promises, game |
 | A finished season leaves no doubt | A pick’s position is called certain exactly when its year’s 14 rounds have been played. Its true position then has a chance of 100%, and the other seven have none. | forecast |
 | A hoarder’s trade for no pick is explained | Whenever a hoarder accepts a trade of the manager’s that brings it no pick, the desk has an explanation to show. That explanation is always true: the hoarder gains no pick, and those that it keeps are worth more in total. | trade |
@@ -119,9 +121,13 @@ These are only tested:
 - The record of a deal’s terms and of each settlement, which the wall and the draft print, and which
   reason the desk gives for a pick that can’t be protected.
 - That a career with no protection plays as it did before. A test replays one that earlier code saved.
-- Two things about a take-back that follows other moves: that the player regains their place in the
-  league’s order, which deals out the summer’s luck, and that the game still knows which trades came
-  after each listed release. Random windows are compared with a replay that leaves out the release.
+- Three things about a take-back that follows other moves: that the player regains their place in the
+  league’s order, which deals out the summer’s luck; that the game still knows which trades came after
+  each listed release; and which rival it names, for the plan or the price. Random windows are
+  compared with a replay that leaves out the release, and so are the desk’s warnings.
+- That after trades which would have gone through with nobody released, everyone can come back in any
+  order. The proofs judge one take-back at a time, on the game’s record of the window. Random windows
+  are compared with a game in which nobody was released.
 - That a card and the desk print the figures that the rules work out, and that the cards are the
   first three offers. Page tests take offers, and compare each card with the desk afterward.
 - The fixtures, each side’s chance of winning, the order of a year’s phases, who is recorded as
@@ -130,11 +136,12 @@ These are only tested:
 - That a new league’s clubs begin under the wage limit, and that playing a round moves no player
   except by a deal.
 - That offers are found at all. It’s proved that a rival would accept any offer that it makes.
-- That haggling keeps what’s on the table, and does as well as adding one asset by hand.
+- That haggling keeps what’s on the table, takes the smaller of two equal additions, and gives up or
+  finds nothing better only if no three assets would help. It’s compared with trying them all.
 - How the history wall follows a deal onward, with the wins and titles that it credits. It’s
   compared after every step of random careers with an onlooker who follows each asset as it goes.
-- Saving, a game that’s open in two tabs, the keyboard, what the page draws, and that a button passes
-  the right trade or player to the rules.
+- Saving, a game that’s open in two tabs, the keyboard, what the page draws and that it fits, and
+  that a button passes the right trade or player to the rules.
 
 These are checked as the page runs:
 
@@ -212,6 +219,8 @@ The brief left these open.
   summer’s wages and its squad’s size, so it may release a newcomer whose pick it paid for.
 - A save that was edited by hand isn’t always refused. One in which a pick was used twice loads and
   plays on.
+- Haggling counts worth alone, so it may put your star into a small trade. It takes up to half a
+  second with 40 assets to choose from, and a second and a half with 70.
 - If the browser is killed, the last minute of play can be lost.
 
 ## The code

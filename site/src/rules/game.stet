@@ -296,7 +296,20 @@ pub fn Game.take_back_refusal(self, player: Player) -> TakeBackRefusal? {
     }
   }
 
-  release = @releases.first_where(it => it.player == player) else return :not_listed
+  // Whoever may come back, no trade is left that needed them gone.
+  claim every it in @releases {
+    if it.player == player and result is none {
+      0 <= it.earlier_bargains <= @bargains.size
+        and (releases.all_satisfy_rivals(releases.as_if_kept(@bargains, it)[it.earlier_bargains..])
+          or releases.need_no_release(@bargains, @releases))
+    }
+  }
+
+  index = @releases.find_where(it => it.player == player) else return :not_listed
+  release = @releases[index]
+
+  // Nobody is listed twice.
+  prove every other, it in @releases { other == index or it.player.id != player.id }
   bargains = releases.as_if_kept(@bargains, release)
   if releases.first_objection(bargains[release.earlier_bargains..]) is some(objection) {
     // Players come back one at a time, and a trade may suit a rival with all of them but not some.
@@ -309,13 +322,31 @@ pub fn Game.take_back_refusal(self, player: Player) -> TakeBackRefusal? {
   if excess > 0 and @has_traded_this_year() { :over_limit(excess) } else { none }
 }
 
-// Those who can be taken back now, but couldn't be after the trade. One that would be refused loses
-// nobody.
+// Returns none if the trade would be refused.
+fn Game.preview(self, trade: Trade) -> Game? {
+  var after = copy self
+  after.make_trade(trade) catch _ { return none }
+  after
+}
+
+// Those whom the desk warns of.
 pub fn Game.take_backs_lost_by(self, trade: Trade) -> List<LostTakeBack> {
+  // They're exactly those who can come back now, and couldn't once the trade was made.
+  claim every player: Player {
+    (any it in result { it.player == player })
+      == (@take_back_refusal(player) is none
+        and @preview(trade) is some(after)
+        and after.take_back_refusal(player) is not none)
+  }
+
+  // The reason is the one that they would then be refused for.
+  claim every it in result {
+    @preview(trade) is some(after) and after.take_back_refusal(it.player) == it.reason
+  }
+
   free = @releases.map(it => it.player).filter(player => @take_back_refusal(player) is none)
   if free.is_empty() { return [] }
-  var after = copy self
-  after.make_trade(trade) catch _ { return [] }
+  after = @preview(trade) else return []
   free.filter_map(player => LostTakeBack { player, reason: try after.take_back_refusal(player) })
 }
 
@@ -376,6 +407,9 @@ pub fn Game.take_back(edit self, player: Player) {
   place = releases.withdraw(edit @releases, index)
   @league.players.insert(place, player)
   proof releases.one_more_player(old @league, @league, player, place)
+  proof if releases.cheat_no_rival(old @bargains, old @releases) {
+    releases.a_take_back_cheats_no_rival(old @bargains, @bargains, old @releases, @releases, index)
+  }
 }
 
 // The season can't go on while the manager's club is over the wage limit.

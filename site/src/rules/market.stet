@@ -44,10 +44,7 @@ fn asset_count(trade: Trade) -> Int { trade.gives.size + trade.gets.size }
 // The ways to add up to three assets that leave both clubs within the wage limit.
 fn amendments(league: League, trade: Trade, most_per_side: Int = 2) -> List<Amendment> {
   claim every it in result {
-    it.trade.proposer == trade.proposer
-      and it.trade.partner == trade.partner
-      and it.trade.terms == trade.terms
-      and asset_count(it.trade) >= asset_count(trade)
+    has_same_clubs_and_terms(it.trade, trade) and asset_count(it.trade) >= asset_count(trade)
   }
 
   after = trade.preview(league)
@@ -90,17 +87,19 @@ pub fn balance(league: League, trade: Trade) -> Int {
   totals.got - totals.given
 }
 
+spec fn has_same_clubs_and_terms(one: Trade, other: Trade) -> Bool {
+  one.proposer == other.proposer and one.partner == other.partner and one.terms == other.terms
+}
+
 // The best addition that closes the trade, or that gains anything at all if it's already agreed.
 fn best_amendment(league: League, trade: Trade, most_per_side: Int) -> Trade? {
-  claim if result is some(found) {
-    found.proposer == trade.proposer
-      and found.partner == trade.partner
-      and found.terms == trade.terms
-  }
+  claim if result is some(found) { has_same_clubs_and_terms(found, trade) }
 
   to_beat: Int? = if trade.refusal(league) is none { balance(league, trade) } else { none }
   var appraiser = Appraiser(league, trade.partner), helpful = List<Amendment>()
   for option in amendments(league, trade, most_per_side: most_per_side) {
+    invariant every it in helpful { has_same_clubs_and_terms(it.trade, trade) }
+
     gain = appraiser.gain(option.trade) else continue
     if to_beat is some(least) and gain <= least { continue }
     helpful.push(Amendment {
@@ -120,11 +119,7 @@ fn first_to_go_through(league: League, options: [Amendment]) -> Trade? {
 // proposer.
 pub fn haggle(league: League, trade: Trade) -> Trade? {
   claim if result is some(found) { found.refusal(league) is none }
-  claim if result is some(found) {
-    found.proposer == trade.proposer
-      and found.partner == trade.partner
-      and found.terms == trade.terms
-  }
+  claim if result is some(found) { has_same_clubs_and_terms(found, trade) }
 
   // A trade that was already agreed is never lost, or made worse.
   claim if trade.refusal(league) is none {

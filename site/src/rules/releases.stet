@@ -50,10 +50,60 @@ pub fn as_if_kept(take bargains: List<Bargain>, release: Release) -> List<Bargai
   bargains
 }
 
+// The listed players who had already gone when the trade with this index was made.
+pub spec fn missing_from(index: Int, releases: [Release]) -> [Player] {
+  releases.filter(it => it.earlier_bargains <= index).map(it => it.player)
+}
+
+spec fn are_as_if_all_kept(was: [Bargain], now: [Bargain], releases: [Release]) -> Bool {
+  now.size == was.size and every i, bargain in was {
+    (had, has) = (bargain.before.players, now[i].before.players)
+    identical(now[i], Bargain { ..bargain, before: League { ..bargain.before, players: has } })
+      and has == had + missing_from(i, releases)
+  }
+}
+
 // The same trades, as they would have stood if none of these releases had been made.
 pub fn as_if_all_kept(take bargains: List<Bargain>, releases: [Release]) -> List<Bargain> {
-  for release in releases { bargains = as_if_kept(bargains, release) }
+  claim are_as_if_all_kept(old bargains, result, releases)
+  claim if all_satisfy_rivals(result) { need_no_release(old bargains, releases) }
+
+  for done, release in releases {
+    invariant are_as_if_all_kept(old bargains, bargains, releases[..done])
+
+    bargains = as_if_kept(bargains, release)
+  }
+
+  prove every i, it in old bargains {
+    if it.trade.satisfies_rivals(bargains[i].before) {
+      satisfies_with(it, missing_from(i, releases))
+    }
+  } by {
+    players = bargains[i].before.players
+    prove is_permutation(players, it.before.players + missing_from(i, releases))
+    prove identical(bargains[i].before, League { ..it.before, players })
+  }
+
   bargains
+}
+
+// The trade would satisfy its rival with these players in the league too, listed in some order.
+spec fn satisfies_with(bargain: Bargain, missing: [Player]) -> Bool {
+  any players: List<Player> {
+    is_permutation(players, bargain.before.players + missing)
+      and bargain.trade.satisfies_rivals(League { ..bargain.before, players })
+  }
+}
+
+pub spec fn need_no_release(bargains: [Bargain], releases: [Release]) -> Bool {
+  every i, it in bargains { satisfies_with(it, missing_from(i, releases)) }
+}
+
+// Each trade satisfies its rival as it stands, or would with everyone who's still listed back.
+pub spec fn cheat_no_rival(bargains: [Bargain], releases: [Release]) -> Bool {
+  every i, it in bargains {
+    it.trade.satisfies_rivals(it.before) or satisfies_with(it, missing_from(i, releases))
+  }
 }
 
 // These are the manager's releases of this year, and nobody has left since.
@@ -65,12 +115,15 @@ pub spec fn are_latest(releases: [Release], departures: [Departure], year: Int) 
   }
 }
 
+spec fn is_withdrawn(listed: [Release], rest: [Release], index: Int) -> Bool {
+  rest.size == listed.size - 1 and every i, it in rest {
+    it == Release { ..listed[if i < index { i } else { i + 1 }], place: it.place }
+  }
+}
+
 // Leaves the list as if that release had never been made, and returns where its player now belongs.
 pub fn withdraw(edit releases: List<Release>, index: Int) -> Int {
-  claim releases.size == old releases.size - 1 and every i, it in releases {
-    it.player == (old releases)[if i < index { i } else { i + 1 }].player
-  }
-
+  claim is_withdrawn(old releases, releases, index)
   claim if index == releases.size {
     releases == (old releases)[..index] and result == (old releases)[index].place
   }
@@ -81,6 +134,59 @@ pub fn withdraw(edit releases: List<Release>, index: Int) -> Int {
   }
 
   place
+}
+
+// Taking one player back moves them from those who are missing into the league, and no more.
+pub proof fn a_take_back_cheats_no_rival(
+  was: [Bargain],
+  now: [Bargain],
+  listed: [Release],
+  rest: [Release],
+  index: Int,
+) {
+  require 0 <= index < listed.size and is_withdrawn(listed, rest, index)
+  require 0 <= listed[index].earlier_bargains <= now.size
+  require cheat_no_rival(was, listed) and are_as_if_kept(was, now, listed[index])
+  require all_satisfy_rivals(now[listed[index].earlier_bargains..]) or need_no_release(was, listed)
+  claim cheat_no_rival(now, rest)
+
+  prove every i, it in now {
+    it.trade.satisfies_rivals(it.before) or satisfies_with(it, missing_from(i, rest))
+  } by {
+    missing_after_withdrawal(listed, rest, index, i)
+    same_players(was[i], it, missing_from(i, listed), missing_from(i, rest))
+  }
+}
+
+proof fn same_players(was: Bargain, now: Bargain, out: [Player], rest: [Player]) {
+  require identical(now, Bargain {
+    ..was,
+    before: League { ..was.before, players: now.before.players },
+  })
+
+  require is_permutation(was.before.players + out, now.before.players + rest)
+  claim if satisfies_with(was, out) { satisfies_with(now, rest) }
+}
+
+proof fn missing_after_withdrawal(listed: [Release], rest: [Release], index: Int, at: Int) {
+  require 0 <= index < listed.size and is_withdrawn(listed, rest, index)
+  claim is_permutation(
+    missing_from(at, listed),
+    missing_from(at, [listed[index]]) + missing_from(at, rest),
+  )
+
+  same_missing(listed[..index], rest[..index], at)
+  same_missing(listed[index + 1..], rest[index..], at)
+  prove listed == listed[..index] + [listed[index]] + listed[index + 1..]
+  prove rest == rest[..index] + rest[index..]
+}
+
+proof fn same_missing(one: [Release], other: [Release], at: Int) {
+  require one.size == other.size
+    and every i, it in other { it == Release { ..one[i], place: it.place } }
+  claim missing_from(at, one) == missing_from(at, other)
+
+  if one.size > 0 { same_missing(one[..one.size - 1], other[..one.size - 1], at) }
 }
 
 // Two leagues that differ by one player differ by just that player's wage.
