@@ -199,7 +199,6 @@ pub proof fn one_more_player(fewer: League, more: League, player: Player, place:
   }
 
   (ahead, behind) = (fewer.players[..place], fewer.players[place..])
-  filter_join(ahead + [player], behind, it => it.id != player.id)
   if every it in fewer.players { it.id != player.id } {
     filter_all(ahead, it => it.id != player.id)
     filter_all(behind, it => it.id != player.id)
@@ -209,7 +208,4 @@ pub proof fn one_more_player(fewer: League, more: League, player: Player, place:
 pub proof fn losing_an_id_removes_its_place(players: [Player], place: Int) {
   require 0 <= place < players.size and players.count(it => it.id == players[place].id) == 1
   claim players.filter(it => it.id != players[place].id) == players.without(place)
-
-  (ahead, player, behind) = (players[..place], players[place], players[place + 1..])
-  filter_all(behind, it => it.id != player.id)
 }
