@@ -34,8 +34,8 @@ Everyone’s first league is the same. “New league” draws a random one.
 - **It gives up, or finds nothing better,** only if no addition of up to three assets, from one side
   or both, would close the trade or gain you more. It leaves backups alone, even where adding one by
   hand would help by dropping your terms.
-- **It doesn’t pad a trade.** Among the additions that help, each asset has to earn 8 of worth, and
-  three from one side are a last resort. So haggling again may find more.
+- **It favors small additions.** In choosing among those that help, it counts 8 of worth against each
+  asset, and three from one side are a last resort. So haggling again may find more.
 
 ### Protected picks
 

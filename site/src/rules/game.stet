@@ -322,8 +322,20 @@ pub fn Game.take_back_refusal(self, player: Player) -> TakeBackRefusal? {
   if excess > 0 and @has_traded_this_year() { :over_limit(excess) } else { none }
 }
 
-// Returns none if the trade would be refused.
+// The game as it would be after the trade, or none if that would be refused.
 fn Game.preview(self, trade: Trade) -> Game? {
+  claim if @is_window_open and trade.proposer == home_club and not @has_dealt_with(trade.partner) {
+    (result is not none) == trade.suits_both(@league)
+  }
+
+  claim if result is some(after) {
+    identical(after.league, trade.preview(@league))
+      and after.releases == @releases
+      and after.deals.size == @deals.size + 1
+      and (@releases.is_empty()
+        or identical(after.bargains, @bargains + [Bargain { trade, before: @league }]))
+  }
+
   var after = copy self
   after.make_trade(trade) catch _ { return none }
   after
@@ -350,6 +362,7 @@ pub fn Game.take_backs_lost_by(self, trade: Trade) -> List<LostTakeBack> {
   free.filter_map(player => LostTakeBack { player, reason: try after.take_back_refusal(player) })
 }
 
+// It's as though they had never gone.
 pub fn Game.take_back(edit self, player: Player) {
   claim if fails { identical(self, old self) }
   claim if succeeds {

@@ -95,6 +95,7 @@ spec fn satisfies_with(bargain: Bargain, missing: [Player]) -> Bool {
   }
 }
 
+// Every trade would satisfy its rival with everyone who's listed back.
 pub spec fn need_no_release(bargains: [Bargain], releases: [Release]) -> Bool {
   every i, it in bargains { satisfies_with(it, missing_from(i, releases)) }
 }
