@@ -1,6 +1,6 @@
 import json
-import test_tabs { BrowserTab, css, open_blank_tab, open_tab, wait }
-import ./opening { choose, open_game, protect }
+import test_tabs { BrowserTab, css, open_tab, wait }
+import ./page_steps { choose, open_game, open_saved, protect }
 import ./rules/league { League }
 import ./rules/samples {
   finish_season, finish_year, first_league_after, first_league_without, get_under_the_limit,
@@ -37,9 +37,7 @@ test "a new league is confirmed first, and stops the match that was on" {
 }
 
 test "a save that can't be read is reported" {
-  tab = open_blank_tab()
-  tab.store(:local, "career", "not a game")
-  tab.visit("/")
+  tab = open_saved("not a game")
   expect tab.is_visible("Your saved game couldn’t be read, so this is a new one.")
 }
 
@@ -47,9 +45,7 @@ test "a save that can't be read is reported" {
 const old_save: [u8] = embed "old_saves/after_mizzles_offer.json"
 
 test "an old save keeps its squads, its owners and how each pick looked" {
-  tab = open_blank_tab()
-  tab.store(:local, "career", old_save.utf8_lossy())
-  tab.visit("/")
+  tab = open_saved(old_save.utf8_lossy())
   tab.click(css("#call-mizzle"))
   expect tab.texts(css("[aria-label='You give'] .asset:not(.ticket) strong"))
     == ["Juno Tempest", "Dev Gamp", "Enzo Silva", "Ned Pluvia"]
@@ -84,9 +80,7 @@ test "a career with no protection plays just as it did, and its save reads back"
 }
 
 test "that save opens with its squads, owners and wall, and nothing protected or pledged" {
-  tab = open_blank_tab()
-  tab.store(:local, "career", save_before_protection.utf8_lossy())
-  tab.visit("/")
+  tab = open_saved(save_before_protection.utf8_lossy())
   expect tab.texts(css("#date")) == ["Year 3 · Trade deadline"]
   expect tab.texts(css("[aria-label='You give'] strong")) == [
     "Ada Berg",
@@ -194,11 +188,7 @@ test "so does each that shows protection" {
 
 test "so does the list of releases, which takes a tap" {
   set_time_limit(2m)
-  tab = open_blank_tab()
-  tab.add_touch_screen()
-  tab.resize(375, 800)
-  tab.store(:local, "career", json.encode(first_league_without(["Lulu Misty"])))
-  tab.visit("/")
+  tab = open_saved(json.encode(first_league_without(["Lulu Misty"])), on_a_phone: true)
   tab.tap("Squad")
   expect not tab.overflows_horizontally(css("html"))
   tab.resize(320, 800)

@@ -1,6 +1,6 @@
 // Whatever a mouse can find out or reach, a keyboard can too.
 import test_tabs { css, open_tab, role, wait }
-import ./opening { choose, open_game }
+import ./page_steps { choose, open_game, put_up }
 import ./rules/club { rivals }
 import ./rules/game { Game }
 import ./rules/picks { Pick }
@@ -69,8 +69,7 @@ test "the keyboard can protect a pick and make the trade" {
   set_time_limit(2m)
   tab = open_tab("/")
   tab.resize(each(375, 1280), 500)
-  tab.click(css("#call-squall"))
-  for name in ["Puddleby’s Year 1 pick", "Fitz Chen"] { choose(tab, name) }
+  put_up(tab, :squall, ["Puddleby’s Year 1 pick", "Fitz Chen"])
   tab.focus("Make the trade")
   tab.press("shift+tab")
   expect tab.is_focused("Protection for Puddleby’s Year 1 pick")

@@ -1,5 +1,5 @@
 import test_tabs { BrowserTab, css, open_tab }
-import ../opening { choose, open_game }
+import ../page_steps { choose, on_the_table, open_game, put_up, release, worth_on_cards }
 import ../rules/game { Game }
 import ../rules/samples { level_league, rate, star_league }
 
@@ -72,8 +72,7 @@ test "a rival says why it refuses" {
   tab.click("Clear")
   for name in ["Player 1", "Galeport’s Year 1 pick"] { choose(tab, name) }
   expect_refusal(tab, "It suits our plan, but you’re asking too much.", ["At their prices"])
-  tab.click(css("#call-mizzle"))
-  for name in ["Player 1", "Player 2", "Mizzle’s Year 1 pick"] { choose(tab, name) }
+  put_up(tab, :mizzle, ["Player 1", "Player 2", "Mizzle’s Year 1 pick"])
   expect_refusal(tab, "That leaves us over the wage limit.", ["Their wages"])
 }
 
@@ -81,30 +80,24 @@ test "a player who is released in another tab drops off the table" {
   tab = open_game(Game(star_league()))
   for name in ["Player 2", "Player 12"] { choose(tab, name) }
   expect tab.is_enabled("Make the trade")
-  other = open_tab("/")
-  for label in ["Squad", "Release Player 2", "Let them go"] { other.click(label) }
+  release(open_tab("/"), "Player 2")
   expect tab.is_disabled("Make the trade")
-  expect tab.texts(css(".holdings [aria-pressed=true] strong")) == ["Player 12"]
+  expect on_the_table(tab) == ["Player 12"]
 }
 
 const no_pick = "They get no pick, but this makes the picks they keep worth more."
 
 test "the desk explains why a hoarder takes a trade that brings it no pick" {
   tab = open_tab("/")
-  tab.click(css("#call-squall"))
-  for name in ["Lulu Misty", "Vic Weir"] { choose(tab, name) }
+  put_up(tab, :squall, ["Lulu Misty", "Vic Weir"])
   expect tab.texts(css(".speech")) == ["It’s a deal."] and tab.is_visible(no_pick)
   expect tab.texts(css(".conditions b"))[0] == "80 → 88"
 
   // Those are the very figures on their tickets.
-  expect worth_of_their_tickets(tab) == 80
+  tickets = css("[aria-label='You get'] .ticket strong")
+  expect worth_on_cards(tab, "You get", tab.texts(tickets)) == 80
   tab.click("Make the trade")
-  expect worth_of_their_tickets(tab) == 88 and not tab.is_visible(no_pick)
-}
-
-fn worth_of_their_tickets(tab: BrowserTab) -> Int {
-  tickets = tab.texts(css("[aria-label='You get'] .ticket small"))
-  tickets.sum(ticket => ticket.cut_last(' ').1?.to_int() else panic("no worth"))
+  expect worth_on_cards(tab, "You get", tab.texts(tickets)) == 88 and not tab.is_visible(no_pick)
 }
 
 test "it doesn't if the hoarder gets a pick" {
@@ -115,9 +108,8 @@ test "it doesn't if the hoarder gets a pick" {
 
 test "it doesn't for a club with another plan, whether that's met or its picks gain" {
   tab = open_tab("/")
-  tab.click(css("#call-mizzle"))
   (sold, is_agreed) = each(("Lulu Misty", true), ("Ned Pluvia", false))
-  for name in [sold, "Juno Tempest"] { choose(tab, name) }
+  put_up(tab, :mizzle, [sold, "Juno Tempest"])
   expect tab.is_enabled("Make the trade") == is_agreed and not tab.is_visible(no_pick)
 }
 

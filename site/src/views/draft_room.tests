@@ -1,5 +1,5 @@
 import test_tabs { BrowserTab, becomes_true, css, open_tab, wait }
-import ../opening { open_game, skip_season }
+import ../page_steps { open_game, skip_season }
 import ../rules/club { Club }
 import ../rules/game { Game }
 import ../rules/league { League }

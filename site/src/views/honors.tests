@@ -1,5 +1,5 @@
 import test_tabs { css, open_tab, wait }
-import ../opening { open_game, skip_season }
+import ../page_steps { open_game, skip_season }
 import ../rules/game { Game }
 import ../rules/samples { finish_year, level_league, rate }
 import ../screens { Screen }

@@ -1,6 +1,6 @@
 import json
 import test_tabs { css, open_tab, wait }
-import ../opening { open_game }
+import ../page_steps { open_game }
 import ../rules/game { Game }
 import ../rules/picks { Pick }
 import ../rules/samples { rate, star_league }

@@ -1,5 +1,5 @@
 import test_tabs { css }
-import ../opening { open_game }
+import ../page_steps { open_game }
 import ../rules/samples { finish_year, level_league, rate, star_league }
 import ../rules/trade { Trade }
 

@@ -1,5 +1,5 @@
-import test_tabs { BrowserTab, css, open_tab }
-import ../opening { choose, open_game }
+import test_tabs { css, open_tab }
+import ../page_steps { card_text, choose, on_the_table, open_game, put_up, release, worth_on_cards }
 import ../rules/game { Game }
 import ../rules/picks { Pick }
 import ../rules/samples { athlete, finish_year, level_league, play_to_round, rate, star_league }
@@ -12,7 +12,7 @@ test "each offer on the first screen is a trade that goes through as it's writte
   caller = tab.texts(css("{offer} strong"))[0]
   named = tab.texts(css("{offer} b"))
   tab.click(css(offer))
-  expect tab.texts(css(".holdings [aria-pressed=true] strong")).sorted() == named.sorted()
+  expect on_the_table(tab).sorted() == named.sorted()
   tab.click("Make the trade")
   expect tab.is_visible("Trade made with {caller}.")
   expect tab.texts(css("[aria-label='You get'] strong")).has(named[0])
@@ -38,21 +38,18 @@ test "haggling says so when it finds nothing, until the trade is changed" {
   expect not tab.has_text(css("#verdict"), "No small addition")
 }
 
-fn chosen(tab: BrowserTab) -> List<Text> { tab.texts(css(".holdings [aria-pressed=true] strong")) }
-
 test "haggling adds one asset for a small gain, or three from one side to close a trade" {
   tab = open_tab("/")
-  tab.click(css("#call-dewhurst"))
-  for name in ["Ned Pluvia", "Edie Amari"] { choose(tab, name) }
+  put_up(tab, :dewhurst, ["Ned Pluvia", "Edie Amari"])
   tab.click("Haggle for me")
-  expect chosen(tab) == ["Ned Pluvia", "Edie Amari", "Cass Brolly"]
+  expect on_the_table(tab) == ["Ned Pluvia", "Edie Amari", "Cass Brolly"]
   expect tab.texts(css(".conditions b"))[3] == "£98k of £110k"
   expect tab.texts(css(".strengths dd"))[2].ends_with("→ 71.8")
 
-  for target in ["Clear", css("#call-sopping")] { tab.click(target) }
-  for name in ["Puddleby’s Year 2 pick", "Gita Drizzle"] { choose(tab, name) }
+  tab.click("Clear")
+  put_up(tab, :sopping, ["Puddleby’s Year 2 pick", "Gita Drizzle"])
   tab.click("Haggle for me")
-  expect chosen(tab)
+  expect on_the_table(tab)
     == ["Uma Park", "Dev Gamp", "Puddleby’s Year 2 pick", "Puddleby’s Year 3 pick", "Gita Drizzle"]
   tab.click("Make the trade")
   expect tab.texts(css("#strength"))[0].starts_with("68.0 ")
@@ -64,7 +61,7 @@ test "haggling finds nothing better only once the rival has no more to give" {
   choose(tab, "Player 2")
   for assets in [3, 5] {
     tab.click("Haggle for me")
-    expect chosen(tab).size == assets and not tab.is_visible("Haggling found nothing better.")
+    expect on_the_table(tab).size == assets and not tab.is_visible("Haggling found nothing better.")
   }
 
   tab.click("Haggle for me")
@@ -87,11 +84,7 @@ test "haggling no longer says that it's hopeless once a release has made room" {
   tab.click("Haggle for me")
   expect tab.has_text(css("#verdict"), "No small addition")
 
-  tab.click("Squad")
-  for id in [0, 3] {
-    for label in ["Release Player {id}", "Let them go"] { tab.click(label) }
-  }
-
+  for name in ["Player 0", "Player 3"] { release(tab, name) }
   tab.click("Trades")
   expect not tab.has_text(css("#verdict"), "No small addition")
   tab.click("Haggle for me")
@@ -138,20 +131,6 @@ test "Mizzle's offer brings the 136 that its card promised" {
   expect ours.has("Juno Tempest Awning, 21 · £5k · worth 83")
 }
 
-// What one side of the desk says about an asset, after its name.
-fn on_the_desk(tab: BrowserTab, side: Str, name: Str) -> Text {
-  cards = tab.texts(css("[aria-label='{side}'] .about"))
-  card = cards.first_where(it => it.starts_with("{name} ")) else panic("it isn't on that side")
-  card.replace("{name} ", "")
-}
-
-fn worth_on_the_desk(tab: BrowserTab, side: Str, names: [Text]) -> Int {
-  names.sum(name => {
-    rest = on_the_desk(tab, side, name).cut_text("worth ").1 else panic("no worth")
-    rest.cut(' ').0.to_int() else panic("not a number")
-  })
-}
-
 test "whatever a card promises, the desk shows once the trade is made" {
   set_time_limit(2m)
   (seed, year, round) = each<(u32, Int, Int)>((1, 1, 0), (3, 1, 7), (4, 2, 0), (5, 2, 7))
@@ -167,16 +146,16 @@ test "whatever a card promises, the desk shows once the trade is made" {
   details = tab.texts(css("{card} .lines small"))
   totals = tab.texts(css("{card} .totals"))
   tab.click(css(card))
-  before = wanted.map(name => on_the_desk(tab, "You give", name))
-    + offered.map(name => on_the_desk(tab, "You get", name))
+  before = wanted.map(name => card_text(tab, "You give", name))
+    + offered.map(name => card_text(tab, "You get", name))
 
   tab.click("Make the trade")
-  given = worth_on_the_desk(tab, "You get", wanted)
-  got = worth_on_the_desk(tab, "You give", offered)
+  given = worth_on_cards(tab, "You get", wanted)
+  got = worth_on_cards(tab, "You give", offered)
   expect totals == ["Worth after the trade: you give {given}, you get {got}"]
   for index, name in wanted + offered {
     if not name.ends_with(" pick") { continue }
-    after = on_the_desk(tab, if wanted.has(name) { "You get" } else { "You give" }, name)
+    after = card_text(tab, if wanted.has(name) { "You get" } else { "You give" }, name)
     (was, now) = (before[index].words().list()[1], after.words().list()[1])
     expect details[index] == if was == now { "{now} either way" } else { "{was} now, {now} after" }
   }
@@ -194,6 +173,6 @@ test "a card gives a protected pick's terms and pledge, and counts its protected
   expect tab.texts(css(".offer .terms")) == ["Top 1 protected, with Year 2 pledged"]
   totals = tab.texts(css("{card} .totals"))[0]
   for target in [css(card), css("#verdict .primary")] { tab.click(target) }
-  expect on_the_desk(tab, "You give", offered[0]).ends_with("Top 1 protected")
-  expect totals.ends_with("you get {worth_on_the_desk(tab, "You give", offered)}")
+  expect card_text(tab, "You give", offered[0]).ends_with("Top 1 protected")
+  expect totals.ends_with("you get {worth_on_cards(tab, "You give", offered)}")
 }

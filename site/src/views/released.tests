@@ -1,6 +1,8 @@
 import json
-import test_tabs { BrowserTab, css, open_blank_tab, open_tab, wait }
-import ../opening { choose, open_game, release }
+import test_tabs { BrowserTab, css, open_tab, wait }
+import ../page_steps {
+  choose, figures, listed, open_game, open_saved, put_up_and_expect_a_deal, release, worth_on_cards,
+}
 import ../rules/game { Game }
 import ../rules/league { League }
 import ../rules/samples {
@@ -11,24 +13,7 @@ import ../rules/trade { Trade }
 
 with test_tabs
 
-fn listed(tab: BrowserTab) -> List<Text> { tab.texts(css("#released .club-name")) }
-
-fn figures(tab: BrowserTab) -> List<Text> {
-  tab.texts(css("#strength, #wages")).map(text => Text(text.cut(' ').0))
-}
-
 fn warnings(tab: BrowserTab) -> List<Text> { tab.texts(css("#lost-take-backs li")) }
-
-fn put_up(tab: BrowserTab, rival: Str, names: [Text]) {
-  tab.click(css("#call-{rival}"))
-  for name in names { choose(tab, name) }
-  expect tab.texts(css(".speech")) == ["It’s a deal."]
-}
-
-fn own_pick(tab: BrowserTab) -> Text {
-  tab.click("Trades")
-  tab.texts(css("[aria-label='You give'] .ticket"))[0]
-}
 
 test "a player who's taken back brings back the strength, the wages, the pick's worth and the cards" {
   set_time_limit(2m)
@@ -37,11 +22,13 @@ test "a player who's taken back brings back the strength, the wages, the pick's 
   expect figures(tab) == ["60.2", "£48k"] and tab.is_visible("Released this window")
   expect tab.texts(css("#released tbody tr:has(button) > *"))
     == ["Lulu Misty", "Flicker", "25", "89", "£42k", "Take back"]
-  expect own_pick(tab).words().list().has("129")
+  tab.click("Trades")
+  expect worth_on_cards(tab, "You give", ["Puddleby’s Year 1 pick"]) == 129
 
   for label in ["Squad", "Take back Lulu Misty"] { tab.click(label) }
   expect figures(tab) == ["74.9", "£90k"] and not tab.is_visible("Released this window")
-  expect own_pick(tab).words().list().has("28")
+  tab.click("Trades")
+  expect worth_on_cards(tab, "You give", ["Puddleby’s Year 1 pick"]) == 28
   expect tab.texts(css(".offer strong")) == ["Mizzle", "Squall", "Thunderby"]
   expect tab.texts(css(".offer .totals")) == [
     "Worth after the trade: you give 111, you get 136",
@@ -87,7 +74,7 @@ test "a thread on the wall carries on once its player is taken back" {
 test "a trade that was made after the release stands" {
   set_time_limit(2m)
   tab = open_game(first_league_without(["Enzo Silva"]))
-  put_up(tab, "galeport", ["Uma Park", "Xan Oilskin"])
+  put_up_and_expect_a_deal(tab, :galeport, ["Uma Park", "Xan Oilskin"])
   expect warnings(tab).is_empty()
   for label in ["Make the trade", "History"] { tab.click(label) }
   expect figures(tab) == ["73.9", "£81k"]
@@ -194,7 +181,7 @@ test "the desk names whoever an agreed trade would lose on price, even if wages 
     (["Lulu Misty"], "Vic Weir", ["64.4", "£75k"]),
   )
   tab = open_game(first_league_without(released))
-  put_up(tab, "squall", ["Puddleby’s Year 1 pick", bought])
+  put_up_and_expect_a_deal(tab, :squall, ["Puddleby’s Year 1 pick", bought])
   expect warnings(tab) == ["Lulu Misty {lost} It wouldn’t meet Squall’s price if they had stayed."]
 
   // There's nothing to warn of while the trade isn't agreed.
@@ -211,7 +198,7 @@ test "the desk names whoever an agreed trade would lose on price, even if wages 
 test "it warns of the wages, which another release can mend" {
   set_time_limit(2m)
   tab = open_game(first_league_without(["Enzo Silva"]))
-  put_up(tab, "galeport", ["Ned Pluvia", "Xan Oilskin", "Hugo Torrent"])
+  put_up_and_expect_a_deal(tab, :galeport, ["Ned Pluvia", "Xan Oilskin", "Hugo Torrent"])
   expect warnings(tab) == ["Enzo Silva {lost} That would put you £1k over the wage limit."]
   for label in ["Make the trade", "Squad", "Take back Enzo Silva"] { tab.click(label) }
   expect figures(tab) == ["76.2", "£103k"] and listed(tab) == ["Enzo Silva"]
@@ -256,7 +243,7 @@ test "it doesn't warn of a trade that needs no release, and both players come ba
     (["Lulu Misty", "Uma Park"], ["52.3", "£20k"]),
   )
   tab = open_game(first_deadline_without(released))
-  put_up(tab, "squall", ["Dev Gamp", "Hana Spout"])
+  put_up_and_expect_a_deal(tab, :squall, ["Dev Gamp", "Hana Spout"])
   expect warnings(tab).is_empty()
   for label in ["Make the trade", "Squad"] { tab.click(label) }
   expect figures(tab) == after
@@ -273,7 +260,7 @@ test "it explains how a second trade can bring an earlier rival's objection into
   var game = first_deadline_without(["Ned Pluvia", "Enzo Silva"])
   game.make_trade(swap_of(game.league, ["Dev Gamp"], ["Hana Spout"]))
   tab = open_game(game)
-  put_up(tab, "fogmouth", [
+  put_up_and_expect_a_deal(tab, :fogmouth, [
     "Lulu Misty",
     "Puddleby’s Year 3 pick",
     "Oona Ito",
@@ -290,9 +277,7 @@ const save_before_prices: [u8] = embed "../old_saves/after_milos_trade.json"
 
 test "those who are listed in an old save are held to the rival's price" {
   set_time_limit(2m)
-  tab = open_blank_tab()
-  tab.store(:local, "career", save_before_prices.utf8_lossy())
-  tab.visit("/")
+  tab = open_saved(save_before_prices.utf8_lossy())
   for label in ["Squad", "Take back Lulu Misty"] { tab.click(label) }
   expect tab.is_visible("Lulu Misty can’t be taken back. {too_cheap}")
   expect figures(tab) == ["60.9", "£45k"]
@@ -308,9 +293,7 @@ const old_save: [u8] = embed "../old_saves/after_enzos_release.json"
 
 test "an old save opens with nobody listed, and a new release there can be taken back" {
   set_time_limit(2m)
-  tab = open_blank_tab()
-  tab.store(:local, "career", old_save.utf8_lossy())
-  tab.visit("/")
+  tab = open_saved(old_save.utf8_lossy())
   tab.click("Squad")
   expect figures(tab) == ["74.2", "£82k"]
   expect tab.count(css("#released")) == 0 and not tab.is_visible("Enzo Silva")

@@ -1,5 +1,5 @@
 import test_tabs { css, open_tab }
-import ../opening { open_game }
+import ../page_steps { open_game }
 import ../rules/game { Game }
 import ../rules/samples { rate, star_league }
 

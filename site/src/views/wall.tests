@@ -1,6 +1,6 @@
 import random
 import test_tabs { BrowserTab, css, open_tab }
-import ../opening { open_game }
+import ../page_steps { open_game }
 import ../rules/club { rivals }
 import ../rules/game { Game }
 import ../rules/league { Asset, League }
