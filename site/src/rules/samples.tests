@@ -93,27 +93,6 @@ pub fn finish_year(edit game: Game) {
   game.start_next_year()
 }
 
-// Puddleby has swapped its star for Mizzle's flicker, and sold that flicker on for Galeport's pick.
-pub fn twice_traded() -> Game {
-  var game = Game(star_league())
-  pick = Pick { year: 1, origin: :galeport }
-  game.make_trade(Trade {
-    proposer: :puddleby,
-    partner: :mizzle,
-    gives: [:player(2)],
-    gets: [:player(22)],
-  })
-
-  game.make_trade(Trade {
-    proposer: :puddleby,
-    partner: :galeport,
-    gives: [:player(22)],
-    gets: [:pick(pick)],
-  })
-
-  game
-}
-
 pub fn player_named(league: League, name: Str) -> Player {
   league.players.first_where(it => it.name == name) else panic("no such player")
 }
@@ -147,22 +126,19 @@ pub const puddleby_1 = Pick { year: 1, origin: :puddleby }
 pub const mizzle_1 = Pick { year: 1, origin: :mizzle }
 pub const mizzle_2 = Pick { year: 2, origin: :mizzle }
 
+fn own_pick_for(name: Text) -> Trade { swap_of(League(3), [puddleby_1.title()], [name]) }
+
 // The next three are trades that can be made as the first league begins.
 pub fn own_pick_for_fitz(protection: Protection?) -> Trade {
-  gets = [named(League(3), "Fitz Chen")]
-  sale = Trade { proposer: :puddleby, partner: :squall, gives: [:pick(puddleby_1)], gets }
-  protecting(sale, puddleby_1, protection)
+  protecting(own_pick_for("Fitz Chen"), puddleby_1, protection)
 }
 
 pub fn uma_for_mizzle_2(protection: Protection?) -> Trade {
-  gives = [named(League(3), "Uma Park")]
-  purchase = Trade { proposer: :puddleby, partner: :mizzle, gives, gets: [:pick(mizzle_2)] }
-  protecting(purchase, mizzle_2, protection)
+  protecting(swap_of(League(3), ["Uma Park"], [mizzle_2.title()]), mizzle_2, protection)
 }
 
 pub fn uma_and_ned_for_mizzle_1(protection: Protection?) -> Trade {
-  gives = ["Uma Park", "Ned Pluvia"].map(name => named(League(3), name))
-  purchase = Trade { proposer: :puddleby, partner: :mizzle, gives, gets: [:pick(mizzle_1)] }
+  purchase = swap_of(League(3), ["Uma Park", "Ned Pluvia"], [mizzle_1.title()])
   protecting(purchase, mizzle_1, protection)
 }
 
@@ -178,33 +154,31 @@ pub fn first_league_without(names: [Text]) -> Game {
   game
 }
 
-fn own_pick_for(asset: Asset) -> Trade {
-  Trade { proposer: :puddleby, partner: :squall, gives: [:pick(puddleby_1)], gets: [asset] }
-}
-
 // Squall, which hoards picks, takes any of these three once Lulu Misty has been released.
-pub fn own_pick_for_milo() -> Trade { own_pick_for(named(League(3), "Milo Nimbus")) }
+pub fn own_pick_for_milo() -> Trade { own_pick_for("Milo Nimbus") }
 
-pub fn own_pick_for_vic() -> Trade { own_pick_for(named(League(3), "Vic Weir")) }
+pub fn own_pick_for_vic() -> Trade { own_pick_for("Vic Weir") }
 
-pub fn own_pick_for_squalls() -> Trade { own_pick_for(:pick(Pick { year: 1, origin: :squall })) }
+pub fn own_pick_for_squalls() -> Trade { own_pick_for("Squall’s Year 1 pick") }
 
 // The manager can afford this once Enzo Silva has been released.
 pub fn ned_for_xan_and_hugo() -> Trade {
   swap_of(League(3), ["Ned Pluvia"], ["Xan Oilskin", "Hugo Torrent"])
 }
 
+// Puddleby has swapped its star for Mizzle's flicker, and sold that flicker on for Galeport's pick.
+pub fn twice_traded() -> Game {
+  var game = Game(star_league())
+  game.make_trade(swap_of(game.league, ["Player 2"], ["Player 22"]))
+  game.make_trade(swap_of(game.league, ["Player 22"], ["Galeport’s Year 1 pick"]))
+  game
+}
+
 // Mizzle's Year 1 pick was bought top 3 protected, and has just been sold back at the deadline.
 pub fn sold_back_to_mizzle() -> Game {
   var game = first_league_after([uma_and_ned_for_mizzle_1(:top_3)])
   play_to_round(edit game, 7)
-  game.make_trade(Trade {
-    proposer: :puddleby,
-    partner: :mizzle,
-    gives: [:pick(mizzle_1), named(game.league, "Dev Gamp")],
-    gets: [named(game.league, "Kit Spoke")],
-  })
-
+  game.make_trade(swap_of(game.league, [mizzle_1.title(), "Dev Gamp"], ["Kit Spoke"]))
   game
 }
 
@@ -215,15 +189,8 @@ pub fn bought_back_and_pledged() -> Game {
   pick = Pick { year: 1, origin: :galeport }
   league.picks.hand_over(pick.backup(), :puddleby)
   var game = Game(league)
-  game.make_trade(Trade {
-    proposer: :puddleby,
-    partner: :galeport,
-    gives: [:player(0), :pick(pick.backup())],
-    gets: [:player(10)],
-  })
-
+  game.make_trade(swap_of(game.league, ["Player 0", pick.backup().title()], ["Player 10"]))
   play_to_round(edit game, 7)
-  sale = Trade { proposer: :puddleby, partner: :galeport, gives: [:player(2)], gets: [:pick(pick)] }
-  game.make_trade(protecting(sale, pick, :top_3))
+  game.make_trade(protecting(swap_of(game.league, ["Player 2"], [pick.title()]), pick, :top_3))
   game
 }
