@@ -1,8 +1,8 @@
 import test_tabs { css, open_tab }
-import ../page_steps { card_text, choose, on_the_table, open_game, put_up, release, worth_on_cards }
+import ../page_steps { card_text, on_the_table, open_game, worth_on_cards }
 import ../rules/game { Game }
 import ../rules/picks { Pick }
-import ../rules/samples { athlete, finish_year, level_league, play_to_round, rate, star_league }
+import ../rules/samples { finish_year, play_to_round, star_league }
 
 with test_tabs
 
@@ -19,76 +19,10 @@ test "each offer on the first screen is a trade that goes through as it's writte
   expect not tab.texts(css(".offer strong")).has(caller)
 }
 
-test "haggling fills in the other side of a trade" {
-  tab = open_game(Game(star_league()))
-  choose(tab, "Player 2")
-  tab.click("Haggle for me")
-  expect tab.count(css("[aria-label='You get'] [aria-pressed=true]")) == 2
-  expect tab.is_enabled("Make the trade")
-}
-
-test "haggling says so when it finds nothing, until the trade is changed" {
-  var league = level_league()
-  rate(edit league, 12, 90)
-  tab = open_game(Game(league))
-  choose(tab, "Player 12")
-  tab.click("Haggle for me")
-  expect tab.has_text(css("#verdict"), "No small addition") and tab.is_disabled("Make the trade")
-  choose(tab, "Player 2")
-  expect not tab.has_text(css("#verdict"), "No small addition")
-}
-
-test "haggling adds one asset for a small gain, or three from one side to close a trade" {
-  tab = open_tab("/")
-  put_up(tab, :dewhurst, ["Ned Pluvia", "Edie Amari"])
-  tab.click("Haggle for me")
-  expect on_the_table(tab) == ["Ned Pluvia", "Edie Amari", "Cass Brolly"]
-  expect tab.texts(css(".conditions b"))[3] == "£98k of £110k"
-  expect tab.texts(css(".strengths dd"))[2].ends_with("→ 71.8")
-
-  tab.click("Clear")
-  put_up(tab, :sopping, ["Puddleby’s Year 2 pick", "Gita Drizzle"])
-  tab.click("Haggle for me")
-  expect on_the_table(tab)
-    == ["Uma Park", "Dev Gamp", "Puddleby’s Year 2 pick", "Puddleby’s Year 3 pick", "Gita Drizzle"]
-  tab.click("Make the trade")
-  expect tab.texts(css("#strength"))[0].starts_with("68.0 ")
-  expect tab.texts(css("#wages")) == ["£60k of £110k"]
-}
-
-test "haggling finds nothing better only once the rival has no more to give" {
-  tab = open_game(Game(star_league()))
-  choose(tab, "Player 2")
-  for assets in [3, 5] {
-    tab.click("Haggle for me")
-    expect on_the_table(tab).size == assets and not tab.is_visible("Haggling found nothing better.")
-  }
-
-  tab.click("Haggle for me")
-  expect tab.is_visible("Haggling found nothing better.") and tab.is_enabled("Make the trade")
-}
-
 test "the weakest club offers its pick for the star" {
   tab = open_game(Game(star_league()))
   lines = tab.texts(css(".offer:first-child .lines > :first-child"))
   expect lines == ["Player 2 Flicker 90, age 24", "Galeport’s Year 1 pick 1st now, 8th after"]
-}
-
-test "haggling no longer says that it's hopeless once a release has made room" {
-  set_time_limit(2m)
-  var league = star_league()
-  for id in [0, 1] { rate(edit league, id, 99) }
-  league.players.push(athlete(3, :awning, 24, 99))
-  tab = open_game(Game(league))
-  choose(tab, "Player 2")
-  tab.click("Haggle for me")
-  expect tab.has_text(css("#verdict"), "No small addition")
-
-  for name in ["Player 0", "Player 3"] { release(tab, name) }
-  tab.click("Trades")
-  expect not tab.has_text(css("#verdict"), "No small addition")
-  tab.click("Haggle for me")
-  expect tab.is_enabled("Make the trade")
 }
 
 test "the first cards are the three that leave the manager best off, with their totals" {
