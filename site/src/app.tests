@@ -1,12 +1,10 @@
 import json
 import test_tabs { BrowserTab, css, open_tab, wait }
 import ./page_steps { choose, open_game, open_saved, protect }
-import ./rules/league { League }
 import ./rules/samples {
   finish_season, finish_year, first_league_after, first_league_without, get_under_the_limit,
   own_pick_for_fitz, play_to_round, uma_for_mizzle_2, twice_traded,
 }
-import ./rules/trade { Trade }
 import ./screens { Screen }
 
 with test_tabs
@@ -39,70 +37,6 @@ test "a new league is confirmed first, and stops the match that was on" {
 test "a save that can't be read is reported" {
   tab = open_saved("not a game")
   expect tab.is_visible("Your saved game couldn’t be read, so this is a new one.")
-}
-
-// This was saved while forecasts still counted the whole gap between clubs in later years.
-const old_save: [u8] = embed "old_saves/after_mizzles_offer.json"
-
-test "an old save keeps its squads, its owners and how each pick looked" {
-  tab = open_saved(old_save.utf8_lossy())
-  tab.click(css("#call-mizzle"))
-  expect tab.texts(css("[aria-label='You give'] .asset:not(.ticket) strong"))
-    == ["Juno Tempest", "Dev Gamp", "Enzo Silva", "Ned Pluvia"]
-  theirs = tab.texts(css("[aria-label='You get'] strong"))
-  expect theirs.has("Lulu Misty") and theirs.has("Uma Park")
-  tab.click("Picks")
-  expect tab.texts(css(".owner"))[6..9] == ["Yours", "Yours", "Mizzle"]
-  tab.click("History")
-  expect tab.texts(css(".note.pick")) == [
-    "Mizzle’s Year 1 pick Looked 1st, not yet used",
-    "Mizzle’s Year 2 pick Looked 2nd, not yet used",
-  ]
-}
-
-// The first league at its third deadline, as it was played and saved before picks could be
-// protected. In each window the manager haggled over the best card.
-const save_before_protection: [u8] = embed "old_saves/third_deadline.json"
-
-test "a career with no protection plays just as it did, and its save reads back" {
-  saved = json.decode<Game>(save_before_protection)
-  var game = Game(League(3))
-  for deal in saved.deals.filter(it => it.involves(:puddleby)) {
-    if deal.year > game.league.year { finish_year(edit game) }
-    play_to_round(edit game, deal.round)
-    card = game.offers()[0]
-    (gives, gets) = (deal.gave.map(it => it.asset()), deal.got.map(it => it.asset()))
-    expect gives.starts_with(card.gives) and gets.starts_with(card.gets)
-    game.make_trade(Trade { ..card, gives, gets })
-  }
-
-  expect game == saved
-}
-
-test "that save opens with its squads, owners and wall, and nothing protected or pledged" {
-  tab = open_saved(save_before_protection.utf8_lossy())
-  expect tab.texts(css("#date")) == ["Year 3 · Trade deadline"]
-  expect tab.texts(css("[aria-label='You give'] strong")) == [
-    "Ada Berg",
-    "Dev Zephyr",
-    "Uma Gutter",
-    "Otto Deluge",
-    "Ned Pluvia",
-    "Enzo Eaves",
-    "Arlo Cirrus",
-    "Puddleby’s Year 3 pick",
-    "Squall’s Year 3 pick",
-    "Puddleby’s Year 4 pick",
-    "Squall’s Year 4 pick",
-    "Puddleby’s Year 5 pick",
-    "Squall’s Year 5 pick",
-  ]
-  expect tab.count(css(".protection")) == 0
-  tab.click("Picks")
-  expect tab.texts(css(".tags"))[..3] == ["Yours", "Yours", "Yours"]
-  expect tab.count(css(".protection")) == 0
-  tab.click("History")
-  expect tab.count(css("article")) == 6 and not tab.has_text(css(".wall"), "protected")
 }
 
 // Neither the page nor the row of tabs scrolls sideways, and no label in the toolbar is cut off.

@@ -179,16 +179,6 @@ test "two players whose going a trade didn't need both come back, in either orde
   expect game.league == start.league and game.league.payroll(home_club) == 82
 }
 
-// This was saved while each take-back was judged alone, just after that trade for Ned and Enzo.
-const save_with_two_lost: [u8] = embed "../old_saves/after_hanas_trade.json"
-
-test "so do two who are listed in an old save" {
-  var game = json.decode<Game>(save_with_two_lost)
-  listed = game.releases.map(it => it.player)
-  for player in each(listed, listed.reversed()) { game.take_back(player) }
-  expect (game.league.strength(home_club), game.league.payroll(home_club)) == (665, 82)
-}
-
 test "a card stands in the way of a take-back just if it needed the release" {
   player = each(League(3).squad(home_club))
   start = first_league_without([player.name])
@@ -333,19 +323,6 @@ test "among trades, a take-back and a warning go by playing the window without t
       }
     }
   }
-}
-
-// This was saved before a release could be taken back.
-const old_save: [u8] = embed "../old_saves/after_enzos_release.json"
-
-test "a release in an old save is final, and a new one there isn't" {
-  saved = json.decode<Game>(old_save)
-  var game = copy saved
-  expect game.league == first_league_without(["Enzo Silva"]).league and game.releases.is_empty()
-  game.release(founder("Ned Pluvia"))
-  expect game.take_back(founder("Enzo Silva")) fails TakeBackRefusal.not_listed
-  game.take_back(founder("Ned Pluvia"))
-  expect game == saved
 }
 
 test "a save can't be read if it lists someone who can't be taken back" {

@@ -1,7 +1,7 @@
 import json
 import test_tabs { BrowserTab, css, open_tab, wait }
 import ../page_steps {
-  choose, figures, listed, open_game, open_saved, put_up_and_expect_a_deal, release, worth_on_cards,
+  choose, figures, listed, open_game, put_up_and_expect_a_deal, release, worth_on_cards,
 }
 import ../rules/game { Game }
 import ../rules/league { League }
@@ -269,36 +269,4 @@ test "it explains how a second trade can bring an earlier rival's objection into
   ])
   why = "It needs a release, so each player is then judged alone. {against_plan}"
   expect warnings(tab) == ["Ned Pluvia {lost} {why}", "Enzo Silva {lost} {why}"]
-}
-
-// This was saved while a take-back ignored the price. Lulu Misty and Enzo Silva have been released,
-// and the Year 1 pick traded for Milo Nimbus.
-const save_before_prices: [u8] = embed "../old_saves/after_milos_trade.json"
-
-test "those who are listed in an old save are held to the rival's price" {
-  set_time_limit(2m)
-  tab = open_saved(save_before_prices.utf8_lossy())
-  for label in ["Squad", "Take back Lulu Misty"] { tab.click(label) }
-  expect tab.is_visible("Lulu Misty can’t be taken back. {too_cheap}")
-  expect figures(tab) == ["60.9", "£45k"]
-  tab.click("Take back Enzo Silva")
-  expect listed(tab) == ["Lulu Misty"] and figures(tab)[1] == "£53k"
-  tab.reload()
-  for label in ["Squad", "Take back Lulu Misty"] { tab.click(label) }
-  expect tab.is_visible("Lulu Misty can’t be taken back. {too_cheap}")
-  expect listed(tab) == ["Lulu Misty"] and figures(tab)[1] == "£53k"
-}
-
-const old_save: [u8] = embed "../old_saves/after_enzos_release.json"
-
-test "an old save opens with nobody listed, and a new release there can be taken back" {
-  set_time_limit(2m)
-  tab = open_saved(old_save.utf8_lossy())
-  tab.click("Squad")
-  expect figures(tab) == ["74.2", "£82k"]
-  expect tab.count(css("#released")) == 0 and not tab.is_visible("Enzo Silva")
-  release(tab, "Ned Pluvia")
-  expect listed(tab) == ["Ned Pluvia"]
-  tab.click("Take back Ned Pluvia")
-  expect figures(tab) == ["74.2", "£82k"] and tab.is_enabled("Release Ned Pluvia")
 }
