@@ -3,7 +3,7 @@ import ./club { rivals }
 import ./market { balance }
 import ./samples { crowded_league, protecting, puddleby_1 }
 
-test "what's remembered from other trades never changes the answer" (seed: u32) {
+test "what an appraiser remembers from other trades never changes its answer" (seed: u32) {
   set_time_limit(2m)
   var league = crowded_league(12), rng = random.new(seed)
   rival = rivals()[rng.below(7)]

@@ -41,7 +41,7 @@ test "the odds agree with seasons that are played out" {
   }
 }
 
-test "once the season is over, the position is certain" {
+test "once the season is over, a pick's position is certain" {
   var league = star_league(), rng = random.new(5)
   play_rounds(edit league, round_count, edit rng)
   table = league.season.standings()
@@ -92,7 +92,7 @@ fn expect_whole_chances(take league: League) {
 
 test "a pick's chances add up to 100% all season" (seed: u32) { expect_whole_chances(League(seed)) }
 
-test "they add up even if the best possible squad plays clubs with nobody" {
+test "a pick's chances add up even if the best possible squad plays clubs with nobody" {
   best = List.filled_by(4, id => athlete(id, Role.all[id % 3], 24, 99))
   expect_whole_chances(League { ..level_league(), players: best[..each(0, 4)] })
 }

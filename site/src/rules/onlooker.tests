@@ -235,7 +235,7 @@ test "the history wall agrees with an onlooker" (seed: u32) {
   _ = watch_career(seed, 3)
 }
 
-test "they agree over a long career, which has every kind of ending" {
+test "the wall and an onlooker agree over a long career, which has every kind of ending" {
   set_time_limit(2m)
   stories = watch_career(3, 15)
   expect stories.any(it => it.player is none and it.ending is :traded(_))
@@ -245,7 +245,7 @@ test "they agree over a long career, which has every kind of ending" {
   expect stories.any(it => it.titles > 0)
 }
 
-test "they agree over one in which protected picks stay, go back and are sold on" {
+test "the wall and an onlooker agree as protected picks stay, go back and are sold on" {
   set_time_limit(2m)
   stories = watch_career(6, 15)
   expect stories.any(it => it.have_terms_ended and not it.went_back and it.player is not none)
@@ -254,7 +254,7 @@ test "they agree over one in which protected picks stay, go back and are sold on
   expect stories.any(it => it.backup is not none and it.ending is :traded(_))
 }
 
-test "they agree when the manager keeps releasing players and taking them back" {
+test "the wall and an onlooker agree as the manager keeps releasing players and taking them back" {
   set_time_limit(2m)
   _ = watch_career(each<u32>(1, 2, 3, 4), 6, dithers: true)
 }

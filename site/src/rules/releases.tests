@@ -10,7 +10,9 @@ import ./samples {
 
 fn founder(name: Str) -> Player { player_named(League(3), name) }
 
-test "whatever the order, it's as though only the releases that stand had been made" (seed: u32) {
+test "take-backs in any order leave the game as if only the other releases had been made" (
+  seed: u32,
+) {
   // By Year 3 the squad has newcomers, who stand apart from the rest in the league's order.
   var start = Game(League(seed)), rng = random.new(seed)
   for _ in 0..2 { finish_year(edit start) }
@@ -117,7 +119,7 @@ test "after a trade, a take-back may go right up to the limit" {
   expect game.league.players.has(founder("Enzo Silva")) == (payroll == 110)
 }
 
-test "where the wages are in the way too, the reason is the one that making room wouldn't mend" {
+test "a take-back that a rival and the wages both stop is refused for the rival" {
   var game = first_league_without(["Lulu Misty"])
   game.make_trade(own_pick_for_vic())
   lulu = founder("Lulu Misty")

@@ -35,7 +35,7 @@ test "a pick that lands outside its protection stays with its last owner, and fr
   expect use_of(game, puddleby_1) == (5, :fogmouth, "Enzo Eaves")
 }
 
-test "a pick that lands within it goes back, and its last owner gets the backup, with no deal" {
+test "a pick within its protection goes back, and its last owner gets the backup, with no deal" {
   var game = first_league_after([own_pick_for_fitz(:top_1), uma_for_mizzle_2(:top_1)])
   play_to_round(edit game, 13)
   expect game.deals[2].got.map(it => it.title()).sorted() == ["Oona Ito", "Puddleby’s Year 1 pick"]

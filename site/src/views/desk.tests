@@ -100,20 +100,20 @@ test "the desk explains why a hoarder takes a trade that brings it no pick" {
   expect worth_on_cards(tab, "You get", tab.texts(tickets)) == 88 and not tab.is_visible(no_pick)
 }
 
-test "it doesn't if the hoarder gets a pick" {
+test "the desk doesn't say that a hoarder gets no pick when it gets one" {
   tab = open_tab("/")
   tab.click(css(".offer strong", text: "Squall"))
   expect tab.is_enabled("Make the trade") and not tab.is_visible(no_pick)
 }
 
-test "it doesn't for a club with another plan, whether that's met or its picks gain" {
+test "the desk's note for hoarders isn't shown for another plan, whether that's met or not" {
   tab = open_tab("/")
   (sold, is_agreed) = each(("Lulu Misty", true), ("Ned Pluvia", false))
   put_up(tab, :mizzle, [sold, "Juno Tempest"])
   expect tab.is_enabled("Make the trade") == is_agreed and not tab.is_visible(no_pick)
 }
 
-test "the explanation goes by a hoarder's plan, and not by its price" {
+test "the desk's note that a hoarder gets no pick goes by its plan, and not by its price" {
   var league = level_league()
   league.plans[1] = :hoard
   tab = open_game(Game(league))

@@ -180,7 +180,7 @@ test "the draft says how its protected pick was settled, once round 14 is played
   }
 }
 
-test "it says nothing of a protection that ended with a window, or of last year's" {
+test "the draft says nothing of a protection that ended with a window, or of last year's" {
   var game = sold_back_to_mizzle()
   if each(false, true) {
     game = first_league_after([own_pick_for_fitz(:top_3)])

@@ -44,7 +44,7 @@ test "haggling finds nothing better only once the rival has no more to give" {
   expect tab.is_visible("Haggling found nothing better.") and tab.is_enabled("Make the trade")
 }
 
-test "haggling says so when it finds nothing, until the trade is changed" {
+test "the desk says that haggling found no deal, until the trade is changed" {
   var league = level_league()
   rate(edit league, 12, 90)
   tab = open_game(Game(league))

@@ -37,7 +37,7 @@ test "a player who's taken back brings back the strength, the wages, the pick's 
   ]
 }
 
-test "the list is earliest first, outlasts a reload, and ends with the window" {
+test "the list of releases is earliest first, outlasts a reload, and ends with the window" {
   set_time_limit(2m)
   tab = open_tab("/")
   for name in ["Uma Park", "Enzo Silva"] { release(tab, name) }
@@ -94,7 +94,7 @@ test "neither a retirement nor a rival's release is listed" {
   expect not game.departures.is_empty() and tab.count(css("#released")) == 0
 }
 
-test "a manager who's over the limit can choose someone else, and the news forgets the first" {
+test "a manager over the limit can swap one release for another, and the news forgets the first" {
   set_time_limit(2m)
   var game = Game(League(3))
   for _ in 1..8 { finish_year(edit game) }
@@ -110,7 +110,7 @@ test "a manager who's over the limit can choose someone else, and the news forge
   expect figures(tab)[1] == "£110k" and tab.is_enabled("Start the season")
 }
 
-test "a window that another tab has closed is closed in this one" {
+test "the list of releases goes when another tab closes the window" {
   set_time_limit(2m)
   tab = open_tab("/")
   release(tab, "Enzo Silva")
@@ -152,7 +152,7 @@ test "a double click takes back just one player" {
 const against_plan = "Your trade with Squall wouldn’t have improved its plan if they had stayed."
 const too_cheap = "Your trade with Squall wouldn’t have met its price if they had stayed."
 
-test "the page says why a trade stands in the way, and nothing changes" {
+test "the page says why a trade stands in the way of a take-back, and nothing changes" {
   set_time_limit(2m)
   (name, trade, reason) = each<(Text, Trade, Text)>(
     (
@@ -195,7 +195,7 @@ test "the desk names whoever an agreed trade would lose on price, even if wages 
   expect tab.is_visible("Lulu Misty can’t be taken back. {too_cheap}") and figures(tab) == after
 }
 
-test "it warns of the wages, which another release can mend" {
+test "the desk warns that the wages would stop a take-back, which another release can mend" {
   set_time_limit(2m)
   tab = open_game(first_league_without(["Enzo Silva"]))
   put_up_and_expect_a_deal(tab, :galeport, ["Ned Pluvia", "Xan Oilskin", "Hugo Torrent"])
@@ -208,7 +208,7 @@ test "it warns of the wages, which another release can mend" {
   expect figures(tab)[1] == "£104k"
 }
 
-test "it warns of a rival's plan, even when the trade is that rival's own offer" {
+test "the desk warns that a rival's plan would stop a take-back, even on that rival's own offer" {
   set_time_limit(2m)
   var game = Game(League(3))
   for _ in 1..7 { finish_year(edit game) }
@@ -236,7 +236,7 @@ fn first_deadline_without(names: [Text]) -> Game {
   game
 }
 
-test "it doesn't warn of a trade that needs no release, and both players come back" {
+test "the desk doesn't warn of a trade that needs no release, and both players come back" {
   set_time_limit(2m)
   (released, after) = each<(List<Text>, List<Text>)>(
     (["Ned Pluvia", "Enzo Silva"], ["66.4", "£69k"]),
@@ -255,7 +255,7 @@ test "it doesn't warn of a trade that needs no release, and both players come ba
   expect figures(tab) == ["66.5", "£82k"]
 }
 
-test "it explains how a second trade can bring an earlier rival's objection into play" {
+test "the desk's warning explains how a second trade brings an earlier rival's objection into play" {
   set_time_limit(2m)
   var game = first_deadline_without(["Ned Pluvia", "Enzo Silva"])
   game.make_trade(swap_of(game.league, ["Dev Gamp"], ["Hana Spout"]))

@@ -82,7 +82,7 @@ test "putting the backup on the table drops the terms, and the desk says why" {
   expect tab.is_visible("Protection for {own_pick}") and said(tab).is_empty()
 }
 
-test "so does selling the backup, even in another tab" {
+test "selling the backup in another tab drops the terms, and the desk says why" {
   tab = open_tab("/")
   choose(tab, own_pick)
   protect(tab, own_pick, "Top 3 protected")
