@@ -129,7 +129,7 @@ test "a take-back that a rival and the wages both stop is refused for the rival"
 
 test "a release can't make a trade seem to improve a hoarder's plan" {
   swap = own_pick_for_squalls()
-  expect swap.refusal(League(3)) == :against_plan(:squall)
+  expect swap.refusal(League(3)) == :by_rival(:against_plan(:squall))
   var game = first_league_without(["Lulu Misty"])
   game.make_trade(each(swap, swap.reversed()))
   game = json.decode<Game>(json.encode(game))
@@ -155,7 +155,7 @@ test "where either of two releases would have done for a hoarder, just one can b
 
 test "a release can't make a trade seem to meet a rival's price" {
   sale = own_pick_for_milo()
-  expect sale.refusal(League(3)) == :too_cheap(:squall)
+  expect sale.refusal(League(3)) == :by_rival(:too_cheap(:squall))
   var game = first_league_without(["Lulu Misty", "Enzo Silva"])
   game.make_trade(each(sale, sale.reversed()))
   before = copy game

@@ -24,8 +24,7 @@ pub type Refusal =
   | pledged
   | cannot_protect
   | over_limit(Club)
-  | against_plan(Club)
-  | too_cheap(Club)
+  | by_rival(Objection)
 
 // Why a rival turns down a trade that's otherwise allowed.
 pub type Objection = against_plan(Club) | too_cheap(Club)
@@ -155,10 +154,7 @@ pub fn Trade.refusal(self, league: League) -> Refusal? {
   after = @preview(league)
   if after.payroll(@proposer) > wage_limit { return :over_limit(@proposer) }
   if after.payroll(@partner) > wage_limit { return :over_limit(@partner) }
-  match try @objection(league, after) {
-    :against_plan(rival) => :against_plan(rival)
-    :too_cheap(rival) => :too_cheap(rival)
-  }
+  :by_rival(try @objection(league, after))
 }
 
 // Whether the partner is a hoarder whose plan is met, though the trade brings it no pick.

@@ -45,21 +45,22 @@ test "each plan takes only what advances it" {
   rate(edit league, 2, 90, age: 30)
   veteran = with_galeport([:player(2)], [:player(12)])
   expect veteran.refusal(planning(league, :win_now)) is none
-  expect veteran.refusal(planning(league, each(Plan.grow, Plan.hoard))) == :against_plan(:galeport)
+  expect veteran.refusal(planning(league, each(Plan.grow, Plan.hoard)))
+    == :by_rival(:against_plan(:galeport))
 
   first_pick = with_galeport([pick(2, :puddleby)], [:player(12)])
   expect first_pick.refusal(planning(league, :hoard)) is none
-  expect first_pick.refusal(planning(league, :win_now)) == :against_plan(:galeport)
+  expect first_pick.refusal(planning(league, :win_now)) == :by_rival(:against_plan(:galeport))
 
   rate(edit league, 0, 65, age: 20)
   youngster = with_galeport([:player(0)], [:player(10)])
   expect youngster.refusal(planning(league, :grow)) is none
-  expect youngster.refusal(planning(league, :win_now)) == :against_plan(:galeport)
+  expect youngster.refusal(planning(league, :win_now)) == :by_rival(:against_plan(:galeport))
 }
 
 test "a swap of equals is no improvement" {
   expect with_galeport([:player(0)], [:player(10)]).refusal(level_league())
-    == :against_plan(:galeport)
+    == :by_rival(:against_plan(:galeport))
 }
 
 test "a small improvement doesn't buy a pick" {
@@ -67,12 +68,12 @@ test "a small improvement doesn't buy a pick" {
   rate(edit league, 0, 71)
   expect with_galeport([:player(0)], [:player(10)]).refusal(league) is none
   greedy = with_galeport([:player(0)], [:player(10), pick(1, :galeport)])
-  expect greedy.refusal(league) == :too_cheap(:galeport)
+  expect greedy.refusal(league) == :by_rival(:too_cheap(:galeport))
 }
 
 test "a rival that proposes is held to its plan too" {
   trade = Trade { proposer: :mizzle, partner: :galeport, gives: [:player(22)], gets: [:player(12)] }
-  expect trade.refusal(star_league()) == :against_plan(:mizzle)
+  expect trade.refusal(star_league()) == :by_rival(:against_plan(:mizzle))
 }
 
 test "a club can't give what it doesn't own, or give the same thing twice" {

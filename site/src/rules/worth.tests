@@ -40,7 +40,7 @@ test "the more a pick is protected, the more of its worth goes to its backup" {
 }
 
 test "protection can make a pick cheap enough for its club to sell" {
-  expect uma_for_mizzle_2(none).refusal(League(3)) == :too_cheap(:mizzle)
+  expect uma_for_mizzle_2(none).refusal(League(3)) == :by_rival(:too_cheap(:mizzle))
   after = first_league_after([uma_for_mizzle_2(:top_1)]).league
   expect [mizzle_2, mizzle_2.backup()].map(it => pick_worth(after, it)) == [32, 40]
 }

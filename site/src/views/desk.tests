@@ -76,6 +76,19 @@ test "a rival says why it refuses" {
   expect_refusal(tab, "That leaves us over the wage limit.", ["Their wages"])
 }
 
+test "a rival states its plan, asks for two sides, and says when the manager can't afford a trade" {
+  tab = open_tab("/")
+  put_up(tab, :sopping, [])
+  expect tab.texts(css(".speech"))
+    == ["Make us stronger this season, and we’ll pay in picks or youngsters."]
+  choose(tab, "Ned Pluvia")
+  expect tab.texts(css(".speech")) == ["Go on. Each of us has to put something in."]
+  choose(tab, "Pip Hailey")
+  expect tab.texts(css(".speech")) == ["That leaves you over the wage limit."]
+  expect tab.texts(css(".conditions b"))[3] == "£128k of £110k"
+  expect tab.is_disabled("Make the trade")
+}
+
 test "a player who is released in another tab drops off the table" {
   tab = open_game(Game(star_league()))
   for name in ["Player 2", "Player 12"] { choose(tab, name) }

@@ -1,10 +1,18 @@
 // The desk's "Haggle for me" button. The search behind it is tested in rules/market.tests.
 import test_tabs { css, open_tab }
-import ../page_steps { choose, on_the_table, open_game, put_up, release }
+import ../page_steps { choose, figures, on_the_table, open_game, put_up, release }
 import ../rules/game { Game }
-import ../rules/samples { athlete, level_league, rate, star_league }
+import ../rules/league { League }
+import ../rules/market
+import ../rules/samples { athlete, level_league, rate, star_league, swap_of }
 
 with test_tabs
+
+// The manager's gain from a trade in the first league, or none if it would be refused.
+fn gain_if_agreed(gives: [Text], gets: [Text]) -> Int? {
+  trade = swap_of(League(3), gives, gets)
+  if trade.refusal(League(3)) is none { market.balance(League(3), trade) } else { none }
+}
 
 test "haggling fills in the other side of a trade" {
   tab = open_game(Game(star_league()))
@@ -30,6 +38,54 @@ test "haggling adds one asset for a small gain, or three from one side to close 
   tab.click("Make the trade")
   expect tab.texts(css("#strength"))[0].starts_with("68.0 ")
   expect tab.texts(css("#wages")) == ["£60k of £110k"]
+}
+
+test "haggling passes over a little more gain that would take two more assets" {
+  tab = open_tab("/")
+  put_up(tab, :mizzle, ["Uma Park"])
+  tab.click("Haggle for me")
+  expect on_the_table(tab) == ["Uma Park", "Mizzle’s Year 3 pick"]
+  tab.click("Make the trade")
+  expect figures(tab) == ["70.0", "£70k"]
+
+  expect gain_if_agreed(["Uma Park"], ["Mizzle’s Year 3 pick"]) == 14
+  expect gain_if_agreed(["Uma Park", "Dev Gamp"], ["Mizzle’s Year 2 pick", "Mizzle’s Year 3 pick"])
+    == 19
+}
+
+test "haggling passes over a better trade that would take three assets from one side" {
+  tab = open_tab("/")
+  put_up(tab, :galeport, ["Lulu Misty"])
+  tab.click("Haggle for me")
+  expect on_the_table(tab) == ["Lulu Misty", "Otto Okafor", "Quin Duarte"]
+  tab.click("Make the trade")
+  expect figures(tab) == ["71.0", "£83k"]
+
+  expect gain_if_agreed(["Lulu Misty"], ["Otto Okafor", "Quin Duarte"]) == -19
+  three: List<Text> = ["Otto Okafor", "Galeport’s Year 2 pick", "Galeport’s Year 3 pick"]
+  expect gain_if_agreed(["Lulu Misty"], three) == -7
+}
+
+test "haggling again adds more, even the manager's star, until it finds nothing better" {
+  tab = open_tab("/")
+  put_up(tab, :dewhurst, ["Ned Pluvia", "Edie Amari"])
+  tab.click("Haggle for me")
+  expect on_the_table(tab) == ["Ned Pluvia", "Edie Amari", "Cass Brolly"]
+  for is_haggled_out in [false, true] {
+    tab.click("Haggle for me")
+    expect tab.is_visible("Haggling found nothing better.") == is_haggled_out
+    expect on_the_table(tab).sorted() == [
+      "Cass Brolly",
+      "Dewhurst’s Year 2 pick",
+      "Edie Amari",
+      "Lark Rainford",
+      "Lulu Misty",
+      "Ned Pluvia",
+    ]
+  }
+
+  tab.click("Make the trade")
+  expect figures(tab) == ["75.5", "£101k"]
 }
 
 test "haggling finds nothing better only once the rival has no more to give" {

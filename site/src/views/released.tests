@@ -57,6 +57,25 @@ test "the list of releases is earliest first, outlasts a reload, and ends with t
   expect tab.count(css("#released")) == 0 and not tab.is_visible("Enzo Silva")
 }
 
+test "the whole squad can be released, and taken back in another order" {
+  set_time_limit(2m)
+  tab = open_tab("/")
+  squad: List<Text> = ["Dev Gamp", "Uma Park", "Lulu Misty", "Ned Pluvia", "Enzo Silva"]
+  for name in squad { release(tab, name) }
+  expect figures(tab) == ["40.0", "£0k"] and listed(tab) == squad
+  expect tab.is_visible("You have no players, so volunteers will take the court.")
+  expect tab.texts(css("#released tbody tr:has(button) > *"))[12..18]
+    == ["Lulu Misty", "Flicker", "25", "89", "£42k", "Take back"]
+
+  for name in ["Lulu Misty", "Enzo Silva", "Dev Gamp", "Ned Pluvia", "Uma Park"] {
+    wait(1s)
+    tab.click("Take back {name}")
+  }
+
+  expect figures(tab) == ["74.9", "£90k"]
+  expect tab.stored(:local, "career") == json.encode(Game(League(3)))
+}
+
 test "a thread on the wall carries on once its player is taken back" {
   set_time_limit(2m)
   tab = open_tab("/")
@@ -269,4 +288,38 @@ test "the desk's warning explains how a second trade brings an earlier rival's o
   ])
   why = "It needs a release, so each player is then judged alone. {against_plan}"
   expect warnings(tab) == ["Ned Pluvia {lost} {why}", "Enzo Silva {lost} {why}"]
+}
+
+test "of two trades that needed a release, only the first is warned of, and named in the refusal" {
+  set_time_limit(2m)
+  trades: List<(Club, List<Text>)> = [
+    (:thunderby, ["Uma Park", "Thunderby’s Year 1 pick"]),
+    (:squall, ["Puddleby’s Year 1 pick", "Milo Nimbus"]),
+  ]
+  [first, second] = each(trades, trades.reversed()) else panic("not two trades")
+  town = first.0.town
+  tab = open_game(first_league_without(["Lulu Misty"]))
+  put_up_and_expect_a_deal(tab, first.0, first.1)
+  expect warnings(tab) == ["Lulu Misty {lost} It wouldn’t meet {town}’s price if they had stayed."]
+  tab.click("Make the trade")
+  put_up_and_expect_a_deal(tab, second.0, second.1)
+  expect warnings(tab).is_empty()
+  for label in ["Make the trade", "Squad", "Take back Lulu Misty"] { tab.click(label) }
+  expect figures(tab) == ["58.1", "£33k"]
+  reason = "Your trade with {town} wouldn’t have met its price if they had stayed."
+  expect tab.is_visible("Lulu Misty can’t be taken back. {reason}")
+}
+
+test "the desk doesn't warn of someone whom the wages already stop, even if that becomes final" {
+  set_time_limit(2m)
+  tab = open_game(first_league_without(["Lulu Misty"]))
+  put_up_and_expect_a_deal(tab, :galeport, ["Ned Pluvia", "Xan Oilskin", "Hugo Torrent"])
+  expect warnings(tab) == ["Lulu Misty {lost} That would put you £1k over the wage limit."]
+  tab.click("Make the trade")
+  expect figures(tab) == ["61.5", "£69k"]
+  put_up_and_expect_a_deal(tab, :squall, ["Puddleby’s Year 1 pick", "Milo Nimbus"])
+  expect warnings(tab).is_empty()
+  for label in ["Make the trade", "Squad", "Take back Lulu Misty"] { tab.click(label) }
+  expect figures(tab) == ["61.5", "£74k"]
+  expect tab.is_visible("Lulu Misty can’t be taken back. {too_cheap}")
 }

@@ -28,8 +28,8 @@ fn reply(refusal: Refusal?) -> Str {
     :cannot_protect => "That pick can’t be protected."
     :over_limit(club) if club.is_rival() => "That leaves us over the wage limit."
     :over_limit(_) => "That leaves you over the wage limit."
-    :against_plan(_) => "No. That doesn’t improve our plan."
-    :too_cheap(_) => "It suits our plan, but you’re asking too much."
+    :by_rival(:against_plan(_)) => "No. That doesn’t improve our plan."
+    :by_rival(:too_cheap(_)) => "It suits our plan, but you’re asking too much."
   }
 }
 

@@ -1,6 +1,6 @@
 import random
-import test_tabs { BrowserTab, css, open_tab }
-import ../page_steps { open_game }
+import test_tabs { BrowserTab, becomes_true, css, open_tab }
+import ../page_steps { on_the_table, open_game, skip_season }
 import ../rules/club { rivals }
 import ../rules/game { Game }
 import ../rules/league { Asset, League }
@@ -38,6 +38,33 @@ test "a trade is traced through the next one to the newcomer that it became" {
   ]
   tab.click("Then trade 2 brought")
   expect tab.texts(css("#trade-1 strong")) == ["Player 22", "Player 2"]
+}
+
+// README.md walks a newcomer through this year, so keep the two in step.
+test "selling Lulu Misty to Mizzle spoils the pick that she brought, and the wall shows it" {
+  set_time_limit(2m)
+  tab = open_tab("/")
+  tab.click(css(".offer:first-child"))
+  expect on_the_table(tab)
+    == ["Lulu Misty", "Uma Park", "Juno Tempest", "Mizzle’s Year 1 pick", "Mizzle’s Year 2 pick"]
+  tab.click("Make the trade")
+  skip_season(tab)
+  expect tab.is_visible("The Mizzle Moths win the Golden Brolly.")
+
+  tab.click("Go to the draft")
+  order = tab.texts(css(".order li"))
+  expect (order[0], order[6]) == ("1. Puddleby", "7. Puddleby from Mizzle")
+  tab.click("Draft Bea Haddad")
+  expect becomes_true(10s, () => tab.is_visible("You pick 7th. Choose a newcomer."))
+  tab.click("Draft Gus Yilmaz")
+
+  tab.click("History")
+  expect tab.texts(css("#trade-1 h4")) == ["Puddleby got 1 win", "Mizzle got 22 wins"]
+  [pick, newcomer, _, _] = notes(tab, 1, 1) else panic("not four notes")
+  expect pick == "Mizzle’s Year 1 pick Looked 1st, landed 7th"
+  expect newcomer.starts_with("Gus Yilmaz ")
+  expect notes(tab, 1, 2)[0]
+    == "Lulu Misty Flicker · 11 wins, best rating 89 Still there, rated 89 at 25 1 title"
 }
 
 test "trades between rivals show only when they're asked for" {
