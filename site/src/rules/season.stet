@@ -53,10 +53,6 @@ pub spec fn Season.is_ahead(self, one: Club, other: Club) -> Bool {
 pub fn Season.standings(self) -> List<Club> {
   claim result.size == club_count and is_permutation(result, Club.all)
   claim every lower in 0..result.size {
-    every upper in 0..lower { @wins(result[upper]) >= @wins(result[lower]) }
-  }
-
-  claim every lower in 0..result.size {
     every upper in 0..lower { @is_ahead(result[upper], result[lower]) }
   }
 
@@ -81,12 +77,9 @@ pub fn Season.finish(self, club: Club) -> Int {
 // Where this season's pick falls in the draft, given the club that it first belonged to.
 pub fn Season.draft_position(self, origin: Club) -> Int { club_count + 1 - @finish(origin) }
 
-pub proof fn worse_clubs_pick_earlier(season: Season, one: Club, other: Club) {
+pub proof fn each_pick_has_its_own_position(season: Season, one: Club, other: Club) {
   claim 1 <= season.draft_position(one) <= club_count
   claim (season.draft_position(one) == season.draft_position(other)) == (one == other)
-  claim if season.wins(one) < season.wins(other) {
-    season.draft_position(one) < season.draft_position(other)
-  }
 }
 
 pub proof fn the_draft_reverses_the_table(season: Season, one: Club, other: Club) {

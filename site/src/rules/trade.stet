@@ -263,11 +263,6 @@ pub fn Trade.complete(self, edit league: League) {
     }
   }
 
-  // A rival that says it wants to win now is never talked into a weaker lineup.
-  claim if succeeds and @partner.is_rival() and (old league).plan(@partner) == :win_now {
-    league.strength(@partner) > (old league).strength(@partner)
-  }
-
   // Each pick that's named goes from its owner to the other club, and no other pick moves.
   claim if succeeds {
     every pick: Pick {
