@@ -1,7 +1,7 @@
 import random
 import ./club { rivals }
-import ./market { balance }
 import ./samples { crowded_league, protecting, puddleby_1 }
+import ./payoff
 
 test "what an appraiser remembers from other trades never changes its answer" (seed: u32) {
   set_time_limit(2m)
@@ -20,6 +20,6 @@ test "what an appraiser remembers from other trades never changes its answer" (s
     }
 
     is_met = trade.objection(league, trade.preview(league)) is none
-    expect appraiser.gain(trade) == if is_met { balance(league, trade) } else { none }
+    expect appraiser.gain(trade) == if is_met { payoff.gain(league, trade) } else { none }
   }
 }

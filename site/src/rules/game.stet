@@ -20,6 +20,7 @@ import ./season { deadline_round, fixtures }
 import ./settlement { Settlement, can_all_be_paid }
 import ./summer { Departure }
 import ./trade { Objection, Refusal, Trade }
+import ./payoff
 
 pub type Phase = preseason | first_half | deadline | second_half | final | draft
 
@@ -130,7 +131,7 @@ fn Game.has_traded_this_year(self) -> Bool {
 pub fn Game.offers(self) -> List<Trade> {
   claim every later in 0..result.size {
     every earlier in 0..later {
-      lead = market.balance(@league, result[earlier]) - market.balance(@league, result[later])
+      lead = payoff.gain(@league, result[earlier]) - payoff.gain(@league, result[later])
       lead > 0 or (lead == 0 and result[earlier].partner.town <= result[later].partner.town)
     }
   }
@@ -158,7 +159,7 @@ pub fn Game.offers(self) -> List<Trade> {
   }
 
   spec unranked = offers
-  ranked = offers.sorted_by(offer => (-market.balance(@league, offer), offer.partner.town))
+  ranked = offers.sorted_by(offer => (-payoff.gain(@league, offer), offer.partner.town))
   proof permutation_has_same_items(ranked, unranked)
   ranked
 }

@@ -1,5 +1,6 @@
 import ./picks { Pick, picks_on_offer }
 import ./samples { finish_draft, finish_season, finish_year, rate, star_league }
+import ./payoff
 
 const sold_pick = Pick { year: 1, origin: :galeport }
 
@@ -84,12 +85,12 @@ test "a rival deals once in each window" {
   expect not game.has_dealt_with(:galeport)
 }
 
-fn offered_balances(game: Game) -> List<(Club, Int)> {
-  game.offers().map(offer => (offer.partner, market.balance(game.league, offer)))
+fn offered_gains(game: Game) -> List<(Club, Int)> {
+  game.offers().map(offer => (offer.partner, payoff.gain(game.league, offer)))
 }
 
 test "offers come best first, even those that leave the manager down" {
-  expect offered_balances(Game(League(3))) == [
+  expect offered_gains(Game(League(3))) == [
     (:mizzle, 25), (:squall, 12), (:thunderby, 2), (:dewhurst, 0), (:sopping, -2), (:fogmouth, -31),
     (:galeport, -78),
   ]

@@ -1,11 +1,11 @@
 // Searches for trades. It only proposes, and `Trade.refusal` decides.
 import ./appraiser { Appraiser }
 import ./club { Club }
-import ./forecast { odds }
 import ./league { Asset, League, wage_limit }
 import ./picks { Pick }
 import ./trade { Trade }
 import ./worth { worth }
+import ./payoff
 
 // Each asset costs a little, so that an addition isn't padded out for a trifling gain.
 const cost_of_an_asset = 8
@@ -66,27 +66,6 @@ fn amendments(league: League, trade: Trade, most_per_side: Int = 2) -> List<Amen
   found
 }
 
-// Where a pick is likely to fall once the trade is made.
-pub fn position_after(league: League, trade: Trade, pick: Pick) -> Int {
-  odds(trade.preview(league), pick).position()
-}
-
-// The worth that the proposer gives and gets, once the trade has had its effect on picks.
-pub data Totals { given: Int, got: Int }
-
-pub fn totals_after(league: League, trade: Trade) -> Totals {
-  after = trade.preview(league)
-  Totals {
-    given: trade.gives.sum(it => worth(after, it).total()),
-    got: trade.gets.sum(it => worth(after, it).total()),
-  }
-}
-
-pub fn balance(league: League, trade: Trade) -> Int {
-  totals = totals_after(league, trade)
-  totals.got - totals.given
-}
-
 spec fn has_same_clubs_and_terms(one: Trade, other: Trade) -> Bool {
   one.proposer == other.proposer and one.partner == other.partner and one.terms == other.terms
 }
@@ -95,7 +74,7 @@ spec fn has_same_clubs_and_terms(one: Trade, other: Trade) -> Bool {
 fn best_amendment(league: League, trade: Trade, most_per_side: Int) -> Trade? {
   claim if result is some(found) { has_same_clubs_and_terms(found, trade) }
 
-  to_beat: Int? = if trade.refusal(league) is none { balance(league, trade) } else { none }
+  to_beat: Int? = if trade.refusal(league) is none { payoff.gain(league, trade) } else { none }
   var appraiser = Appraiser(league, trade.partner), helpful = List<Amendment>()
   for option in amendments(league, trade, most_per_side: most_per_side) {
     invariant every it in helpful { has_same_clubs_and_terms(it.trade, trade) }
@@ -123,7 +102,7 @@ pub fn haggle(league: League, trade: Trade) -> Trade? {
 
   // A trade that was already agreed is never lost, or made worse.
   claim if trade.refusal(league) is none {
-    result is some(found) and balance(league, found) >= balance(league, trade)
+    result is some(found) and payoff.gain(league, found) >= payoff.gain(league, trade)
   }
 
   // It does at least as well as adding any one asset by hand, on either side.
@@ -143,12 +122,12 @@ pub fn haggle(league: League, trade: Trade) -> Trade? {
   options = [trade, proposal]
     + for_sale(league, trade.proposer).map(it => Trade { ..trade, gives: trade.gives + [it] })
     + for_sale(league, trade.partner).map(it => Trade { ..trade, gets: trade.gets + [it] })
-  options.filter(it => it.refusal(league) is none).max_by(it => balance(league, it))
+  options.filter(it => it.refusal(league) is none).max_by(it => payoff.gain(league, it))
 }
 
 spec fn does_as_well(league: League, haggled: Trade?, other: Trade) -> Bool {
   other.refusal(league) is not none
-    or (haggled is some(found) and balance(league, found) >= balance(league, other))
+    or (haggled is some(found) and payoff.gain(league, found) >= payoff.gain(league, other))
 }
 
 // A rival's offer for whichever of a club's assets does the most for its plan. It's the one that

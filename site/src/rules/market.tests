@@ -51,7 +51,7 @@ test "haggling doesn't swap a pick that the trade improves for two that it spoil
 
   expect opening.refusal(league) is none
   found = haggle(league, opening) else panic("no trade")
-  expect balance_on_the_cards(league, found) >= balance_on_the_cards(league, opening)
+  expect gain_on_the_cards(league, found) >= gain_on_the_cards(league, opening)
 }
 
 test "haggling adds a player whom the rival would give for nothing, and nobody else" {
@@ -79,7 +79,7 @@ test "haggling does as well as adding any one asset by hand" (seed: u32) {
       if one_more.refusal(league) is not none { continue }
       expect found is some(haggled)
         and haggled.gives.has(sold)
-        and balance_on_the_cards(league, haggled) >= balance_on_the_cards(league, one_more)
+        and gain_on_the_cards(league, haggled) >= gain_on_the_cards(league, one_more)
     }
   }
 }
@@ -136,9 +136,9 @@ test "haggling misses no single asset, pads nothing, and stops only if three mor
   haggled = found else return
   expect haggled.gives.starts_with(opening.gives) and haggled.gets.starts_with(opening.gets)
   expect size_of(haggled) <= size_of(opening) + 3
-  gain = balance_on_the_cards(league, haggled)
+  gain = gain_on_the_cards(league, haggled)
   for other in agreed {
-    lead = gain - balance_on_the_cards(league, other)
+    lead = gain - gain_on_the_cards(league, other)
     if size_of(other) <= size_of(opening) + 1 or haggled == opening { expect lead >= 0 }
     if size_of(other) < size_of(haggled) { expect lead > 0 }
   }
@@ -154,7 +154,7 @@ test "with the largest squad that the wages allow, haggling ends at a trade that
 }
 
 // Makes the trade, and then adds up the worths that the desk would show for what changed hands.
-fn balance_on_the_cards(take league: League, trade: Trade) -> Int {
+fn gain_on_the_cards(take league: League, trade: Trade) -> Int {
   trade.complete(edit league)
   (trade.gives + trade.gets).sum(asset => {
     worth(league, asset).total() * if league.owns(:puddleby, asset) { 1 } else { -1 }

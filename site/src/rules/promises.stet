@@ -3,13 +3,13 @@
 import ./club { Club }
 import ./forecast { odds }
 import ./game { Game }
-import ./market
 import ./picks { Pick }
 import ./player { Player }
 import ./releases
 import ./summer { Departure }
 import ./trade { Trade }
 import ./worth { worth }
+import ./payoff
 
 // The departures that can't be taken back.
 spec fn final_departures(game: Game) -> [Departure] {
@@ -168,12 +168,12 @@ pub proof fn each_pick_is_used_once_by_its_owner(game: Game, pick: Pick) {
 pub proof fn a_card_comes_true(was: Game, now: Game, trade: Trade, pick: Pick) {
   require identical(now.league, trade.preview(was.league))
 
-  claim if market.totals_after(was.league, trade) returns promised {
+  claim if payoff.totals_after(was.league, trade) returns promised {
     promised.given == trade.gives.sum(it => worth(now.league, it).total())
       and promised.got == trade.gets.sum(it => worth(now.league, it).total())
   }
 
-  claim if market.position_after(was.league, trade, pick) returns promised {
+  claim if payoff.position_after(was.league, trade, pick) returns promised {
     promised == odds(now.league, pick).position()
   }
 }

@@ -3,15 +3,15 @@ import test_tabs { css, open_tab }
 import ../page_steps { choose, figures, on_the_table, open_game, put_up, release }
 import ../rules/game { Game }
 import ../rules/league { League }
-import ../rules/market
 import ../rules/samples { athlete, level_league, rate, star_league, swap_of }
+import ../rules/payoff
 
 with test_tabs
 
 // The manager's gain from a trade in the first league, or none if it would be refused.
 fn gain_if_agreed(gives: [Text], gets: [Text]) -> Int? {
   trade = swap_of(League(3), gives, gets)
-  if trade.refusal(League(3)) is none { market.balance(League(3), trade) } else { none }
+  if trade.refusal(League(3)) is none { payoff.gain(League(3), trade) } else { none }
 }
 
 test "haggling fills in the other side of a trade" {

@@ -2,12 +2,12 @@
 import ../career
 import ../rules/forecast { odds }
 import ../rules/league { Asset, League }
-import ../rules/market
 import ../rules/picks { Pick }
 import ../rules/trade { Trade }
 import ../talks
 import ./art { ClubName }
 import ./words { ordinal }
+import ../rules/payoff
 
 const most_shown = 3
 
@@ -33,7 +33,7 @@ fn look_at(trade: Trade) {
 }
 
 view Offer(trade: Trade) {
-  live totals = market.totals_after(career.league, trade)
+  live totals = payoff.totals_after(career.league, trade)
 
   <button
     class="plain offer"
@@ -55,7 +55,7 @@ view Offer(trade: Trade) {
 
 fn shift_text(league: League, trade: Trade, pick: Pick) -> Text {
   now = ordinal(odds(league, pick).position())
-  after = ordinal(market.position_after(league, trade, pick))
+  after = ordinal(payoff.position_after(league, trade, pick))
   if now == after { "{now} either way" } else { "{now} now, {after} after" }
 }
 

@@ -3,6 +3,7 @@ import ../page_steps { card_text, on_the_table, open_game, worth_on_cards }
 import ../rules/game { Game }
 import ../rules/picks { Pick }
 import ../rules/samples { finish_year, play_to_round, star_league }
+import ../rules/payoff
 
 with test_tabs
 
@@ -37,7 +38,7 @@ test "the first cards are the three that leave the manager best off, with their 
 
 test "when every offer is a bad one, three are still shown, and ties go by town" {
   game = Game(star_league())
-  expect game.offers().map(offer => market.balance(game.league, offer))
+  expect game.offers().map(offer => payoff.gain(game.league, offer))
     == [-62, -72, -72, -72, -72, -72, -72]
   expect open_game(game).texts(css(".offer strong")) == ["Galeport", "Dewhurst", "Fogmouth"]
 }

@@ -4,7 +4,6 @@ import ../page_steps { on_the_table, open_game, skip_season }
 import ../rules/club { rivals }
 import ../rules/game { Game }
 import ../rules/league { Asset, League }
-import ../rules/market
 import ../rules/samples {
   bought_back_and_pledged, finish_draft, finish_season, finish_year, first_league_after,
   own_pick_for_fitz, play_to_round, sold_back_to_mizzle, swap_of, twice_traded,
@@ -12,6 +11,7 @@ import ../rules/samples {
 }
 import ../rules/trade { Trade }
 import ./words { ordinal }
+import ../rules/payoff
 
 with test_tabs
 
@@ -198,7 +198,7 @@ fn tangled_career(seed: u32) -> Game {
         agreed = theirs.chunks(rng.between(1, 2))
           .map(gets => Trade { proposer: :puddleby, partner, gives: [sold], gets })
           .filter(it => it.refusal(game.league) is none)
-        trade = agreed.max_by(it => market.balance(game.league, it)) else continue
+        trade = agreed.max_by(it => payoff.gain(game.league, it)) else continue
         game.make_trade(trade)
         latest = latest.filter(it => it != sold) + trade.gets
         break
