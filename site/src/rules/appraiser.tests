@@ -1,7 +1,7 @@
 import random
 import ./club { rivals }
-import ./samples { crowded_league, protecting, puddleby_1 }
 import ./payoff
+import ./samples { crowded_league, protecting, puddleby_1 }
 
 test "what an appraiser remembers from other trades never changes its answer" (seed: u32) {
   set_time_limit(2m)

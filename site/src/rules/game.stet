@@ -8,6 +8,7 @@ import ./history { Deal, SeasonRecord }
 import ./ids
 import ./league { League, wage_limit }
 import ./market
+import ./payoff
 import ./picks { Pick }
 import ./player { Player }
 import ./promises {
@@ -20,7 +21,6 @@ import ./season { deadline_round, fixtures }
 import ./settlement { Settlement, can_all_be_paid }
 import ./summer { Departure }
 import ./trade { Objection, Refusal, Trade }
-import ./payoff
 
 pub type Phase = preseason | first_half | deadline | second_half | final | draft
 

@@ -1,6 +1,6 @@
+import ./payoff
 import ./picks { Pick, picks_on_offer }
 import ./samples { finish_draft, finish_season, finish_year, rate, star_league }
-import ./payoff
 
 const sold_pick = Pick { year: 1, origin: :galeport }
 

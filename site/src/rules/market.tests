@@ -1,6 +1,7 @@
 import random { Rng }
 import ./club { rivals }
 import ./game { Game }
+import ./picks { Pick }
 import ./samples {
   crowded_league, first_league_after, level_league, named, own_pick_for_fitz, play_to_round,
   protecting, puddleby_1, rate, star_league, swap_of,

@@ -3,13 +3,13 @@
 import ./club { Club }
 import ./forecast { odds }
 import ./game { Game }
+import ./payoff
 import ./picks { Pick }
 import ./player { Player }
 import ./releases
 import ./summer { Departure }
 import ./trade { Trade }
 import ./worth { worth }
-import ./payoff
 
 // The departures that can't be taken back.
 spec fn final_departures(game: Game) -> [Departure] {

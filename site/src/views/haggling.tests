@@ -3,8 +3,8 @@ import test_tabs { css, open_tab }
 import ../page_steps { choose, figures, on_the_table, open_game, put_up, release }
 import ../rules/game { Game }
 import ../rules/league { League }
-import ../rules/samples { athlete, level_league, rate, star_league, swap_of }
 import ../rules/payoff
+import ../rules/samples { athlete, level_league, rate, star_league, swap_of }
 
 with test_tabs
 

@@ -2,12 +2,12 @@
 import ../career
 import ../rules/forecast { odds }
 import ../rules/league { Asset, League }
+import ../rules/payoff
 import ../rules/picks { Pick }
 import ../rules/trade { Trade }
 import ../talks
 import ./art { ClubName }
 import ./words { ordinal }
-import ../rules/payoff
 
 const most_shown = 3
 

@@ -1,9 +1,9 @@
 import test_tabs { css, open_tab }
 import ../page_steps { card_text, on_the_table, open_game, worth_on_cards }
 import ../rules/game { Game }
+import ../rules/payoff
 import ../rules/picks { Pick }
 import ../rules/samples { finish_year, play_to_round, star_league }
-import ../rules/payoff
 
 with test_tabs
 

@@ -4,6 +4,7 @@ import ../page_steps { on_the_table, open_game, skip_season }
 import ../rules/club { rivals }
 import ../rules/game { Game }
 import ../rules/league { Asset, League }
+import ../rules/payoff
 import ../rules/samples {
   bought_back_and_pledged, finish_draft, finish_season, finish_year, first_league_after,
   own_pick_for_fitz, play_to_round, sold_back_to_mizzle, swap_of, twice_traded,
@@ -11,7 +12,6 @@ import ../rules/samples {
 }
 import ../rules/trade { Trade }
 import ./words { ordinal }
-import ../rules/payoff
 
 with test_tabs
 
