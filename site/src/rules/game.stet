@@ -15,7 +15,7 @@ import ./promises {
   drafts_by_the_table, keeps_faith_with_trades, keeps_its_records, keeps_the_wage_limit,
   keeps_to_the_terms, only_a_deal_or_settling_moves_picks,
 }
-import ./releases { Bargain, Release }
+import ./releases { TradeToRecheck, Release }
 import ./scouting { Prospect, dice }
 import ./season { deadline_round, fixtures }
 import ./settlement { Settlement, can_all_be_paid }
@@ -41,7 +41,7 @@ pub type Game {
   // The manager's releases in the open window, earliest first.
   pub readonly releases: List<Release> = [],
   // The trades that were made in it while there was someone to take back.
-  pub readonly bargains: List<Bargain> = [],
+  pub readonly trades_to_recheck: List<TradeToRecheck> = [],
 }
   // allow(slow-guard): a career adds only eight players a year.
   claim ids.are_unique(@league, @departures) and ids.are_chosen_once(@selections)
@@ -58,7 +58,7 @@ pub type Game {
   claim @is_window_open or @releases.is_empty()
   claim every method except [release, take_back, close_window] { @releases == old @releases }
   claim every method except [make_trade, take_back, close_window] {
-    @releases.is_empty() or identical(@bargains, old @bargains)
+    @releases.is_empty() or identical(@trades_to_recheck, old @trades_to_recheck)
   }
   claim every method { keeps_its_records(old self, self) }
   claim every method { only_a_deal_or_settling_moves_picks(old self, self) }
@@ -92,7 +92,7 @@ pub type Game {
     if drafts_by_the_table(old self) { drafts_by_the_table(self) }
   }
 
-pub Game is Json
+pub Game is Json { trades_to_recheck as "bargains" }
 
 pub fn Game.new(take league: League) -> Game {
   require league.year == 1
@@ -177,9 +177,12 @@ pub fn Game.make_trade(edit self, trade: Trade) {
 
   // It's kept for any take-back that might bear on it.
   claim if succeeds and not @releases.is_empty() {
-    identical(@bargains, old @bargains + [Bargain { trade, before: old @league }])
+    identical(
+      @trades_to_recheck,
+      old @trades_to_recheck + [TradeToRecheck { trade, before: old @league }],
+    )
   } else {
-    identical(@bargains, old @bargains)
+    identical(@trades_to_recheck, old @trades_to_recheck)
   }
 
   // The only protection that's added is what the trade names.
@@ -219,10 +222,10 @@ pub fn Game.make_trade(edit self, trade: Trade) {
   rival = if trade.proposer == home_club { trade.partner } else { trade.proposer }
   if trade.involves(home_club) and @has_dealt_with(rival) { fail Closed.already_dealt }
   deal = Deal(@deals.size + 1, @league, trade)
-  bargain = Bargain { trade, before: @league }
+  made = TradeToRecheck { trade, before: @league }
   trade.complete(edit @league)
   @deals.push(deal)
-  if not @releases.is_empty() { @bargains.push(bargain) }
+  if not @releases.is_empty() { @trades_to_recheck.push(made) }
   prove every player in old @league.players {
     @league.players.has(player) or was_just_traded(player, old self, self)
   } by {
@@ -253,16 +256,18 @@ pub fn Game.release(edit self, player: Player) {
     (old @league.players).find(player) is some(place)
       and @league.players == (old @league.players).without(place)
       and @league.payroll(home_club) == (old @league).payroll(home_club) - player.wage()
-      and @releases == old @releases + [Release { player, place, earlier_bargains: @bargains.size }]
+      and @releases
+        == old @releases + [Release { player, place, earlier_trades: @trades_to_recheck.size }]
   }
 
-  claim differs_only_in_who_has_left(old self, self) and identical(@bargains, old @bargains)
+  claim differs_only_in_who_has_left(old self, self)
+    and identical(@trades_to_recheck, old @trades_to_recheck)
 
   if not @is_window_open { fail Closed.window_shut }
   if player.club != home_club { fail Refusal.not_owned }
   place = @league.players.find(player) else fail Refusal.not_owned
   @departures.push(summer.release(edit @league, player))
-  @releases.push(Release { player, place, earlier_bargains: @bargains.size })
+  @releases.push(Release { player, place, earlier_trades: @trades_to_recheck.size })
   proof releases.losing_an_id_removes_its_place(old @league.players, place)
 }
 
@@ -283,9 +288,9 @@ pub fn Game.take_back_refusal(self, player: Player) -> TakeBackRefusal? {
   // Only a trade can stand in the way, and the wages are the reason only if no rival objects.
   claim every it in @releases {
     if it.player == player {
-      as_if = releases.as_if_kept(@bargains, it)
-      suits_rivals = releases.all_satisfy_rivals(as_if[it.earlier_bargains..])
-        or releases.all_satisfy_rivals(releases.as_if_all_kept(@bargains, @releases))
+      as_if = releases.as_if_kept(@trades_to_recheck, it)
+      suits_rivals = releases.all_satisfy_rivals(as_if[it.earlier_trades..])
+        or releases.all_satisfy_rivals(releases.as_if_all_kept(@trades_to_recheck, @releases))
       over = @league.payroll(home_club) + player.wage() - 110
       if not suits_rivals {
         result is some(:by_rival(_))
@@ -300,9 +305,10 @@ pub fn Game.take_back_refusal(self, player: Player) -> TakeBackRefusal? {
   // Whoever may come back, no trade is left that needed them gone.
   claim every it in @releases {
     if it.player == player and result is none {
-      0 <= it.earlier_bargains <= @bargains.size
-        and (releases.all_satisfy_rivals(releases.as_if_kept(@bargains, it)[it.earlier_bargains..])
-          or releases.need_no_release(@bargains, @releases))
+      0 <= it.earlier_trades <= @trades_to_recheck.size
+        and (releases.all_satisfy_rivals(
+          releases.as_if_kept(@trades_to_recheck, it)[it.earlier_trades..]
+        ) or releases.need_no_release(@trades_to_recheck, @releases))
     }
   }
 
@@ -311,10 +317,10 @@ pub fn Game.take_back_refusal(self, player: Player) -> TakeBackRefusal? {
 
   // Nobody is listed twice.
   prove every other, it in @releases { other == index or it.player.id != player.id }
-  bargains = releases.as_if_kept(@bargains, release)
-  if releases.first_objection(bargains[release.earlier_bargains..]) is some(objection) {
+  trades = releases.as_if_kept(@trades_to_recheck, release)
+  if releases.first_objection(trades[release.earlier_trades..]) is some(objection) {
     // Players come back one at a time, and a trade may suit a rival with all of them but not some.
-    all_back = releases.as_if_all_kept(@bargains, @releases)
+    all_back = releases.as_if_all_kept(@trades_to_recheck, @releases)
     if releases.first_objection(all_back) is not none { return :by_rival(objection) }
   }
 
@@ -323,8 +329,8 @@ pub fn Game.take_back_refusal(self, player: Player) -> TakeBackRefusal? {
   if excess > 0 and @has_traded_this_year() { :over_limit(excess) } else { none }
 }
 
-// The game as it would be after the trade, or none if that would be refused.
-fn Game.preview(self, trade: Trade) -> Game? {
+// The game as `make_trade` would leave it, or none if that would refuse the trade.
+fn Game.after_making(self, trade: Trade) -> Game? {
   claim if @is_window_open and trade.proposer == home_club and not @has_dealt_with(trade.partner) {
     (result is not none) == trade.suits_both(@league)
   }
@@ -334,7 +340,10 @@ fn Game.preview(self, trade: Trade) -> Game? {
       and after.releases == @releases
       and after.deals.size == @deals.size + 1
       and (@releases.is_empty()
-        or identical(after.bargains, @bargains + [Bargain { trade, before: @league }]))
+        or identical(
+          after.trades_to_recheck,
+          @trades_to_recheck + [TradeToRecheck { trade, before: @league }],
+        ))
   }
 
   var after = copy self
@@ -348,18 +357,18 @@ pub fn Game.take_backs_lost_by(self, trade: Trade) -> List<LostTakeBack> {
   claim every player: Player {
     (any it in result { it.player == player })
       == (@take_back_refusal(player) is none
-        and @preview(trade) is some(after)
+        and @after_making(trade) is some(after)
         and after.take_back_refusal(player) is not none)
   }
 
   // The reason is the one that they would then be refused for.
   claim every it in result {
-    @preview(trade) is some(after) and after.take_back_refusal(it.player) == it.reason
+    @after_making(trade) is some(after) and after.take_back_refusal(it.player) == it.reason
   }
 
   free = @releases.map(it => it.player).filter(player => @take_back_refusal(player) is none)
   if free.is_empty() { return [] }
-  after = @preview(trade) else return []
+  after = @after_making(trade) else return []
   free.filter_map(player => LostTakeBack { player, reason: try after.take_back_refusal(player) })
 }
 
@@ -400,12 +409,15 @@ pub fn Game.take_back(edit self, player: Player) {
     @league.players == players[..latest.place] + [player] + players[latest.place..]
       and old @releases == @releases + [latest]
       and (old @departures)[..old @departures.size - 1] == @departures
-      and (latest.earlier_bargains != @bargains.size or identical(@bargains, old @bargains))
+      and (latest.earlier_trades != @trades_to_recheck.size
+        or identical(@trades_to_recheck, old @trades_to_recheck))
   }
 
   // Each trade since the release is now judged with them in the squad.
   claim every it in old @releases {
-    if succeeds and it.player == player { releases.are_as_if_kept(old @bargains, @bargains, it) }
+    if succeeds and it.player == player {
+      releases.are_as_if_kept(old @trades_to_recheck, @trades_to_recheck, it)
+    }
   }
 
   claim succeeds == (old @take_back_refusal(player) is none)
@@ -416,13 +428,19 @@ pub fn Game.take_back(edit self, player: Player) {
 
   // Nobody is listed twice.
   prove every other, it in @releases { other == index or it.player.id != player.id }
-  @bargains = releases.as_if_kept(@bargains, @releases[index])
+  @trades_to_recheck = releases.as_if_kept(@trades_to_recheck, @releases[index])
   _ = @departures.remove(@departures.size - @releases.size + index)
   place = releases.withdraw(edit @releases, index)
   @league.players.insert(place, player)
   proof releases.one_more_player(old @league, @league, player, place)
-  proof if releases.cheat_no_rival(old @bargains, old @releases) {
-    releases.a_take_back_cheats_no_rival(old @bargains, @bargains, old @releases, @releases, index)
+  proof if releases.cheat_no_rival(old @trades_to_recheck, old @releases) {
+    releases.a_take_back_cheats_no_rival(
+      old @trades_to_recheck,
+      @trades_to_recheck,
+      old @releases,
+      @releases,
+      index,
+    )
   }
 }
 
@@ -435,7 +453,7 @@ pub fn Game.close_window(edit self) {
   if @league.payroll(home_club) > wage_limit { return }
   @settlements.append(settlement.lapse(edit @league.picks, @deals.size))
   @releases.clear()
-  @bargains.clear()
+  @trades_to_recheck.clear()
   @is_window_open = false
 }
 

@@ -108,7 +108,7 @@ spec fn can_carry_on(club: Club, game: Game) -> Bool {
 // Whoever has been taken back, a manager who has traded this year is within the wage limit, and
 // the trades that a take-back bears on still meet the rivals' plans and prices.
 pub spec fn keeps_faith_with_trades(game: Game) -> Bool {
-  releases.cheat_no_rival(game.bargains, game.releases) and every deal in game.deals {
+  releases.cheat_no_rival(game.trades_to_recheck, game.releases) and every deal in game.deals {
     deal.year <= game.league.year
       and if deal.year == game.league.year and deal.involves(:puddleby) {
         game.league.payroll(:puddleby) <= 110

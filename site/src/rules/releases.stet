@@ -8,23 +8,24 @@ import ./trade { Objection, Trade }
 
 // `place` is where the player stood among the league's players. They have to go back there, since
 // that order deals out each summer's luck, and decides which of two equals starts.
-// `earlier_bargains` counts those that had been made by then.
-pub data Release { player: Player, place: Int, earlier_bargains: Int }
-pub Release is Json
+// `earlier_trades` counts the trades to recheck that had been made by then.
+pub data Release { player: Player, place: Int, earlier_trades: Int }
+pub Release is Json { earlier_trades as "earlier_bargains" }
 
-// A trade, and the league that it was judged in. Anyone who's taken back is added to that league.
-pub data Bargain { trade: Trade, before: League }
-pub Bargain is Json
+// A trade that was made while someone could be taken back, and the league that it was judged in.
+// Anyone who's taken back is added to that league. Unlike a `Deal`, it lasts only for its window.
+pub data TradeToRecheck { trade: Trade, before: League }
+pub TradeToRecheck is Json
 
-pub spec fn all_satisfy_rivals(bargains: [Bargain]) -> Bool {
-  every it in bargains { it.trade.satisfies_rivals(it.before) }
+pub spec fn all_satisfy_rivals(trades: [TradeToRecheck]) -> Bool {
+  every it in trades { it.trade.satisfies_rivals(it.before) }
 }
 
 // What a rival would say against the first of these trades that it would turn down.
-pub fn first_objection(bargains: [Bargain]) -> Objection? {
-  claim (result is none) == all_satisfy_rivals(bargains)
+pub fn first_objection(trades: [TradeToRecheck]) -> Objection? {
+  claim (result is none) == all_satisfy_rivals(trades)
 
-  for it in bargains {
+  for it in trades {
     if it.trade.objection(it.before, it.trade.preview(it.before)) is some(found) { return found }
   }
 
@@ -32,77 +33,82 @@ pub fn first_objection(bargains: [Bargain]) -> Objection? {
 }
 
 // They're the same trades, with the player in the squad for those that came after their release.
-pub spec fn are_as_if_kept(was: [Bargain], now: [Bargain], release: Release) -> Bool {
-  now.size == was.size and every i, bargain in was {
-    (had, has) = (bargain.before.players, now[i].before.players)
-    identical(now[i], Bargain { ..bargain, before: League { ..bargain.before, players: has } })
-      and has == if i < release.earlier_bargains { had } else { had + [release.player] }
+pub spec fn are_as_if_kept(was: [TradeToRecheck], now: [TradeToRecheck], release: Release) -> Bool {
+  now.size == was.size and every i, made in was {
+    (had, has) = (made.before.players, now[i].before.players)
+    identical(now[i], TradeToRecheck { ..made, before: League { ..made.before, players: has } })
+      and has == if i < release.earlier_trades { had } else { had + [release.player] }
   }
 }
 
-pub fn as_if_kept(take bargains: List<Bargain>, release: Release) -> List<Bargain> {
-  claim are_as_if_kept(old bargains, result, release)
+pub fn as_if_kept(take trades: List<TradeToRecheck>, release: Release) -> List<TradeToRecheck> {
+  claim are_as_if_kept(old trades, result, release)
 
-  for later in release.earlier_bargains..bargains.size {
-    bargains[later].before.players.push(release.player)
+  for later in release.earlier_trades..trades.size {
+    trades[later].before.players.push(release.player)
   }
 
-  bargains
+  trades
 }
 
 // The listed players who had already gone when the trade with this index was made.
 pub spec fn missing_from(index: Int, releases: [Release]) -> [Player] {
-  releases.filter(it => it.earlier_bargains <= index).map(it => it.player)
+  releases.filter(it => it.earlier_trades <= index).map(it => it.player)
 }
 
-spec fn are_as_if_all_kept(was: [Bargain], now: [Bargain], releases: [Release]) -> Bool {
-  now.size == was.size and every i, bargain in was {
-    (had, has) = (bargain.before.players, now[i].before.players)
-    identical(now[i], Bargain { ..bargain, before: League { ..bargain.before, players: has } })
+spec fn are_as_if_all_kept(
+  was: [TradeToRecheck],
+  now: [TradeToRecheck],
+  releases: [Release],
+) -> Bool {
+  now.size == was.size and every i, made in was {
+    (had, has) = (made.before.players, now[i].before.players)
+    identical(now[i], TradeToRecheck { ..made, before: League { ..made.before, players: has } })
       and has == had + missing_from(i, releases)
   }
 }
 
 // The same trades, as they would have stood if none of these releases had been made.
-pub fn as_if_all_kept(take bargains: List<Bargain>, releases: [Release]) -> List<Bargain> {
-  claim are_as_if_all_kept(old bargains, result, releases)
-  claim if all_satisfy_rivals(result) { need_no_release(old bargains, releases) }
+pub fn as_if_all_kept(
+  take trades: List<TradeToRecheck>,
+  releases: [Release],
+) -> List<TradeToRecheck> {
+  claim are_as_if_all_kept(old trades, result, releases)
+  claim if all_satisfy_rivals(result) { need_no_release(old trades, releases) }
 
   for done, release in releases {
-    invariant are_as_if_all_kept(old bargains, bargains, releases[..done])
+    invariant are_as_if_all_kept(old trades, trades, releases[..done])
 
-    bargains = as_if_kept(bargains, release)
+    trades = as_if_kept(trades, release)
   }
 
-  prove every i, it in old bargains {
-    if it.trade.satisfies_rivals(bargains[i].before) {
-      satisfies_with(it, missing_from(i, releases))
-    }
+  prove every i, it in old trades {
+    if it.trade.satisfies_rivals(trades[i].before) { satisfies_with(it, missing_from(i, releases)) }
   } by {
-    players = bargains[i].before.players
+    players = trades[i].before.players
     prove is_permutation(players, it.before.players + missing_from(i, releases))
-    prove identical(bargains[i].before, League { ..it.before, players })
+    prove identical(trades[i].before, League { ..it.before, players })
   }
 
-  bargains
+  trades
 }
 
 // The trade would satisfy its rival with these players in the league too, listed in some order.
-spec fn satisfies_with(bargain: Bargain, missing: [Player]) -> Bool {
+spec fn satisfies_with(made: TradeToRecheck, missing: [Player]) -> Bool {
   any players: List<Player> {
-    is_permutation(players, bargain.before.players + missing)
-      and bargain.trade.satisfies_rivals(League { ..bargain.before, players })
+    is_permutation(players, made.before.players + missing)
+      and made.trade.satisfies_rivals(League { ..made.before, players })
   }
 }
 
 // Every trade would satisfy its rival with everyone who's listed back.
-pub spec fn need_no_release(bargains: [Bargain], releases: [Release]) -> Bool {
-  every i, it in bargains { satisfies_with(it, missing_from(i, releases)) }
+pub spec fn need_no_release(trades: [TradeToRecheck], releases: [Release]) -> Bool {
+  every i, it in trades { satisfies_with(it, missing_from(i, releases)) }
 }
 
 // Each trade satisfies its rival as it stands, or would with everyone who's still listed back.
-pub spec fn cheat_no_rival(bargains: [Bargain], releases: [Release]) -> Bool {
-  every i, it in bargains {
+pub spec fn cheat_no_rival(trades: [TradeToRecheck], releases: [Release]) -> Bool {
+  every i, it in trades {
     it.trade.satisfies_rivals(it.before) or satisfies_with(it, missing_from(i, releases))
   }
 }
@@ -139,16 +145,16 @@ pub fn withdraw(edit releases: List<Release>, index: Int) -> Int {
 
 // Taking one player back moves them from those who are missing into the league, and no more.
 pub proof fn a_take_back_cheats_no_rival(
-  was: [Bargain],
-  now: [Bargain],
+  was: [TradeToRecheck],
+  now: [TradeToRecheck],
   listed: [Release],
   rest: [Release],
   index: Int,
 ) {
   require 0 <= index < listed.size and is_withdrawn(listed, rest, index)
-  require 0 <= listed[index].earlier_bargains <= now.size
+  require 0 <= listed[index].earlier_trades <= now.size
   require cheat_no_rival(was, listed) and are_as_if_kept(was, now, listed[index])
-  require all_satisfy_rivals(now[listed[index].earlier_bargains..]) or need_no_release(was, listed)
+  require all_satisfy_rivals(now[listed[index].earlier_trades..]) or need_no_release(was, listed)
   claim cheat_no_rival(now, rest)
 
   prove every i, it in now {
@@ -159,8 +165,8 @@ pub proof fn a_take_back_cheats_no_rival(
   }
 }
 
-proof fn same_players(was: Bargain, now: Bargain, out: [Player], rest: [Player]) {
-  require identical(now, Bargain {
+proof fn same_players(was: TradeToRecheck, now: TradeToRecheck, out: [Player], rest: [Player]) {
+  require identical(now, TradeToRecheck {
     ..was,
     before: League { ..was.before, players: now.before.players },
   })
