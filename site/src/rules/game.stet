@@ -1,5 +1,6 @@
 // A whole career: the league, where it is in the year, and the record of what has happened. Only
-// the methods here can change it, and each ignores or refuses a call that comes at the wrong time.
+// its methods can change it, and each ignores or refuses a call that comes at the wrong time.
+// Those that release a player or take one back are in releases.stet.
 import json { Json }
 import ./club { Club, club_count, home_club, rivals }
 import ./contest { Contest, final_target, league_target }
@@ -15,20 +16,21 @@ import ./promises {
   drafts_by_the_table, keeps_faith_with_trades, keeps_its_records, keeps_the_wage_limit,
   keeps_to_the_terms, only_a_deal_or_settling_moves_picks,
 }
-import ./releases { TradeToRecheck, Release }
+import ./release_proofs {
+  all_satisfy_rivals, are_as_if_all_kept, are_as_if_kept, cheat_no_rival, is_withdrawn,
+  missing_from, need_no_release, satisfies_with,
+}
 import ./scouting { Prospect, dice }
 import ./season { deadline_round, fixtures }
 import ./settlement { Settlement, can_all_be_paid }
 import ./summer { Departure }
 import ./trade { Objection, Refusal, Trade }
 
+part releases
+
 pub type Phase = preseason | first_half | deadline | second_half | final | draft
 
 pub type Closed = window_shut | already_dealt
-
-pub type TakeBackRefusal = not_listed | by_rival(Objection) | over_limit(excess: Int)
-
-pub data LostTakeBack { player: Player, reason: TakeBackRefusal }
 
 pub type Game {
   pub readonly league: League,
@@ -54,7 +56,7 @@ pub type Game {
   claim if @is_window_open { @league.season.has_rounds_left() }
   claim can_all_be_paid(@league, @is_window_open)
   // Only the manager's own releases can be taken back, and none outlasts its window.
-  claim releases.are_latest(@releases, @departures, @league.year)
+  claim release_proofs.are_latest(@releases, @departures, @league.year)
   claim @is_window_open or @releases.is_empty()
   claim every method except [release, take_back, close_window] { @releases == old @releases }
   claim every method except [make_trade, take_back, close_window] {
@@ -121,10 +123,6 @@ pub fn Game.deals_this_window(self) -> List<Deal> {
 // A rival makes at most one trade with the manager in each window.
 pub fn Game.has_dealt_with(self, rival: Club) -> Bool {
   @deals_this_window().any(deal => deal.involves(rival) and deal.involves(home_club))
-}
-
-fn Game.has_traded_this_year(self) -> Bool {
-  @deals.any(deal => deal.year == @league.year and deal.involves(home_club))
 }
 
 // The offers that would leave the manager best off come first, and ties go by town.
@@ -234,213 +232,6 @@ pub fn Game.make_trade(edit self, trade: Trade) {
 
     // So the deal has their snapshot.
     history.a_record_shows_each_named_player(@deals[old @deals.size], trade, old @league, player)
-  }
-}
-
-// This takes the whole player, since an id would also match someone in another league.
-pub fn Game.release(edit self, player: Player) {
-  // Just that player leaves, and only if they're the manager's and a window is open.
-  claim succeeds
-    == (old @is_window_open and player.club == home_club and (old @league.players).has(player))
-  claim if succeeds {
-    @league.players == (old @league.players).filter(other => other != player)
-      and @departures
-        == old @departures + [Departure { player, year: @league.year, exit: :released }]
-      and @releases.map(it => it.player) == (old @releases).map(it => it.player) + [player]
-  } else {
-    identical(self, old self)
-  }
-
-  // It keeps what's needed to put them back, and nothing else changes.
-  claim if succeeds {
-    (old @league.players).find(player) is some(place)
-      and @league.players == (old @league.players).without(place)
-      and @league.payroll(home_club) == (old @league).payroll(home_club) - player.wage()
-      and @releases
-        == old @releases + [Release { player, place, earlier_trades: @trades_to_recheck.size }]
-  }
-
-  claim differs_only_in_who_has_left(old self, self)
-    and identical(@trades_to_recheck, old @trades_to_recheck)
-
-  if not @is_window_open { fail Closed.window_shut }
-  if player.club != home_club { fail Refusal.not_owned }
-  place = @league.players.find(player) else fail Refusal.not_owned
-  @departures.push(summer.release(edit @league, player))
-  @releases.push(Release { player, place, earlier_trades: @trades_to_recheck.size })
-  proof releases.losing_an_id_removes_its_place(old @league.players, place)
-}
-
-spec fn differs_only_in_who_has_left(was: Game, now: Game) -> Bool {
-  identical(now.league, League { ..was.league, players: now.league.players })
-    and now.is_window_open == was.is_window_open
-    and identical(now.deals, was.deals)
-    and now.selections == was.selections
-    and now.seasons == was.seasons
-    and now.settlements == was.settlements
-}
-
-// A trade stands, so taking a player back mustn't get round the rules that it had to meet. Returns
-// none if they can come back.
-pub fn Game.take_back_refusal(self, player: Player) -> TakeBackRefusal? {
-  claim (result == :not_listed) == every it in @releases { it.player != player }
-
-  // Only a trade can stand in the way, and the wages are the reason only if no rival objects.
-  claim every it in @releases {
-    if it.player == player {
-      as_if = releases.as_if_kept(@trades_to_recheck, it)
-      suits_rivals = releases.all_satisfy_rivals(as_if[it.earlier_trades..])
-        or releases.all_satisfy_rivals(releases.as_if_all_kept(@trades_to_recheck, @releases))
-      over = @league.payroll(home_club) + player.wage() - 110
-      if not suits_rivals {
-        result is some(:by_rival(_))
-      } else if over > 0 and @has_traded_this_year() {
-        result is some(:over_limit(excess)) and excess == over
-      } else {
-        result is none
-      }
-    }
-  }
-
-  // Whoever may come back, no trade is left that needed them gone.
-  claim every it in @releases {
-    if it.player == player and result is none {
-      0 <= it.earlier_trades <= @trades_to_recheck.size
-        and (releases.all_satisfy_rivals(
-          releases.as_if_kept(@trades_to_recheck, it)[it.earlier_trades..]
-        ) or releases.need_no_release(@trades_to_recheck, @releases))
-    }
-  }
-
-  index = @releases.find_where(it => it.player == player) else return :not_listed
-  release = @releases[index]
-
-  // Nobody is listed twice.
-  prove every other, it in @releases { other == index or it.player.id != player.id }
-  trades = releases.as_if_kept(@trades_to_recheck, release)
-  if releases.first_objection(trades[release.earlier_trades..]) is some(objection) {
-    // Players come back one at a time, and a trade may suit a rival with all of them but not some.
-    all_back = releases.as_if_all_kept(@trades_to_recheck, @releases)
-    if releases.first_objection(all_back) is not none { return :by_rival(objection) }
-  }
-
-  // Wages rise only in the summer, so a trade in an earlier window never comes into this.
-  excess = @league.payroll(home_club) + player.wage() - wage_limit
-  if excess > 0 and @has_traded_this_year() { :over_limit(excess) } else { none }
-}
-
-// The game as `make_trade` would leave it, or none if that would refuse the trade.
-fn Game.after_making(self, trade: Trade) -> Game? {
-  claim if @is_window_open and trade.proposer == home_club and not @has_dealt_with(trade.partner) {
-    (result is not none) == trade.suits_both(@league)
-  }
-
-  claim if result is some(after) {
-    identical(after.league, trade.preview(@league))
-      and after.releases == @releases
-      and after.deals.size == @deals.size + 1
-      and (@releases.is_empty()
-        or identical(
-          after.trades_to_recheck,
-          @trades_to_recheck + [TradeToRecheck { trade, before: @league }],
-        ))
-  }
-
-  var after = copy self
-  after.make_trade(trade) catch _ { return none }
-  after
-}
-
-// Those whom the desk warns of.
-pub fn Game.take_backs_lost_by(self, trade: Trade) -> List<LostTakeBack> {
-  // They're exactly those who can come back now, and couldn't once the trade was made.
-  claim every player: Player {
-    (any it in result { it.player == player })
-      == (@take_back_refusal(player) is none
-        and @after_making(trade) is some(after)
-        and after.take_back_refusal(player) is not none)
-  }
-
-  // The reason is the one that they would then be refused for.
-  claim every it in result {
-    @after_making(trade) is some(after) and after.take_back_refusal(it.player) == it.reason
-  }
-
-  free = @releases.map(it => it.player).filter(player => @take_back_refusal(player) is none)
-  if free.is_empty() { return [] }
-  after = @after_making(trade) else return []
-  free.filter_map(player => LostTakeBack { player, reason: try after.take_back_refusal(player) })
-}
-
-// It's as though they had never gone.
-pub fn Game.take_back(edit self, player: Player) {
-  claim if fails { identical(self, old self) }
-  claim if succeeds {
-    old @is_window_open and any it in old @releases { it.player == player }
-  }
-
-  // They're in the squad once, just as they were, and nothing says that they ever left.
-  claim if succeeds {
-    player.club == home_club
-      and @league.players.has(player)
-      and @league.players.count(it => it.id == player.id) == 1
-      and (every it in @departures { it.player.id != player.id })
-      and (every it in @releases { it.player.id != player.id })
-  }
-
-  // Nobody else comes, goes or leaves the list, and no trade is undone.
-  claim if succeeds {
-    @league.players.filter(it => it.id != player.id) == old @league.players
-  }
-
-  claim every was in old @releases {
-    was.player == player or any it in @releases { it.player == was.player }
-  }
-
-  claim every it in @releases {
-    any was in old @releases { it.player == was.player }
-  }
-
-  claim differs_only_in_who_has_left(old self, self)
-
-  // The latest release is undone to the letter.
-  claim if succeeds and (old @releases).last() is some(latest) and latest.player == player {
-    players = old @league.players
-    @league.players == players[..latest.place] + [player] + players[latest.place..]
-      and old @releases == @releases + [latest]
-      and (old @departures)[..old @departures.size - 1] == @departures
-      and (latest.earlier_trades != @trades_to_recheck.size
-        or identical(@trades_to_recheck, old @trades_to_recheck))
-  }
-
-  // Each trade since the release is now judged with them in the squad.
-  claim every it in old @releases {
-    if succeeds and it.player == player {
-      releases.are_as_if_kept(old @trades_to_recheck, @trades_to_recheck, it)
-    }
-  }
-
-  claim succeeds == (old @take_back_refusal(player) is none)
-
-  if not @is_window_open { fail Closed.window_shut }
-  if @take_back_refusal(player) is some(refusal) { fail refusal }
-  index = @releases.find_where(it => it.player == player) else panic("they're listed")
-
-  // Nobody is listed twice.
-  prove every other, it in @releases { other == index or it.player.id != player.id }
-  @trades_to_recheck = releases.as_if_kept(@trades_to_recheck, @releases[index])
-  _ = @departures.remove(@departures.size - @releases.size + index)
-  place = releases.withdraw(edit @releases, index)
-  @league.players.insert(place, player)
-  proof releases.one_more_player(old @league, @league, player, place)
-  proof if releases.cheat_no_rival(old @trades_to_recheck, old @releases) {
-    releases.a_take_back_cheats_no_rival(
-      old @trades_to_recheck,
-      @trades_to_recheck,
-      old @releases,
-      @releases,
-      index,
-    )
   }
 }
 

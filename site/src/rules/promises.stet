@@ -6,7 +6,7 @@ import ./game { Game }
 import ./payoff
 import ./picks { Pick }
 import ./player { Player }
-import ./releases
+import ./release_proofs
 import ./summer { Departure }
 import ./trade { Trade }
 import ./worth { worth }
@@ -108,12 +108,13 @@ spec fn can_carry_on(club: Club, game: Game) -> Bool {
 // Whoever has been taken back, a manager who has traded this year is within the wage limit, and
 // the trades that a take-back bears on still meet the rivals' plans and prices.
 pub spec fn keeps_faith_with_trades(game: Game) -> Bool {
-  releases.cheat_no_rival(game.trades_to_recheck, game.releases) and every deal in game.deals {
-    deal.year <= game.league.year
-      and if deal.year == game.league.year and deal.involves(:puddleby) {
-        game.league.payroll(:puddleby) <= 110
-      }
-  }
+  release_proofs.cheat_no_rival(game.trades_to_recheck, game.releases)
+    and every deal in game.deals {
+      deal.year <= game.league.year
+        and if deal.year == game.league.year and deal.involves(:puddleby) {
+          game.league.payroll(:puddleby) <= 110
+        }
+    }
 }
 
 // Releasing a player and taking them straight back is never refused, and leaves the game just as it

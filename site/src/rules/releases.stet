@@ -1,10 +1,6 @@
-// What's kept until a window closes, so that the manager can take back a release.
-import json { Json }
-import ./club { home_club }
-import ./league { League }
-import ./player { Player }
-import ./summer { Departure }
-import ./trade { Objection, Trade }
+// Releasing a player, and taking them back before the window closes. The spec functions and lemmas
+// that the claims here use are in release_proofs.stet.
+part of game
 
 // `place` is where the player stood among the league's players. They have to go back there, since
 // that order deals out each summer's luck, and decides which of two equals starts.
@@ -17,12 +13,107 @@ pub Release is Json { earlier_trades as "earlier_bargains" }
 pub data TradeToRecheck { trade: Trade, before: League }
 pub TradeToRecheck is Json
 
-pub spec fn all_satisfy_rivals(trades: [TradeToRecheck]) -> Bool {
-  every it in trades { it.trade.satisfies_rivals(it.before) }
+pub type TakeBackRefusal = not_listed | by_rival(Objection) | over_limit(excess: Int)
+
+pub data LostTakeBack { player: Player, reason: TakeBackRefusal }
+
+// This takes the whole player, since an id would also match someone in another league.
+pub fn Game.release(edit self, player: Player) {
+  // Just that player leaves, and only if they're the manager's and a window is open.
+  claim succeeds
+    == (old @is_window_open and player.club == home_club and (old @league.players).has(player))
+  claim if succeeds {
+    @league.players == (old @league.players).filter(other => other != player)
+      and @departures
+        == old @departures + [Departure { player, year: @league.year, exit: :released }]
+      and @releases.map(it => it.player) == (old @releases).map(it => it.player) + [player]
+  } else {
+    identical(self, old self)
+  }
+
+  // It keeps what's needed to put them back, and nothing else changes.
+  claim if succeeds {
+    (old @league.players).find(player) is some(place)
+      and @league.players == (old @league.players).without(place)
+      and @league.payroll(home_club) == (old @league).payroll(home_club) - player.wage()
+      and @releases
+        == old @releases + [Release { player, place, earlier_trades: @trades_to_recheck.size }]
+  }
+
+  claim differs_only_in_who_has_left(old self, self)
+    and identical(@trades_to_recheck, old @trades_to_recheck)
+
+  if not @is_window_open { fail Closed.window_shut }
+  if player.club != home_club { fail Refusal.not_owned }
+  place = @league.players.find(player) else fail Refusal.not_owned
+  @departures.push(summer.release(edit @league, player))
+  @releases.push(Release { player, place, earlier_trades: @trades_to_recheck.size })
+  proof release_proofs.losing_an_id_removes_its_place(old @league.players, place)
+}
+
+spec fn differs_only_in_who_has_left(was: Game, now: Game) -> Bool {
+  identical(now.league, League { ..was.league, players: now.league.players })
+    and now.is_window_open == was.is_window_open
+    and identical(now.deals, was.deals)
+    and now.selections == was.selections
+    and now.seasons == was.seasons
+    and now.settlements == was.settlements
+}
+
+// A trade stands, so taking a player back mustn't get round the rules that it had to meet. Returns
+// none if they can come back.
+pub fn Game.take_back_refusal(self, player: Player) -> TakeBackRefusal? {
+  claim (result == :not_listed) == every it in @releases { it.player != player }
+
+  // Only a trade can stand in the way, and the wages are the reason only if no rival objects.
+  claim every it in @releases {
+    if it.player == player {
+      as_if = as_if_kept(@trades_to_recheck, it)
+      suits_rivals = all_satisfy_rivals(as_if[it.earlier_trades..])
+        or all_satisfy_rivals(as_if_all_kept(@trades_to_recheck, @releases))
+      over = @league.payroll(home_club) + player.wage() - 110
+      if not suits_rivals {
+        result is some(:by_rival(_))
+      } else if over > 0 and @has_traded_this_year() {
+        result is some(:over_limit(excess)) and excess == over
+      } else {
+        result is none
+      }
+    }
+  }
+
+  // Whoever may come back, no trade is left that needed them gone.
+  claim every it in @releases {
+    if it.player == player and result is none {
+      0 <= it.earlier_trades <= @trades_to_recheck.size
+        and (all_satisfy_rivals(as_if_kept(@trades_to_recheck, it)[it.earlier_trades..])
+          or need_no_release(@trades_to_recheck, @releases))
+    }
+  }
+
+  index = @releases.find_where(it => it.player == player) else return :not_listed
+  release = @releases[index]
+
+  // Nobody is listed twice.
+  prove every other, it in @releases { other == index or it.player.id != player.id }
+  trades = as_if_kept(@trades_to_recheck, release)
+  if first_objection(trades[release.earlier_trades..]) is some(objection) {
+    // Players come back one at a time, and a trade may suit a rival with all of them but not some.
+    all_back = as_if_all_kept(@trades_to_recheck, @releases)
+    if first_objection(all_back) is not none { return :by_rival(objection) }
+  }
+
+  // Wages rise only in the summer, so a trade in an earlier window never comes into this.
+  excess = @league.payroll(home_club) + player.wage() - wage_limit
+  if excess > 0 and @has_traded_this_year() { :over_limit(excess) } else { none }
+}
+
+fn Game.has_traded_this_year(self) -> Bool {
+  @deals.any(deal => deal.year == @league.year and deal.involves(home_club))
 }
 
 // What a rival would say against the first of these trades that it would turn down.
-pub fn first_objection(trades: [TradeToRecheck]) -> Objection? {
+fn first_objection(trades: [TradeToRecheck]) -> Objection? {
   claim (result is none) == all_satisfy_rivals(trades)
 
   for it in trades {
@@ -32,16 +123,7 @@ pub fn first_objection(trades: [TradeToRecheck]) -> Objection? {
   none
 }
 
-// They're the same trades, with the player in the squad for those that came after their release.
-pub spec fn are_as_if_kept(was: [TradeToRecheck], now: [TradeToRecheck], release: Release) -> Bool {
-  now.size == was.size and every i, made in was {
-    (had, has) = (made.before.players, now[i].before.players)
-    identical(now[i], TradeToRecheck { ..made, before: League { ..made.before, players: has } })
-      and has == if i < release.earlier_trades { had } else { had + [release.player] }
-  }
-}
-
-pub fn as_if_kept(take trades: List<TradeToRecheck>, release: Release) -> List<TradeToRecheck> {
+fn as_if_kept(take trades: List<TradeToRecheck>, release: Release) -> List<TradeToRecheck> {
   claim are_as_if_kept(old trades, result, release)
 
   for later in release.earlier_trades..trades.size {
@@ -51,28 +133,8 @@ pub fn as_if_kept(take trades: List<TradeToRecheck>, release: Release) -> List<T
   trades
 }
 
-// The listed players who had already gone when the trade with this index was made.
-pub spec fn missing_from(index: Int, releases: [Release]) -> [Player] {
-  releases.filter(it => it.earlier_trades <= index).map(it => it.player)
-}
-
-spec fn are_as_if_all_kept(
-  was: [TradeToRecheck],
-  now: [TradeToRecheck],
-  releases: [Release],
-) -> Bool {
-  now.size == was.size and every i, made in was {
-    (had, has) = (made.before.players, now[i].before.players)
-    identical(now[i], TradeToRecheck { ..made, before: League { ..made.before, players: has } })
-      and has == had + missing_from(i, releases)
-  }
-}
-
 // The same trades, as they would have stood if none of these releases had been made.
-pub fn as_if_all_kept(
-  take trades: List<TradeToRecheck>,
-  releases: [Release],
-) -> List<TradeToRecheck> {
+fn as_if_all_kept(take trades: List<TradeToRecheck>, releases: [Release]) -> List<TradeToRecheck> {
   claim are_as_if_all_kept(old trades, result, releases)
   claim if all_satisfy_rivals(result) { need_no_release(old trades, releases) }
 
@@ -93,43 +155,80 @@ pub fn as_if_all_kept(
   trades
 }
 
-// The trade would satisfy its rival with these players in the league too, listed in some order.
-spec fn satisfies_with(made: TradeToRecheck, missing: [Player]) -> Bool {
-  any players: List<Player> {
-    is_permutation(players, made.before.players + missing)
-      and made.trade.satisfies_rivals(League { ..made.before, players })
+// It's as though they had never gone.
+pub fn Game.take_back(edit self, player: Player) {
+  claim if fails { identical(self, old self) }
+  claim if succeeds {
+    old @is_window_open and any it in old @releases { it.player == player }
   }
-}
 
-// Every trade would satisfy its rival with everyone who's listed back.
-pub spec fn need_no_release(trades: [TradeToRecheck], releases: [Release]) -> Bool {
-  every i, it in trades { satisfies_with(it, missing_from(i, releases)) }
-}
-
-// Each trade satisfies its rival as it stands, or would with everyone who's still listed back.
-pub spec fn cheat_no_rival(trades: [TradeToRecheck], releases: [Release]) -> Bool {
-  every i, it in trades {
-    it.trade.satisfies_rivals(it.before) or satisfies_with(it, missing_from(i, releases))
+  // They're in the squad once, just as they were, and nothing says that they ever left.
+  claim if succeeds {
+    player.club == home_club
+      and @league.players.has(player)
+      and @league.players.count(it => it.id == player.id) == 1
+      and (every it in @departures { it.player.id != player.id })
+      and (every it in @releases { it.player.id != player.id })
   }
-}
 
-// These are the manager's releases of this year, and nobody has left since.
-pub spec fn are_latest(releases: [Release], departures: [Departure], year: Int) -> Bool {
-  releases.size <= departures.size and every i, release in releases {
-    release.player.club == home_club
-      and departures[departures.size - releases.size + i]
-        == Departure { player: release.player, year, exit: :released }
+  // Nobody else comes, goes or leaves the list, and no trade is undone.
+  claim if succeeds {
+    @league.players.filter(it => it.id != player.id) == old @league.players
   }
-}
 
-spec fn is_withdrawn(listed: [Release], rest: [Release], index: Int) -> Bool {
-  rest.size == listed.size - 1 and every i, it in rest {
-    it == Release { ..listed[if i < index { i } else { i + 1 }], place: it.place }
+  claim every was in old @releases {
+    was.player == player or any it in @releases { it.player == was.player }
+  }
+
+  claim every it in @releases {
+    any was in old @releases { it.player == was.player }
+  }
+
+  claim differs_only_in_who_has_left(old self, self)
+
+  // The latest release is undone to the letter.
+  claim if succeeds and (old @releases).last() is some(latest) and latest.player == player {
+    players = old @league.players
+    @league.players == players[..latest.place] + [player] + players[latest.place..]
+      and old @releases == @releases + [latest]
+      and (old @departures)[..old @departures.size - 1] == @departures
+      and (latest.earlier_trades != @trades_to_recheck.size
+        or identical(@trades_to_recheck, old @trades_to_recheck))
+  }
+
+  // Each trade since the release is now judged with them in the squad.
+  claim every it in old @releases {
+    if succeeds and it.player == player {
+      are_as_if_kept(old @trades_to_recheck, @trades_to_recheck, it)
+    }
+  }
+
+  claim succeeds == (old @take_back_refusal(player) is none)
+
+  if not @is_window_open { fail Closed.window_shut }
+  if @take_back_refusal(player) is some(refusal) { fail refusal }
+  index = @releases.find_where(it => it.player == player) else panic("they're listed")
+
+  // Nobody is listed twice.
+  prove every other, it in @releases { other == index or it.player.id != player.id }
+  @trades_to_recheck = as_if_kept(@trades_to_recheck, @releases[index])
+  _ = @departures.remove(@departures.size - @releases.size + index)
+  place = withdraw(edit @releases, index)
+  @league.players.insert(place, player)
+  proof release_proofs.one_more_player(old @league, @league, player, place)
+  proof if cheat_no_rival(old @trades_to_recheck, old @releases) {
+    release_proofs.a_take_back_cheats_no_rival(
+      old @trades_to_recheck,
+      @trades_to_recheck,
+      old @releases,
+      @releases,
+      index,
+    )
   }
 }
 
 // Leaves the list as if that release had never been made, and returns where its player now belongs.
-pub fn withdraw(edit releases: List<Release>, index: Int) -> Int {
+fn withdraw(edit releases: List<Release>, index: Int) -> Int {
   claim is_withdrawn(old releases, releases, index)
   claim if index == releases.size {
     releases == (old releases)[..index] and result == (old releases)[index].place
@@ -143,76 +242,45 @@ pub fn withdraw(edit releases: List<Release>, index: Int) -> Int {
   place
 }
 
-// Taking one player back moves them from those who are missing into the league, and no more.
-pub proof fn a_take_back_cheats_no_rival(
-  was: [TradeToRecheck],
-  now: [TradeToRecheck],
-  listed: [Release],
-  rest: [Release],
-  index: Int,
-) {
-  require 0 <= index < listed.size and is_withdrawn(listed, rest, index)
-  require 0 <= listed[index].earlier_trades <= now.size
-  require cheat_no_rival(was, listed) and are_as_if_kept(was, now, listed[index])
-  require all_satisfy_rivals(now[listed[index].earlier_trades..]) or need_no_release(was, listed)
-  claim cheat_no_rival(now, rest)
-
-  prove every i, it in now {
-    it.trade.satisfies_rivals(it.before) or satisfies_with(it, missing_from(i, rest))
-  } by {
-    missing_after_withdrawal(listed, rest, index, i)
-    same_players(was[i], it, missing_from(i, listed), missing_from(i, rest))
-  }
-}
-
-proof fn same_players(was: TradeToRecheck, now: TradeToRecheck, out: [Player], rest: [Player]) {
-  require identical(now, TradeToRecheck {
-    ..was,
-    before: League { ..was.before, players: now.before.players },
-  })
-
-  require is_permutation(was.before.players + out, now.before.players + rest)
-  claim if satisfies_with(was, out) { satisfies_with(now, rest) }
-}
-
-proof fn missing_after_withdrawal(listed: [Release], rest: [Release], index: Int, at: Int) {
-  require 0 <= index < listed.size and is_withdrawn(listed, rest, index)
-  claim is_permutation(
-    missing_from(at, listed),
-    missing_from(at, [listed[index]]) + missing_from(at, rest),
-  )
-
-  same_missing(listed[..index], rest[..index], at)
-  same_missing(listed[index + 1..], rest[index..], at)
-  prove listed == listed[..index] + [listed[index]] + listed[index + 1..]
-  prove rest == rest[..index] + rest[index..]
-}
-
-proof fn same_missing(one: [Release], other: [Release], at: Int) {
-  require one.size == other.size
-    and every i, it in other { it == Release { ..one[i], place: it.place } }
-  claim missing_from(at, one) == missing_from(at, other)
-
-  if one.size > 0 { same_missing(one[..one.size - 1], other[..one.size - 1], at) }
-}
-
-// Two leagues that differ by one player differ by just that player's wage.
-pub proof fn one_more_player(fewer: League, more: League, player: Player, place: Int) {
-  require 0 <= place <= fewer.players.size
-  require more.players == fewer.players[..place] + [player] + fewer.players[place..]
-  claim more.payroll(player.club) == fewer.payroll(player.club) + player.wage()
-  claim if every it in fewer.players { it.id != player.id } {
-    more.players.filter(it => it.id != player.id) == fewer.players
+// Those whom the desk warns of.
+pub fn Game.take_backs_lost_by(self, trade: Trade) -> List<LostTakeBack> {
+  // They're exactly those who can come back now, and couldn't once the trade was made.
+  claim every player: Player {
+    (any it in result { it.player == player })
+      == (@take_back_refusal(player) is none
+        and @after_making(trade) is some(after)
+        and after.take_back_refusal(player) is not none)
   }
 
-  (ahead, behind) = (fewer.players[..place], fewer.players[place..])
-  if every it in fewer.players { it.id != player.id } {
-    filter_all(ahead, it => it.id != player.id)
-    filter_all(behind, it => it.id != player.id)
+  // The reason is the one that they would then be refused for.
+  claim every it in result {
+    @after_making(trade) is some(after) and after.take_back_refusal(it.player) == it.reason
   }
+
+  free = @releases.map(it => it.player).filter(player => @take_back_refusal(player) is none)
+  if free.is_empty() { return [] }
+  after = @after_making(trade) else return []
+  free.filter_map(player => LostTakeBack { player, reason: try after.take_back_refusal(player) })
 }
 
-pub proof fn losing_an_id_removes_its_place(players: [Player], place: Int) {
-  require 0 <= place < players.size and players.count(it => it.id == players[place].id) == 1
-  claim players.filter(it => it.id != players[place].id) == players.without(place)
+// The game as `make_trade` would leave it, or none if that would refuse the trade.
+fn Game.after_making(self, trade: Trade) -> Game? {
+  claim if @is_window_open and trade.proposer == home_club and not @has_dealt_with(trade.partner) {
+    (result is not none) == trade.suits_both(@league)
+  }
+
+  claim if result is some(after) {
+    identical(after.league, trade.preview(@league))
+      and after.releases == @releases
+      and after.deals.size == @deals.size + 1
+      and (@releases.is_empty()
+        or identical(
+          after.trades_to_recheck,
+          @trades_to_recheck + [TradeToRecheck { trade, before: @league }],
+        ))
+  }
+
+  var after = copy self
+  after.make_trade(trade) catch _ { return none }
+  after
 }

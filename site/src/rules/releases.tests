@@ -1,6 +1,5 @@
 import random { Rng }
 import ./club { Club, rivals }
-import ./game { Closed, Game, LostTakeBack, TakeBackRefusal }
 import ./league { League }
 import ./player { Rating }
 import ./samples {
