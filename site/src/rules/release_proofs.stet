@@ -7,6 +7,7 @@ import ./league { League }
 import ./player { Player }
 import ./summer { Departure }
 
+// Each trade meets its rival's plan and price, in the league that it's judged in.
 pub spec fn all_satisfy_rivals(trades: [TradeToRecheck]) -> Bool {
   every it in trades { it.trade.satisfies_rivals(it.before) }
 }
@@ -25,6 +26,7 @@ pub spec fn missing_from(index: Int, releases: [Release]) -> [Player] {
   releases.filter(it => it.earlier_trades <= index).map(it => it.player)
 }
 
+// They're the same trades, with everyone who was missing from each back in the squad.
 pub spec fn are_as_if_all_kept(
   was: [TradeToRecheck],
   now: [TradeToRecheck],
@@ -37,7 +39,9 @@ pub spec fn are_as_if_all_kept(
   }
 }
 
-// The trade would satisfy its rival with these players in the league too, listed in some order.
+// The trade would satisfy its rival with these players in the league too, listed in any order.
+// `as_if_kept` adds each player at the end, so that order depends on who was taken back first. A
+// rival goes by strengths and worths, which no order changes, and allowing any saves proving that.
 pub spec fn satisfies_with(made: TradeToRecheck, missing: [Player]) -> Bool {
   any players: List<Player> {
     is_permutation(players, made.before.players + missing)
@@ -66,6 +70,7 @@ pub spec fn are_latest(releases: [Release], departures: [Departure], year: Int) 
   }
 }
 
+// `rest` is the list without the release at `index`. Only the others' places may have changed.
 pub spec fn is_withdrawn(listed: [Release], rest: [Release], index: Int) -> Bool {
   rest.size == listed.size - 1 and every i, it in rest {
     it == Release { ..listed[if i < index { i } else { i + 1 }], place: it.place }

@@ -1,5 +1,5 @@
-// Releasing a player, and taking them back before the window closes. The spec functions and lemmas
-// that the claims here use are in release_proofs.stet.
+// Releasing a player, and taking them back before the window closes. `Game.judge_take_back` has the
+// rule. The spec functions and lemmas that the claims here use are in release_proofs.stet.
 part of game
 
 // `place` is where the player stood among the league's players. They have to go back there, since
@@ -60,52 +60,32 @@ spec fn differs_only_in_who_has_left(was: Game, now: Game) -> Bool {
     and now.settlements == was.settlements
 }
 
-// A trade stands, so taking a player back mustn't get round the rules that it had to meet. Returns
-// none if they can come back.
-pub fn Game.take_back_refusal(self, player: Player) -> TakeBackRefusal? {
-  claim (result == :not_listed) == every it in @releases { it.player != player }
+// A take-back that's allowed: the player's index in the list, and the trades with them put back.
+type Comeback { index: Int, trades: List<TradeToRecheck> }
 
-  // Only a trade can stand in the way, and the wages are the reason only if no rival objects.
-  claim every it in @releases {
-    if it.player == player {
-      as_if = as_if_kept(@trades_to_recheck, it)
-      suits_rivals = all_satisfy_rivals(as_if[it.earlier_trades..])
-        or all_satisfy_rivals(as_if_all_kept(@trades_to_recheck, @releases))
-      over = @league.payroll(home_club) + player.wage() - 110
-      if not suits_rivals {
-        result is some(:by_rival(_))
-      } else if over > 0 and @has_traded_this_year() {
-        result is some(:over_limit(excess)) and excess == over
-      } else {
-        result is none
-      }
-    }
-  }
-
-  // Whoever may come back, no trade is left that needed them gone.
-  claim every it in @releases {
-    if it.player == player and result is none {
-      0 <= it.earlier_trades <= @trades_to_recheck.size
-        and (all_satisfy_rivals(as_if_kept(@trades_to_recheck, it)[it.earlier_trades..])
-          or need_no_release(@trades_to_recheck, @releases))
-    }
-  }
-
-  index = @releases.find_where(it => it.player == player) else return :not_listed
+// A trade stands, so taking a player back mustn't get round the rules that it had to meet. This
+// fails with a `TakeBackRefusal` if it would.
+fn Game.judge_take_back(self, player: Player) -> Comeback {
+  index = @releases.find_where(it => it.player == player) else fail TakeBackRefusal.not_listed
   release = @releases[index]
 
   // Nobody is listed twice.
   prove every other, it in @releases { other == index or it.player.id != player.id }
+
+  // Each trade since the release has to meet its rival's plan and price with the player back.
   trades = as_if_kept(@trades_to_recheck, release)
   if first_objection(trades[release.earlier_trades..]) is some(objection) {
-    // Players come back one at a time, and a trade may suit a rival with all of them but not some.
+    // Or else every trade has to with all who are listed back. They come back one at a time, and a
+    // trade may suit a rival with all of them but not with some.
     all_back = as_if_all_kept(@trades_to_recheck, @releases)
-    if first_objection(all_back) is not none { return :by_rival(objection) }
+    if first_objection(all_back) is not none { fail TakeBackRefusal.by_rival(objection) }
   }
 
-  // Wages rise only in the summer, so a trade in an earlier window never comes into this.
+  // A manager who has traded has to stay within the wage limit. Wages rise only in the summer, so a
+  // trade in an earlier window never comes into this.
   excess = @league.payroll(home_club) + player.wage() - wage_limit
-  if excess > 0 and @has_traded_this_year() { :over_limit(excess) } else { none }
+  if excess > 0 and @has_traded_this_year() { fail TakeBackRefusal.over_limit(excess) }
+  Comeback { index, trades }
 }
 
 fn Game.has_traded_this_year(self) -> Bool {
@@ -123,6 +103,7 @@ fn first_objection(trades: [TradeToRecheck]) -> Objection? {
   none
 }
 
+// The same trades, as they would have stood if this release hadn't been made.
 fn as_if_kept(take trades: List<TradeToRecheck>, release: Release) -> List<TradeToRecheck> {
   claim are_as_if_kept(old trades, result, release)
 
@@ -153,6 +134,40 @@ fn as_if_all_kept(take trades: List<TradeToRecheck>, releases: [Release]) -> Lis
   }
 
   trades
+}
+
+// Returns none if the player can come back.
+pub fn Game.take_back_refusal(self, player: Player) -> TakeBackRefusal? {
+  claim (result == :not_listed) == every it in @releases { it.player != player }
+
+  // Only a trade can stand in the way, and the wages are the reason only if no rival objects.
+  claim every it in @releases {
+    if it.player == player {
+      as_if = as_if_kept(@trades_to_recheck, it)
+      suits_rivals = all_satisfy_rivals(as_if[it.earlier_trades..])
+        or all_satisfy_rivals(as_if_all_kept(@trades_to_recheck, @releases))
+      over = @league.payroll(home_club) + player.wage() - 110
+      if not suits_rivals {
+        result is some(:by_rival(_))
+      } else if over > 0 and @has_traded_this_year() {
+        result is some(:over_limit(excess)) and excess == over
+      } else {
+        result is none
+      }
+    }
+  }
+
+  // Whoever may come back, no trade is left that needed them gone.
+  claim every it in @releases {
+    if it.player == player and result is none {
+      0 <= it.earlier_trades <= @trades_to_recheck.size
+        and (all_satisfy_rivals(as_if_kept(@trades_to_recheck, it)[it.earlier_trades..])
+          or need_no_release(@trades_to_recheck, @releases))
+    }
+  }
+
+  _ = @judge_take_back(player) catch refusal { return refusal }
+  none
 }
 
 // It's as though they had never gone.
@@ -206,12 +221,8 @@ pub fn Game.take_back(edit self, player: Player) {
   claim succeeds == (old @take_back_refusal(player) is none)
 
   if not @is_window_open { fail Closed.window_shut }
-  if @take_back_refusal(player) is some(refusal) { fail refusal }
-  index = @releases.find_where(it => it.player == player) else panic("they're listed")
-
-  // Nobody is listed twice.
-  prove every other, it in @releases { other == index or it.player.id != player.id }
-  @trades_to_recheck = as_if_kept(@trades_to_recheck, @releases[index])
+  Comeback { index, trades } = @judge_take_back(player)
+  @trades_to_recheck = trades
   _ = @departures.remove(@departures.size - @releases.size + index)
   place = withdraw(edit @releases, index)
   @league.players.insert(place, player)
