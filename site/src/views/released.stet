@@ -1,5 +1,4 @@
 // The players whom the manager has released in the open window, and can still take back.
-import fields
 import extra/data_table { column }
 import widgets/toasts
 import ../career
@@ -7,16 +6,8 @@ import ../rules/club { Club }
 import ../rules/game { Closed, TakeBackRefusal }
 import ../rules/player { Player }
 import ../rules/trade { Trade }
-import ./art { Portrait }
+import ./player_rows { NameCell, row_for }
 import ./words { money }
-
-pub data ReleasedRow { id: Int, name: Text, role: Text, age: Int, rating: Int, wage: Int }
-pub ReleasedRow is fields.Fields
-
-fn row_for(player: Player) -> ReleasedRow {
-  Player { id, name, role, age, rating, .. } = player
-  ReleasedRow { id, name, role: role.title, age, rating, wage: player.wage() }
-}
 
 pub view Released() {
   live players = career.game.releases.map(release => release.player)
@@ -41,9 +32,7 @@ pub view Released() {
       view cell(row, field) {
         player = @players.first_where(it => it.id == row.id) else return
         match field {
-          "name" => <strong class="club-name">
-            <Portrait club={player.club} look={player.id}/>{player.name}
-          </strong>
+          "name" => <NameCell player={player}/>
           "wage" => "{money(row.wage)}"
           // The rows shift as one leaves, so a double click's second half could hit another's.
           "actions" => <button

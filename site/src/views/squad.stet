@@ -1,5 +1,4 @@
 // The manager's own players, and where their careers and wages are heading.
-import fields
 import extra/data_table { column }
 import widgets/dialog
 import widgets/toasts
@@ -8,34 +7,9 @@ import ../rules/club { home_club }
 import ../rules/league { wage_limit }
 import ../rules/lineup { is_starter, volunteer_rating }
 import ../rules/player { Player, last_age, last_rookie_age, newcomer_age, rookie_wage }
-import ./art { Portrait }
+import ./player_rows { NameCell, row_for }
 import ./released { Released }
 import ./words { money, signed, tenths }
-
-pub data SquadRow {
-  id: Int,
-  name: Text,
-  role: Text,
-  age: Int,
-  rating: Int,
-  wage: Int,
-  next_wage: Int?,
-}
-
-pub SquadRow is fields.Fields
-
-fn row_for(player: Player) -> SquadRow {
-  Player { id, name, role, age, rating, .. } = player
-  SquadRow {
-    id,
-    name,
-    role: role.title,
-    age,
-    rating,
-    wage: player.wage(),
-    next_wage: player.next_wage(),
-  }
-}
 
 pub view Squad() {
   live squad = career.league.squad(home_club)
@@ -113,9 +87,7 @@ pub view Squad() {
 
 view Cell(player: Player, field: Str) {
   match field {
-    "name" => <strong class="club-name">
-      <Portrait club={player.club} look={player.id}/>{player.name}
-    </strong>
+    "name" => <NameCell player={player}/>
     "role" => {
       "{player.role.title} "
       if is_starter(career.league.squad(home_club), player) { <span class="tag">"Starter"</span> }
