@@ -2,10 +2,9 @@
 import extra/data_table { column }
 import widgets/toasts
 import ../career
-import ../rules/club { Club }
 import ../rules/game { Closed, TakeBackRefusal }
 import ../rules/player { Player }
-import ../rules/trade { Trade }
+import ../rules/trade { Objection }
 import ./player_rows { NameCell, row_for }
 import ./words { money }
 
@@ -49,13 +48,20 @@ pub view Released() {
   </section>
 }
 
+// Why a trade that has been made stands in the way of a take-back.
+pub fn objection_text(objection: Objection) -> Text {
+  match objection {
+    :against_plan(rival) =>
+      "Your trade with {rival.town} wouldn’t have improved its plan if they had stayed."
+    :too_cheap(rival) =>
+      "Your trade with {rival.town} wouldn’t have met its price if they had stayed."
+  }
+}
+
 fn refusal_text(refusal: TakeBackRefusal) -> Text {
   match refusal {
     :not_listed => "The game has moved on."
-    :by_rival(:against_plan(rival)) =>
-      "Your trade with {rival.town} wouldn’t have improved its plan if they had stayed."
-    :by_rival(:too_cheap(rival)) =>
-      "Your trade with {rival.town} wouldn’t have met its price if they had stayed."
+    :by_rival(objection) => objection_text(objection)
     :over_limit(excess) =>
       "You’ve traded in this window, and it would put you {money(excess)} over the wage limit."
   }
@@ -74,35 +80,4 @@ fn take_back(player: Player) {
 
   // The button has gone, and so has the list if that was its last row.
   Window.focus(if career.game.releases.is_empty() { "squad-title" } else { "released-title" })
-}
-
-fn warning_text(refusal: TakeBackRefusal, partner: Club) -> Text {
-  match refusal {
-    :by_rival(:against_plan(rival)) if rival == partner =>
-      "It wouldn’t improve {rival.town}’s plan if they had stayed."
-    :by_rival(:too_cheap(rival)) if rival == partner =>
-      "It wouldn’t meet {rival.town}’s price if they had stayed."
-    :over_limit(excess) => "That would put you {money(excess)} over the wage limit."
-    // An earlier trade objects to this player alone, which didn't matter while no trade needed a
-    // release.
-    else => "It needs a release, so each player is then judged alone. {refusal_text(refusal)}"
-  }
-}
-
-// The desk's warning about those whom the trade on the table would keep from coming back.
-pub view LostTakeBacks(trade: Trade) {
-  live lost = career.game.take_backs_lost_by(trade)
-
-  if not @lost.is_empty() {
-    <div class="alert warning" id="lost-take-backs" role="status">
-      <ul class="bare part">
-        for it in @lost key it.player.id {
-          <li>
-            <b>{it.player.name}</b>
-            " couldn’t be taken back after this trade. {warning_text(it.reason, trade.partner)}"
-          </li>
-        }
-      </ul>
-    </div>
-  }
 }

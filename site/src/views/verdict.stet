@@ -1,6 +1,6 @@
 // What the rival says to the trade on the table, and what that trade would change.
 import ../career
-import ../rules/club { Club, home_club }
+import ../rules/club { home_club }
 import ../rules/forecast { odds }
 import ../rules/league { League, wage_limit }
 import ../rules/picks { Pick }
@@ -10,7 +10,7 @@ import ../rules/worth { pick_worth }
 import ../talks
 import ./art { Crest }
 import ./cards { OddsChart }
-import ./released { LostTakeBacks }
+import ./take_back_warning { TakeBackWarning }
 import ./terms { Terms }
 import ./words { money, ordinal, tenths }
 
@@ -59,7 +59,7 @@ pub view Verdict() {
       } else {
         <Conditions trade={@trade} after={@after}/>
         <Terms trade={@trade} after={@after}/>
-        <LostTakeBacks trade={@trade}/>
+        <TakeBackWarning trade={@trade}/>
         <Buttons is_agreed={@refusal is none}/>
         <Consequences trade={@trade} after={@after}/>
       }
