@@ -4,9 +4,11 @@
 
 :root {
   --ink: #14293d;
+  --small-print: #5d6672;
   --gold: #f2b01e;
   --paper: #f5f0e4;
   --ticket: #fff8e1;
+  --ticket-border: 1px dashed #c4a453;
   --line: #ddd4c0;
   --good: #1c7443;
   --bad: #b5312a;

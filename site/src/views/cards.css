@@ -15,10 +15,10 @@
   white-space: normal;
 }
 
-.ticket { border: 1px dashed #c4a453; background: var(--ticket) }
+.ticket { border: var(--ticket-border); background: var(--ticket) }
 .about { display: grid; flex: 1 }
 .about .tag { justify-self: start; margin-top: 0.15rem }
-small { color: #5d6672; font-size: 0.76rem }
+small { color: var(--small-print); font-size: 0.76rem }
 
 .figure { display: grid; justify-items: end; white-space: nowrap }
 .figure b { font-size: 1.25rem; line-height: 1.1 }
@@ -26,4 +26,4 @@ small { color: #5d6672; font-size: 0.76rem }
 .stage-fading { color: var(--bad) }
 
 .odds { flex: none }
-.odds text { font-size: 9px; fill: #5d6672 }
+.odds text { font-size: 9px; fill: var(--small-print) }

@@ -27,8 +27,8 @@
 }
 
 .note > div { display: grid }
-.pick { border: 1px dashed #c4a453; background: var(--ticket) }
+.pick { border: var(--ticket-border); background: var(--ticket) }
 .note + .note { margin-top: 0.7rem }
 .note + .note::before { content: ""; position: absolute; bottom: 100%; left: 1.25rem; height: 0.8rem; border-left: var(--string) }
-small { color: #5d6672; font-size: 0.78rem }
+small { color: var(--small-print); font-size: 0.78rem }
 .titles { display: flex; gap: 0.2rem; color: #8a6200; font-weight: 700 }

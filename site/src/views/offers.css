@@ -21,4 +21,4 @@ u { color: var(--primary-text); font-size: 0.8rem }
 .lines { display: grid }
 .terms { font-size: 0.76rem; font-style: italic }
 .totals { grid-column: 1 / -1; padding-top: 0.4rem; border-top: 1px solid var(--line); font-size: 0.8rem }
-small { color: #5d6672; white-space: nowrap }
+small { color: var(--small-print); white-space: nowrap }

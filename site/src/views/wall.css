@@ -36,5 +36,5 @@ article::before {
 }
 
 h3 { grid-column: 1 / -1 }
-h3 small { color: #5d6672; font: 0.85rem var(--font-sans) }
+h3 small { color: var(--small-print); font: 0.85rem var(--font-sans) }
 h4 { display: flex; justify-content: space-between; margin: 0; padding-bottom: 0.2rem; border-bottom: 3px solid }
