@@ -1,5 +1,5 @@
 import json
-import test_tabs { BrowserTab, css, open_tab, wait }
+import test_tabs { css, open_tab, wait }
 import ../page_steps {
   figures, listed, open_game, put_up_and_expect_a_deal, release, worth_on_cards,
 }
