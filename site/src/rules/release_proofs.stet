@@ -39,9 +39,10 @@ pub spec fn are_as_if_all_kept(
   }
 }
 
-// The trade would satisfy its rival with these players in the league too, listed in any order.
-// `as_if_kept` adds each player at the end, so that order depends on who was taken back first. A
-// rival goes by strengths and worths, which no order changes, and allowing any saves proving that.
+// The trade would satisfy its rival with these players in the league too, listed in some order.
+// Any order will do, since `as_if_kept` adds each player at the end, and so the order depends on
+// who was taken back first. It makes no difference to a rival, which goes by strengths and worths,
+// and this way the proofs don't have to show that.
 pub spec fn satisfies_with(made: TradeToRecheck, missing: [Player]) -> Bool {
   any players: List<Player> {
     is_permutation(players, made.before.players + missing)
